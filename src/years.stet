@@ -1,0 +1,55 @@
+// Years, runs of years, and the dates of changes, which may be uncertain.
+import unicode
+
+pub type Year = Int where 1 <= it <= 9999
+
+// A run of years that includes both of its ends.
+pub data Span { first: Year, last: Year } where first <= last
+
+pub fn Span.has(self, year: Int) -> Bool { @first <= year <= @last }
+
+pub fn Span.size(self) -> Int { @last - @first + 1 }
+
+pub fn Span.label(self) -> Text {
+  if @first == @last { "{@first}" } else { "{@first}–{@last}" }
+}
+
+// When a change took effect. The new state of things may hold as early as `first_new`, and the old
+// one as late as `last_old`. Only a change at the very start of a year leaves no year to both.
+pub data Date { first_new: Year, last_old: Year } where first_new <= last_old + 1
+
+pub fn Date.is_doubtful(self, year: Int) -> Bool { @first_new <= year <= @last_old }
+
+// Whether a change on this date can come after one on `earlier`, with neither date ruling out a
+// part of the other.
+pub fn Date.can_follow(self, earlier: Date) -> Bool {
+  earlier.first_new <= @first_new and earlier.last_old <= @last_old
+}
+
+// The date as it's said in a sentence.
+pub fn Date.phrase(self) -> Text {
+  if @last_old < @first_new { return "at the start of {@first_new}" }
+  if @last_old == @first_new { "in {@first_new}" } else { "between {@first_new} and {@last_old}" }
+}
+
+fn parse_year(text: Str) -> Year? { Year.of(try unicode.trim(text).parse_digits(10)) }
+
+// Reads "1720" or "1720-1745", with a hyphen or an en dash.
+pub fn parse_span(text: Str) -> Span? {
+  hyphenated = text.replace("–", "-")
+  (start, end) = hyphenated.cut('-')
+  first = try parse_year(start)
+  last = try parse_year(end else start)
+  if first <= last { Span { first, last } } else { none }
+}
+
+// Reads "1720", "1720-1745" or "start of 1720".
+pub fn parse_date(text: Str) -> Date? {
+  if text.strip_prefix("start of ") is some(rest) {
+    year = try parse_year(rest)
+    return Date { first_new: year, last_old: try Year.of(year - 1) }
+  }
+
+  span = try parse_span(text)
+  Date { first_new: span.first, last_old: span.last }
+}
