@@ -1,0 +1,102 @@
+// Follows a village from parish to parish.
+import ./history { ParishId }
+import ./years { Date }
+
+// A time that a village spent in one parish, or in none. It has no date at an end that lies beyond
+// the known history.
+pub data Stay { parish: ParishId?, began: Date? = none, ended: Date? = none }
+
+// Whether the stay may have taken in any part of the year.
+pub fn Stay.covers(self, year: Int) -> Bool {
+  if @began is some(date) and year < date.first_new { return false }
+  if @ended is some(date) and year > date.last_old { return false }
+  true
+}
+
+pub type Cause = foundation | split | merger | transfer
+
+pub data Move { date: Date, cause: Cause, to: ParishId }
+
+pub type Village {
+  pub readonly name: Text,
+  pub readonly first_parish: ParishId?,
+  pub readonly moves: List<Move> = [],
+}
+  claim every later in 0..@moves.size {
+    every earlier in 0..later { @moves[later].date.can_follow(@moves[earlier].date) }
+  }
+
+pub fn Village.new(name: Str, first_parish: ParishId?) -> Village { Village { name, first_parish } }
+
+// Returns false if the move's date can't follow the date of the last one.
+pub fn Village.add_move(edit self, move: Move) -> Bool {
+  claim result == (old @moves).all(earlier => move.date.can_follow(earlier.date))
+  claim @moves == if result { old @moves + [move] } else { old @moves }
+
+  if @moves.last() is some(latest) and not move.date.can_follow(latest.date) { return false }
+  @moves.push(move)
+  true
+}
+
+// Where the village was once it had made this many moves.
+pub fn Village.parish_after(self, moves_made: Int) -> ParishId? {
+  require 0 <= moves_made <= @moves.size
+
+  if moves_made == 0 { @first_parish } else { @moves[moves_made - 1].to }
+}
+
+pub fn Village.last_parish(self) -> ParishId? { @parish_after(@moves.size) }
+
+pub fn Village.stay_after(self, moves_made: Int) -> Stay {
+  require 0 <= moves_made <= @moves.size
+
+  Stay {
+    parish: @parish_after(moves_made),
+    began: @moves.get(moves_made - 1)?.date,
+    ended: @moves.get(moves_made)?.date,
+  }
+}
+
+// The village's stays in order. Each overlaps the next in the doubtful years of the move.
+pub fn Village.stays(self) -> List<Stay> {
+  claim result.size == @moves.size + 1
+  claim every at in 0..result.size { result[at] == @stay_after(at) }
+
+  List.filled_by(@moves.size + 1, at => @stay_after(at))
+}
+
+pub spec fn may_be_in(stays: [Stay], parish: ParishId?, year: Int) -> Bool {
+  any stay in stays { stay.parish == parish and stay.covers(year) }
+}
+
+pub proof fn every_year_has_a_stay(village: Village, year: Int) {
+  claim any stay in village.stays() { stay.covers(year) }
+
+  at = village.moves.find_where(move => year <= move.date.last_old) else village.moves.size
+  prove village.stays()[at].covers(year)
+}
+
+pub proof fn a_doubtful_year_is_in_both_parishes(village: Village, at: Size, year: Int) {
+  require at < village.moves.size, village.moves[at].date.is_doubtful(year)
+
+  claim may_be_in(village.stays(), village.parish_after(at), year)
+  claim may_be_in(village.stays(), village.moves[at].to, year)
+
+  prove village.stays()[at].covers(year) and village.stays()[at + 1].covers(year)
+}
+
+// In a year that's clear of the moves on either side, no other parish is named.
+pub proof fn a_certain_year_is_in_one_parish(
+  village: Village,
+  moves_made: Size,
+  year: Int,
+  parish: ParishId?,
+) {
+  require moves_made <= village.moves.size
+  require moves_made == 0 or village.moves[moves_made - 1].date.last_old < year
+  require moves_made == village.moves.size or year < village.moves[moves_made].date.first_new
+
+  claim may_be_in(village.stays(), parish, year) == (parish == village.parish_after(moves_made))
+
+  prove village.stays()[moves_made].covers(year)
+}
