@@ -1,17 +1,4 @@
-import ./history { History, Parish }
-
-fn parish(number: Size) -> ParishId {
-  known = History { parishes: List.filled(3, Parish { name: "P" }) }
-  ParishId.at(known.parishes, number)
-}
-
-fn transfer(date: Str, to: Size) -> Move {
-  Move {
-    date: years.parse_date(date) else panic("that's a date"),
-    cause: :transfer,
-    to: parish(to),
-  }
-}
+import ./samples { parish, transfer }
 
 fn Village.parishes_in(self, year: Int) -> List<Int> {
   @stays().filter(stay => stay.covers(year)).filter_map(stay => stay.parish.map(id => Int(id)))
