@@ -7,7 +7,7 @@ import ./years { Span }
 pub fn span(text: Str) -> Span { years.parse_span(text) else panic("that's a span") }
 
 pub fn parish(number: Size) -> ParishId {
-  known = History { parishes: List.filled(3, Parish { name: "P" }) }
+  known = History { period: span("1600"), parishes: List.filled(3, Parish { name: "P" }) }
   ParishId.at(known.parishes, number)
 }
 
@@ -20,7 +20,7 @@ pub fn transfer(date: Str, to: Size) -> Move {
 }
 
 pub fn volume(form: Form, kind: Kind, spans: Str) -> Volume {
-  known = History { archives: [Archive { name: "Record Office" }] }
+  known = History { period: span("1600"), archives: [Archive { name: "Record Office" }] }
   sections = spans.words().map(text => Section { kind, years: span(text) })
   Volume { form, sections, archive: ArchiveId.at(known.archives, 0), reference: "P1" }
 }

@@ -1,6 +1,6 @@
 // Follows a village from parish to parish.
 import ./history { ParishId }
-import ./years { Date }
+import ./years { Date, Year }
 
 // A time that a village spent in one parish, or in none. It has no date at an end that lies beyond
 // the known history.
@@ -11,6 +11,18 @@ pub fn Stay.covers(self, year: Int) -> Bool {
   if @began is some(date) and year < date.first_new { return false }
   if @ended is some(date) and year > date.last_old { return false }
   true
+}
+
+// The last year, up to `limit`, for which `covers` goes on giving the answer that it gives for
+// `from`.
+pub fn Stay.steady_until(self, from: Year, limit: Year) -> Year {
+  require from <= limit
+  claim from <= result <= limit
+  claim every year in from..=result { @covers(year) == @covers(from) }
+
+  if @began is some(date) and from < date.first_new { return min(date.first_new - 1, limit) }
+  if @ended is some(date) and from <= date.last_old { return min(date.last_old, limit) }
+  limit
 }
 
 pub type Cause = foundation | split | merger | transfer

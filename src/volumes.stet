@@ -1,6 +1,6 @@
 // A parish's surviving books, and which of them to search for a year.
 import ./history { ArchiveId }
-import ./years { Span }
+import ./years { Span, Year }
 
 pub table Kind | title: Str {
   baptisms     | "Baptisms"
@@ -59,4 +59,51 @@ pub fn to_search(shelf: [Volume], kind: Kind, year: Int) -> List<Int> {
   }
 
   found
+}
+
+fn Volume.steady_until(self, kind: Kind, from: Year, limit: Year) -> Year {
+  require from <= limit
+  claim from <= result <= limit
+  claim every year in from..=result { records(self, kind, year) == records(self, kind, from) }
+
+  var last = limit
+  for at, section in @sections {
+    invariant from <= last <= limit
+    invariant every done in @sections[..at] {
+      if done.kind == kind {
+        last < done.years.first
+          or done.years.last < from
+          or (done.years.first <= from and last <= done.years.last)
+      }
+    }
+
+    if section.kind != kind or section.years.last < from { continue }
+    last = min(
+      last,
+      if from < section.years.first { section.years.first - 1 } else { section.years.last },
+    )
+  }
+
+  last
+}
+
+// A year, up to `limit`, until which no volume begins or ends for this kind of record.
+pub fn steady_until(shelf: [Volume], kind: Kind, from: Year, limit: Year) -> Year {
+  require from <= limit
+  claim from <= result <= limit
+  claim every volume in shelf {
+    every year in from..=result { records(volume, kind, year) == records(volume, kind, from) }
+  }
+
+  var last = limit
+  for at, volume in shelf {
+    invariant from <= last <= limit
+    invariant every done in shelf[..at] {
+      every year in from..=last { records(done, kind, year) == records(done, kind, from) }
+    }
+
+    last = volume.steady_until(kind, from, last)
+  }
+
+  last
 }

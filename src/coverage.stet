@@ -1,0 +1,158 @@
+// Matches years to volumes. The tables on village pages and on parish pages both come from here.
+import ./history { History, ParishId }
+import ./villages { Stay, may_be_in }
+import ./volumes { Kind, is_worth_searching }
+import ./years { Span, Year }
+
+// One parish to search, with the positions of the volumes on its shelf. No volumes means a gap.
+pub data Source { parish: ParishId?, volumes: List<Int> }
+
+// A run of years with the same advice. It has several sources while the parish is in doubt.
+pub data Row { years: Span, sources: List<Source> }
+
+pub spec fn has_right_volumes(history: History, source: Source, kind: Kind, year: Int) -> Bool {
+  history.has(source.parish) and every at: Int {
+    source.volumes.has(at) == is_worth_searching(history.shelf(source.parish), at, kind, year)
+  }
+}
+
+// The sources are just the parishes that the year may belong to, each with just the right volumes.
+pub spec fn is_right(
+  history: History,
+  stays: [Stay],
+  kind: Kind,
+  year: Int,
+  sources: [Source],
+) -> Bool {
+  (every stay in stays {
+    if stay.covers(year) {
+      any source in sources { source.parish == stay.parish }
+    }
+  })
+    and every source in sources {
+      may_be_in(stays, source.parish, year) and has_right_volumes(history, source, kind, year)
+    }
+}
+
+fn sources_in(history: History, stays: [Stay], kind: Kind, year: Year) -> List<Source> {
+  claim is_right(history, stays, kind, year, result)
+
+  var sources = List<Source>()
+  for at, stay in stays {
+    invariant every done in stays[..at] {
+      if done.covers(year) {
+        any source in sources { source.parish == done.parish }
+      }
+    }
+
+    invariant every source in sources { may_be_in(stays, source.parish, year) }
+    invariant every source in sources { has_right_volumes(history, source, kind, year) }
+
+    // A village that left a parish and came back can have two stays there in one doubtful year.
+    if not stay.covers(year) or sources.any(source => source.parish == stay.parish) { continue }
+    sources.push(Source {
+      parish: stay.parish,
+      volumes: volumes.to_search(history.shelf(stay.parish), kind, year),
+    })
+  }
+
+  sources
+}
+
+spec fn is_steady(history: History, stay: Stay, kind: Kind, from: Int, year: Int) -> Bool {
+  history.has(stay.parish)
+    and stay.covers(year) == stay.covers(from)
+    and every volume in history.shelf(stay.parish) {
+      volumes.records(volume, kind, year) == volumes.records(volume, kind, from)
+    }
+}
+
+// A year of the period until which no stay or volume begins or ends.
+fn steady_until(history: History, stays: [Stay], kind: Kind, from: Year) -> Year {
+  require from <= history.period.last
+  claim from <= result <= history.period.last
+  claim every stay in stays {
+    every year in from..=result { is_steady(history, stay, kind, from, year) }
+  }
+
+  var last = history.period.last
+  for at, stay in stays {
+    invariant from <= last <= history.period.last
+    invariant every done in stays[..at] {
+      every year in from..=last { is_steady(history, done, kind, from, year) }
+    }
+
+    last =
+      volumes.steady_until(history.shelf(stay.parish), kind, from, stay.steady_until(from, last))
+  }
+
+  last
+}
+
+proof fn stays_right(
+  history: History,
+  stays: [Stay],
+  kind: Kind,
+  from: Int,
+  year: Int,
+  sources: [Source],
+) {
+  require is_right(history, stays, kind, from, sources)
+  require every stay in stays { is_steady(history, stay, kind, from, year) }
+
+  claim is_right(history, stays, kind, year, sources)
+}
+
+pub spec fn is_right_row(history: History, stays: [Stay], kind: Kind, row: Row) -> Bool {
+  every year in row.years.first..=row.years.last {
+    is_right(history, stays, kind, year, row.sources)
+  }
+}
+
+fn row_from(history: History, stays: [Stay], kind: Kind, first: Year) -> Row {
+  require first <= history.period.last
+  claim result.years.first == first and result.years.last <= history.period.last
+  claim is_right_row(history, stays, kind, result)
+
+  last = steady_until(history, stays, kind, first)
+  sources = sources_in(history, stays, kind, first)
+  prove every year in first..=last { is_right(history, stays, kind, year, sources) } by {
+    stays_right(history, stays, kind, first, year, sources)
+  }
+
+  Row { years: Span { first, last }, sources }
+}
+
+// The rows run from `first` to `last` with no year left out or repeated.
+pub spec fn tiles(rows: [Row], first: Int, last: Int) -> Bool {
+  if rows.is_empty() { return last == first - 1 }
+  rows[0].years.first == first
+    and rows[rows.size - 1].years.last == last
+    and every at in 1..rows.size { rows[at].years.first == rows[at - 1].years.last + 1 }
+}
+
+// Where to look for one kind of record in each year of the period.
+pub fn rows(history: History, stays: [Stay], kind: Kind) -> List<Row> {
+  claim tiles(result, history.period.first, history.period.last)
+  claim every row in result { is_right_row(history, stays, kind, row) }
+
+  var done = List<Row>(), next: Int = history.period.first
+  while next <= history.period.last {
+    invariant history.period.first <= next <= history.period.last + 1
+    invariant tiles(done, history.period.first, next - 1)
+    invariant every row in done { is_right_row(history, stays, kind, row) }
+
+    var row = row_from(history, stays, kind, next)
+    next = row.years.last + 1
+
+    // The advice doesn't change where, say, a copy ends while the original goes on.
+    if done.last() is some(previous) and previous.sources == row.sources {
+      row.years = Span { first: previous.years.first, last: row.years.last }
+      _ = done.pop()
+    }
+
+    done.push(row)
+  }
+
+  done
+}
