@@ -1,6 +1,6 @@
 // Matches years to volumes. The tables on village pages and on parish pages both come from here.
 import ./history { History, ParishId }
-import ./villages { Stay, may_be_in }
+import ./villages { Stay, Village, may_be_in }
 import ./volumes { Kind, is_worth_searching }
 import ./years { Span, Year }
 
@@ -155,4 +155,50 @@ pub fn rows(history: History, stays: [Stay], kind: Kind) -> List<Row> {
   }
 
   done
+}
+
+proof fn tiles_have(rows: [Row], first: Int, last: Int, year: Int) {
+  require tiles(rows, first, last)
+
+  claim rows.count(row => row.years.has(year)) == if first <= year <= last { 1 } else { 0 }
+  claim first <= last + 1
+
+  if rows.last() is some(row) {
+    tiles_have(rows[..rows.size - 1], first, row.years.first - 1, year)
+  }
+}
+
+// The table on a village's page for one kind of record.
+pub fn village_rows(history: History, village: Village, kind: Kind) -> List<Row> {
+  claim every row in result { is_right_row(history, village.stays(), kind, row) }
+
+  // Every year is in one row, and that row shows a volume or a gap.
+  claim every year in history.period.first..=history.period.last {
+    result.count(row => row.years.has(year)) == 1
+  } by {
+    tiles_have(result, history.period.first, history.period.last, year)
+  }
+
+  claim every row in result { not row.sources.is_empty() } by {
+    villages.every_year_has_a_stay(village, row.years.first)
+  }
+
+  // Both parishes are listed throughout the doubtful years of a move.
+  claim every at, move in village.moves {
+    every year in move.date.first_new..=move.date.last_old {
+      lists(result, village.parish_after(at), year) and lists(result, move.to, year)
+    }
+  } by {
+    villages.a_doubtful_year_is_in_both_parishes(village, at, year)
+  }
+
+  rows(history, village.stays(), kind)
+}
+
+spec fn lists(rows: [Row], parish: ParishId?, year: Int) -> Bool {
+  every row in rows {
+    if row.years.has(year) {
+      any source in row.sources { source.parish == parish }
+    }
+  }
 }

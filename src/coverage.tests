@@ -23,7 +23,7 @@ fn advice(first_parish: ParishId?, moves: [Move]) -> List<Text> {
   known = two_parishes()
   var village = Village("Upton", first_parish)
   for move in moves { expect village.add_move(move) }
-  rows(known, village.stays(), :baptisms).map(row => {
+  village_rows(known, village, :baptisms).map(row => {
     var line = row.years.label()
     for source in row.sources {
       line += if source.parish is some(id) {
