@@ -1,8 +1,11 @@
 // Short ways for tests to write the parts of a history.
 import ./history { Archive, ArchiveId, History, Parish, ParishId }
+import ./names { Name }
 import ./villages { Move }
 import ./volumes { Form, Kind, Section, Volume }
 import ./years { Span }
+
+pub fn name(text: Str) -> Name { names.parse(text) else panic("that's a name") }
 
 pub fn span(text: Str) -> Span { years.parse_span(text) else panic("that's a span") }
 

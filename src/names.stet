@@ -1,0 +1,29 @@
+// The names of villages and parishes, and the codes of archives.
+import unicode
+
+// Names that differ only in case, spacing or punctuation have the same key, and mean the same
+// place. The key is also the name of the place's file, so two places can't share a page.
+pub data Name { text: Text, key: Text }
+
+fn is_word_char(char: Char) -> Bool { unicode.category(char).label[0] is 'L' | 'M' | 'N' }
+
+// Returns none if the text has no letter or digit.
+pub fn parse(text: Str) -> Name? {
+  folded = unicode.name_key(text.replace("'", "").replace("’", ""))
+  words =
+    unicode.split_where(folded, char => not is_word_char(char)).filter(word => not word.is_empty())
+  if words.is_empty() { return none }
+  Name { text: unicode.trim(text), key: words.join("-") }
+}
+
+test "case, spacing and punctuation don't matter" {
+  expect parse(each("St. Mary's, Upton", " st marys  UPTON", "St Mary’s (Upton)"))?.key
+    == "st-marys-upton"
+}
+
+test "accents matter, but not how they're typed" {
+  expect parse(each("Münster", "Mu\u{308}nster"))?.key == "münster"
+}
+
+expect parse("../../etc")?.key == "etc"
+expect parse("?") is none

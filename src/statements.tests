@@ -1,0 +1,61 @@
+import ./samples { name, span }
+
+fn action(line: Str) -> Action {
+  some(:change(change)) = parse(line) else panic("that's a change")
+  change.action
+}
+
+fn mistake(line: Str) -> Text {
+  _ = parse(line) catch e { return e.message }
+  panic("that's a mistake")
+}
+
+test "blank lines and comments say nothing" { expect parse(each("", " \t", " # a | b")) is none }
+
+test "the site, archives and places" {
+  expect parse("site | Wendale | 1538-1900") == :site("Wendale", span("1538-1900"))
+  expect parse("archive | RO | Record Office") == :archive(name("RO"), "Record Office", none)
+  expect parse("Parish|St Mary, Ash|Ash ; Upton")
+    == :parish(name("St Mary, Ash"), [name("Ash"), name("Upton")])
+  expect parse("village | Moor") == :village(name("Moor"))
+}
+
+test "each kind of change" {
+  (a, b, v) = (name("A"), name("B"), name("V"))
+  expect action("found | 1700 | A") == :found(a, [])
+  expect action("split | 1700 | A -> B | V | a note") == :split(a, b, [v])
+  expect action("merge | 1700 | A; B -> A") == :merge([a, b], a)
+  expect action("transfer | 1700-1710 | A->B | V") == :transfer(a, b, [v])
+  expect action("transfer | start of 1700 | -> B | V") == :transfer(none, b, [v])
+}
+
+test "each kind in a part of the contents gets each of its spans" {
+  sections = parse_sections("baptisms, burials 1600-1610, 1620; Marriages 1605")
+  expect sections.map(section => "{section.kind.name} {section.years.label()}") == [
+    "baptisms 1600–1610", "baptisms 1620", "burials 1600–1610", "burials 1620", "marriages 1605",
+  ]
+}
+
+test "a mistake says what was expected" {
+  expect mistake("parsh | A").starts_with("expected one of site, archive, parish, ")
+  expect mistake(each("site | T", "site | | 1600", "site | T | 1600 | x"))
+    == "expected site | TITLE | YEARS"
+  expect mistake("site | T | 1900-1538")
+    == `expected years such as 1538-1900, but found "1900-1538"`
+  expect mistake("parish | A | V; v") == "v is listed twice"
+  expect mistake("parish | A | V;") == `expected a name, but found ""`
+  expect mistake("split | 1700 | A | V") == `expected PARISH -> PARISH, but found "A"`
+  expect mistake("split | 1700 | A -> B; C | V") == `expected one name, but found "B; C"`
+  expect mistake("merge | 1700 | -> B") == `expected PARISHES -> PARISH, but found "-> B"`
+  expect mistake("found | c1700 | A").starts_with("expected a date such as ")
+  expect mistake("archive | A | B | javascript:x")
+    == `expected an http or https address, but found "javascript:x"`
+}
+
+test "contents that could be misread are refused" {
+  expect mistake("register | A | baptisms 1600, burials 1700 | RO | 1")
+    == `expected a semicolon before "burials"`
+  expect mistake("register | A | baptisms | RO | 1")
+    == `expected a kind of record and its years, but found "baptisms"`
+  expect mistake("register | A | baptisms 1600 - 1700 | RO | 1").ends_with(`but found "-"`)
+}
