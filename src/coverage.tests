@@ -1,5 +1,5 @@
 import ./history { Parish }
-import ./samples { parish, span, transfer, volume }
+import ./samples { name, parish, span, transfer, volume }
 import ./villages { Move, Village }
 
 fn two_parishes() -> History {
@@ -7,13 +7,13 @@ fn two_parishes() -> History {
     period: span("1600-1800"),
     parishes: [
       Parish {
-        name: "A",
+        name: name("A"),
         volumes: [
           volume(:original, :baptisms, "1550-1640 1660-1850"),
           volume(:duplicate, :baptisms, "1620-1650"),
         ],
       },
-      Parish { name: "B", volumes: [volume(:original, :baptisms, "1743-1850")] },
+      Parish { name: name("B"), volumes: [volume(:original, :baptisms, "1743-1850")] },
     ],
   }
 }
@@ -21,13 +21,13 @@ fn two_parishes() -> History {
 // The baptisms of a village, with a line for each row.
 fn advice(first_parish: ParishId?, moves: [Move]) -> List<Text> {
   known = two_parishes()
-  var village = Village("Upton", first_parish)
+  var village = Village(name("Upton"), first_parish)
   for move in moves { expect village.add_move(move) }
   village_rows(known, village, :baptisms).map(row => {
     var line = row.years.label()
     for source in row.sources {
       line += if source.parish is some(id) {
-        " {known.parishes[id].name}{source.volumes}"
+        " {known.parish_name(id)}{source.volumes}"
       } else {
         " none"
       }

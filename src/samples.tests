@@ -10,7 +10,7 @@ pub fn name(text: Str) -> Name { names.parse(text) else panic("that's a name") }
 pub fn span(text: Str) -> Span { years.parse_span(text) else panic("that's a span") }
 
 pub fn parish(number: Size) -> ParishId {
-  known = History { period: span("1600"), parishes: List.filled(3, Parish { name: "P" }) }
+  known = History { period: span("1600"), parishes: List.filled(3, Parish { name: name("P") }) }
   ParishId.at(known.parishes, number)
 }
 

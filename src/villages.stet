@@ -1,5 +1,6 @@
 // Follows a village from parish to parish.
 import ./history { ParishId }
+import ./names { Name }
 import ./years { Date, Year }
 
 // A time that a village spent in one parish, or in none. It has no date at an end that lies beyond
@@ -27,10 +28,10 @@ pub fn Stay.steady_until(self, from: Year, limit: Year) -> Year {
 
 pub type Cause = foundation | split | merger | transfer
 
-pub data Move { date: Date, cause: Cause, to: ParishId }
+pub data Move { date: Date, cause: Cause, to: ParishId, note: Text = "" }
 
 pub type Village {
-  pub readonly name: Text,
+  pub readonly name: Name,
   pub readonly first_parish: ParishId?,
   pub readonly moves: List<Move> = [],
 }
@@ -38,7 +39,9 @@ pub type Village {
     every earlier in 0..later { @moves[later].date.can_follow(@moves[earlier].date) }
   }
 
-pub fn Village.new(name: Str, first_parish: ParishId?) -> Village { Village { name, first_parish } }
+pub fn Village.new(name: Name, first_parish: ParishId?) -> Village {
+  Village { name, first_parish }
+}
 
 // Returns false if the move's date can't follow the date of the last one.
 pub fn Village.add_move(edit self, move: Move) -> Bool {

@@ -1,0 +1,212 @@
+// Builds a history by playing its changes in order, and refuses a change that couldn't have
+// happened.
+import ./history { Event, EventId, History, Life, Parish, ParishId, VillageId }
+import ./names { Name }
+import ./statements { Change, Mistake }
+import ./villages { Cause, Move, Village }
+import ./years { Date }
+
+pub type Chronicle {
+  pub readonly history: History,
+  parish_ids: Map<Text, ParishId> = Map(),
+  village_ids: Map<Text, VillageId> = Map(),
+  members: Map<ParishId, Set<VillageId>> = Map(),  // It has just the parishes that exist now.
+}
+
+pub fn Chronicle.new(title: Str, period: years.Span) -> Chronicle {
+  Chronicle { history: History { title, period } }
+}
+
+// Adds a village as it was before any change.
+pub fn Chronicle.add_village(edit self, name: Name, parish: ParishId?) {
+  if @village_ids.has(name.key) {
+    fail Mistake { message: "there's already a village called {name.text}" }
+  }
+
+  @history.villages.push(Village(name, parish))
+  id = VillageId.at(@history.villages, @history.villages.size - 1)
+  @village_ids[name.key] = id
+  if parish is some(home) { @members[home].add(id) }
+}
+
+// Adds a parish that's older than any change.
+pub fn Chronicle.add_ancient_parish(edit self, name: Name, village_names: [Name]) {
+  id = @open(name, none)
+  for village in village_names { @add_village(village, id) }
+}
+
+// Finds a parish that has existed at any time so far.
+pub fn Chronicle.parish_id(self, name: Name) -> ParishId? { @parish_ids.get(name.key) }
+
+// Founds a parish, or restores one that was merged away.
+fn Chronicle.open(edit self, name: Name, founded: Date?) -> ParishId {
+  if not @parish_ids.has(name.key) {
+    @history.parishes.push(Parish { name })
+    @parish_ids[name.key] = ParishId.at(@history.parishes, @history.parishes.size - 1)
+  }
+
+  id = @parish_ids[name.key]
+  if @members.has(id) {
+    fail Mistake { message: "there's already a parish called {name.text}" }
+  }
+
+  if founded is some(date) { @check_follows_all(id, date) }
+  @history.parishes[id].lives.push(Life { founded })
+  @members[id] = Set()
+  id
+}
+
+fn Chronicle.close(edit self, id: ParishId, date: Date) {
+  @check_follows_all(id, date)
+  edit lives = @history.parishes[id].lives
+  lives[lives.size - 1].ended = date
+  _ = @members.swap_remove(id)
+}
+
+// Changes are played in order of their first years, so one that can't follow another ends first.
+fn dates_clash(earlier: Event) -> Mistake {
+  Mistake {
+    message: "this has to follow the change on line {earlier.line}, which may be as late as {earlier.date.last_old}, so narrow that date or widen this one",
+  }
+}
+
+fn Chronicle.check_follows_all(self, id: ParishId, date: Date) {
+  for event_id in @history.parishes[id].events {
+    event = @history.events[event_id]
+    if not date.can_follow(event.date) { fail dates_clash(event) }
+  }
+}
+
+// Finds a parish that exists on this date.
+fn Chronicle.existing(self, name: Name, date: Date) -> ParishId {
+  id = @parish_id(name)
+    else fail Mistake { message: "no parish called {name.text} has been founded by then" }
+
+  parish = @history.parishes[id]
+  if not @members.has(id) {
+    merger = @history.events[parish.events[parish.events.size - 1]]
+    fail Mistake { message: "{name.text} has been merged away by then, on line {merger.line}" }
+  }
+
+  if parish.lives[parish.lives.size - 1].founded is some(founded) and not date.can_follow(founded) {
+    foundation = @history.events.first_where(event => event.to == id and event.date == founded)
+    fail dates_clash(foundation else panic("an event founded the parish"))
+  }
+
+  id
+}
+
+// Finds villages that the editor says are in this parish, or in none.
+fn Chronicle.villages_in(self, parish: ParishId?, listed: [Name]) -> List<VillageId> {
+  listed.map(name => {
+    id = @village_ids.get(name.key)
+      else fail Mistake { message: "no parish or village line lists a village called {name.text}" }
+
+    actual = @history.villages[id].last_parish()
+    if actual != parish {
+      advice = if parish is none {
+        "so it has to leave by a split or a transfer"
+      } else {
+        "not in {@history.parish_name(parish)}"
+      }
+
+      fail Mistake { message: "{name.text} is in {@history.parish_name(actual)} by then, {advice}" }
+    }
+
+    id
+  })
+}
+
+fn Chronicle.move_village(edit self, id: VillageId, move: Move) {
+  left = @history.villages[id].last_parish()
+  if not @history.villages[id].add_move(move) {
+    last_move = @history.events.last_where(event => event.villages.has(id))
+    fail dates_clash(last_move else panic("an event moved the village"))
+  }
+
+  if left is some(parish) { _ = @members[parish].swap_remove(id) }
+  @members[move.to].add(id)
+}
+
+fn Chronicle.record(edit self, event: Event) {
+  move = Move { date: event.date, cause: event.cause, to: event.to, note: event.note }
+  for village in event.villages { @move_village(village, move) }
+
+  @history.events.push(event)
+  id = EventId.at(@history.events, @history.events.size - 1)
+  for parish in event.from + [event.to] { @history.parishes[parish].events.push(id) }
+}
+
+// Looks up the places in a change, and opens the parish that it founds, if any.
+fn Chronicle.prepare(edit self, line: Int, change: Change) -> Event {
+  Change { date, action, note } = change
+  match action {
+    :found(name, listed) => {
+      moved = @villages_in(none, listed)
+      Event {
+        line,
+        date,
+        note,
+        cause: :foundation,
+        from: [],
+        to: @open(name, date),
+        villages: moved,
+      }
+    }
+    :split(old_name, new_name, listed) => {
+      from = @existing(old_name, date)
+      to = @open(new_name, date)
+      Event {
+        line,
+        date,
+        note,
+        cause: :split,
+        from: [from],
+        to,
+        villages: @villages_in(from, listed),
+      }
+    }
+    :merge(old_names, new_name) => {
+      merged = old_names.map(name => @existing(name, date))
+      to = if @parish_id(new_name) is none {
+        @open(new_name, date)
+      } else {
+        @existing(new_name, date)
+      }
+
+      from = merged.filter(id => id != to)
+      if from.is_empty() {
+        fail Mistake { message: "{new_name.text} can't merge with itself" }
+      }
+
+      Event {
+        line,
+        date,
+        note,
+        cause: :merger,
+        from,
+        to,
+        villages: from.flat_map(id => @members[id].keys()),
+      }
+    }
+    :transfer(old_name, new_name, listed) => {
+      home = old_name.map(name => @existing(name, date))
+      to = @existing(new_name, date)
+      if home == to {
+        fail Mistake { message: "a transfer needs two different parishes" }
+      }
+
+      from: List<ParishId> = if home is some(id) { [id] } else { [] }
+      Event { line, date, note, cause: :transfer, from, to, villages: @villages_in(home, listed) }
+    }
+  }
+}
+
+// Changes have to come in order of their dates. After a failure, the chronicle is of no more use.
+pub fn Chronicle.apply(edit self, line: Int, change: Change) {
+  event = @prepare(line, change)
+  @record(event)
+  if event.cause is :merger {
+    for parish in event.from { @close(parish, event.date) }
+  }
+}
