@@ -1,19 +1,21 @@
 // Builds a history by playing its changes in order, and refuses a change that couldn't have
 // happened.
-import ./history { Event, EventId, History, Life, Parish, ParishId, VillageId }
+import ./history { Archive, ArchiveId, Event, EventId, History, Life, Parish, ParishId, VillageId }
 import ./names { Name }
-import ./statements { Change, Mistake }
+import ./statements { Change, Listing, Mistake }
 import ./villages { Cause, Move, Village }
-import ./years { Date }
+import ./volumes { Volume }
+import ./years { Date, Span }
 
 pub type Chronicle {
   pub readonly history: History,
+  archive_ids: Map<Text, ArchiveId> = Map(),
   parish_ids: Map<Text, ParishId> = Map(),
   village_ids: Map<Text, VillageId> = Map(),
   members: Map<ParishId, Set<VillageId>> = Map(),  // It has just the parishes that exist now.
 }
 
-pub fn Chronicle.new(title: Str, period: years.Span) -> Chronicle {
+pub fn Chronicle.new(title: Str, period: Span) -> Chronicle {
   Chronicle { history: History { title, period } }
 }
 
@@ -35,8 +37,28 @@ pub fn Chronicle.add_ancient_parish(edit self, name: Name, village_names: [Name]
   for village in village_names { @add_village(village, id) }
 }
 
+pub fn Chronicle.add_archive(edit self, code: Name, archive: Archive) {
+  if @archive_ids.has(code.key) {
+    fail Mistake { message: "there's already an archive with the code {code.text}" }
+  }
+
+  @history.archives.push(archive)
+  @archive_ids[code.key] = ArchiveId.at(@history.archives, @history.archives.size - 1)
+}
+
+// Volumes come after the changes, which may found their parishes.
+pub fn Chronicle.add_volume(edit self, listing: Listing) {
+  parish = @parish_id(listing.parish)
+    else fail Mistake { message: "there's no parish called {listing.parish.text}" }
+  archive = @archive_ids.get(listing.archive.key)
+    else fail Mistake { message: "there's no archive with the code {listing.archive.text}" }
+
+  Listing { form, sections, reference, note, .. } = listing
+  @history.parishes[parish].volumes.push(Volume { form, sections, archive, reference, note })
+}
+
 // Finds a parish that has existed at any time so far.
-pub fn Chronicle.parish_id(self, name: Name) -> ParishId? { @parish_ids.get(name.key) }
+fn Chronicle.parish_id(self, name: Name) -> ParishId? { @parish_ids.get(name.key) }
 
 // Founds a parish, or restores one that was merged away.
 fn Chronicle.open(edit self, name: Name, founded: Date?) -> ParishId {
