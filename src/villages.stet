@@ -80,6 +80,10 @@ pub fn Village.stays(self) -> List<Stay> {
   List.filled_by(@moves.size + 1, at => @stay_after(at))
 }
 
+pub spec fn Village.had(self, stay: Stay) -> Bool {
+  any made in 0..=@moves.size { @stay_after(made) == stay }
+}
+
 pub spec fn may_be_in(stays: [Stay], parish: ParishId?, year: Int) -> Bool {
   any stay in stays { stay.parish == parish and stay.covers(year) }
 }

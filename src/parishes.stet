@@ -1,0 +1,129 @@
+// What a parish's page says. It's drawn from the same stays and volumes as the village pages.
+import ./coverage { Row, is_right_row }
+import ./history { History, ParishId }
+import ./villages { Stay, Village }
+import ./volumes { Kind }
+
+// The times when the parish existed.
+pub fn lifetimes(history: History, parish: ParishId) -> List<Stay> {
+  history.parishes[parish].lives.map(life => Stay {
+    parish,
+    began: life.founded,
+    ended: life.ended,
+  })
+}
+
+// The table on a parish's page for one kind of record. A row has no sources if the parish didn't
+// exist in its years.
+pub fn parish_rows(history: History, parish: ParishId, kind: Kind) -> List<Row> {
+  claim coverage.tiles(result, history.period.first, history.period.last)
+  claim every row in result { is_right_row(history, lifetimes(history, parish), kind, row) }
+
+  coverage.rows(history, lifetimes(history, parish), kind)
+}
+
+// Where two rows speak of the same parish and year, they name the same volumes.
+spec fn agree(one: Row, other: Row, year: Int) -> Bool {
+  not one.years.has(year) or not other.years.has(year) or every mine in one.sources {
+    every theirs in other.sources {
+      if mine.parish == theirs.parish {
+        every at: Int { mine.volumes.has(at) == theirs.volumes.has(at) }
+      }
+    }
+  }
+}
+
+pub proof fn tables_agree(
+  history: History,
+  village: Village,
+  parish: ParishId,
+  kind: Kind,
+  year: Int,
+) {
+  claim if coverage.village_rows(history, village, kind) returns village_table {
+    if parish_rows(history, parish, kind) returns parish_table {
+      every one in village_table {
+        every other in parish_table { agree(one, other, year) }
+      }
+    }
+  }
+}
+
+// One stay in a parish, by the village at this position in the history.
+pub data Member { village: Size, stay: Stay }
+
+spec fn is_true(history: History, member: Member, parish: Int) -> Bool {
+  member.village < history.villages.size
+    and history.villages[member.village].had(member.stay)
+    and member.stay.parish is some(id)
+    and Int(id) == parish
+}
+
+spec fn is_listed(lists: [List<Member>], village: Int, stay: Stay) -> Bool {
+  id = stay.parish else return true
+  Int(id) < lists.size
+    and any member in lists[Int(id)] { member.village == village and member.stay == stay }
+}
+
+// For each parish in order, the villages that have ever been in it.
+pub fn members(history: History) -> List<List<Member>> {
+  claim result.size == history.parishes.size
+
+  // A parish lists no stay that the village doesn't have, and leaves none out.
+  claim every parish, listed in result {
+    every member in listed { is_true(history, member, parish) }
+  }
+
+  claim every at, village in history.villages {
+    every made in 0..=village.moves.size { is_listed(result, at, village.stay_after(made)) }
+  }
+
+  var lists = List.filled(history.parishes.size, List<Member>())
+  for at, village in history.villages {
+    invariant lists.size == history.parishes.size
+    invariant every parish, listed in lists {
+      every member in listed { is_true(history, member, parish) }
+    }
+
+    invariant every done in 0..at {
+      every made in 0..=history.villages[done].moves.size {
+        is_listed(lists, done, history.villages[done].stay_after(made))
+      }
+    }
+
+    enroll(edit lists, at, village.stays())
+  }
+
+  lists
+}
+
+fn enroll(edit lists: List<List<Member>>, village: Size, stays: [Stay]) {
+  claim lists.size == (old lists).size
+  claim every parish in 0..lists.size {
+    gains((old lists)[parish], lists[parish], parish, village, stays)
+  }
+
+  claim every stay in stays { is_listed(lists, village, stay) }
+
+  for at, stay in stays {
+    invariant lists.size == (old lists).size
+    invariant every parish in 0..lists.size {
+      gains((old lists)[parish], lists[parish], parish, village, stays)
+    }
+
+    invariant every done in stays[..at] { is_listed(lists, village, done) }
+
+    if stay.parish is some(id) { lists[Int(id)].push(Member { village, stay }) }
+  }
+}
+
+// The parish's list has lost nothing, and gained only stays of this village in this parish.
+spec fn gains(before: [Member], after: [Member], parish: Int, village: Int, stays: [Stay]) -> Bool {
+  (every member in before { after.has(member) }) and every member in after {
+    before.has(member)
+      or (member.village == village
+        and stays.has(member.stay)
+        and member.stay.parish is some(id)
+        and Int(id) == parish)
+  }
+}
