@@ -1,0 +1,67 @@
+// A village's page: the parishes that it was in, and where to look for each year.
+import markup
+import /src/coverage { Row }
+import /src/history { History }
+import /src/villages { Cause, Village }
+import /src/volumes { Kind }
+import ./parts
+
+table reason(cause: Cause) -> Str {
+  :foundation => "Parish founded"
+  :split      => "Parish split"
+  :merger     => "Parishes merged"
+  :transfer   => "Village transferred"
+}
+
+fn stays_table(history: History, village: Village) -> Html {
+  var lines = List<Html>()
+  for at, stay in village.stays() {
+    why: Html = if village.moves.get(at - 1) is some(move) {
+      "{reason(move.cause)}{parts.note(move.note)}"
+    } else {
+      "Earliest known"
+    }
+
+    lines.push(
+      "<tr><td>{parts.parish_link(history, stay.parish)}</td>{parts.stay_cells(stay)}<td>{why}</td></tr>\n"
+    )
+  }
+
+  parts.grid(["Parish", "Joined", "Left", "How it joined"], lines)
+}
+
+fn years_cell(row: Row) -> Html {
+  count = row.sources.size
+  if count == 1 { return "<th scope=\"row\">{row.years.label()}</th>" }
+
+  doubt = parts.note(if count == 2 { "Could be in either" } else { "Could be in any" })
+  "<th scope=\"row\" class=\"doubtful\" rowspan=\"{count}\">{row.years.label()}{doubt}</th>"
+}
+
+fn records_table(history: History, rows: [Row]) -> Html {
+  var lines = List<Html>()
+  for row in rows {
+    for at, source in row.sources {
+      years: Html = if at == 0 { years_cell(row) } else { "" }
+      parish = parts.parish_link(history, source.parish)
+      lines.push("<tr>{years}<td>{parish}</td>{parts.source_cell(history, source)}</tr>\n")
+    }
+  }
+
+  parts.grid(["Years", "Parish", "Where to look"], lines)
+}
+
+pub fn render(history: History, village: Village) -> Html {
+  var records = List<Html>()
+  for kind in Kind.all {
+    rows = coverage.village_rows(history, village, kind)
+    records.push("<h2 id=\"{kind.name}\">{kind.title}</h2>\n{records_table(history, rows)}")
+  }
+
+  content: Html = """
+    <h2 id="parishes">Parishes</h2>
+    {stays_table(history, village)}
+    {records}
+    """
+  parts.place_page(history, "village", village.name.text, content)
+}
