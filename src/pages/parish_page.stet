@@ -1,0 +1,114 @@
+// A parish's page: its history, its villages, where to look for each year, and all of its volumes.
+import markup
+import text_search
+import /src/coverage { Row }
+import /src/history { Event, History, ParishId }
+import /src/parishes { Member }
+import /src/volumes { Kind, Volume }
+import ./parts
+
+// Joins items as in "A, B and C".
+fn in_words(items: [Html]) -> Html {
+  var joined: Html = ""
+  for at, item in items {
+    separator = if at == 0 { "" } else if at == items.size - 1 { " and " } else { ", " }
+    joined.add("{separator}{item}")
+  }
+
+  joined
+}
+
+fn event_item(history: History, event: Event) -> Html {
+  from = in_words(event.from.map(id => parts.parish_link(history, id)))
+  to = parts.parish_link(history, event.to)
+  moved = in_words(event.villages.map(id => parts.village_link(history.villages[id])))
+  when = event.date.phrase()
+  sentence: Html = match event.cause {
+    :foundation if event.villages.is_empty() => "{to} was founded {when}"
+    :foundation => "{to} was founded {when}, for {moved}"
+    :split => "{to} was split from {from} {when}, taking {moved}"
+    :merger => "{from} merged into {to} {when}"
+    :transfer if event.from.is_empty() => "{moved} joined {to} {when}"
+    :transfer => "{moved} moved from {from} to {to} {when}"
+  }
+
+  "<li>{sentence}.{parts.note(event.note)}</li>\n"
+}
+
+fn events_list(history: History, id: ParishId) -> Html {
+  items = history.parishes[id].events.map(event => event_item(history, history.events[event]))
+  if items.is_empty() { "<p>No change is known.</p>" } else { "<ol>\n{items}</ol>" }
+}
+
+fn members_table(history: History, members: [Member]) -> Html {
+  if members.is_empty() { return "<p>No village is listed.</p>" }
+
+  var lines = List<Html>()
+  for member in members.sorted_by(
+    member => text_search.fold(history.villages[member.village].name.key)
+  ) {
+    link = parts.village_link(history.villages[member.village])
+    lines.push("<tr><td>{link}</td>{parts.stay_cells(member.stay)}</tr>\n")
+  }
+
+  parts.grid(["Village", "Joined", "Left"], lines)
+}
+
+fn records_table(history: History, rows: [Row]) -> Html {
+  var lines = List<Html>()
+  for row in rows {
+    cell: Html = match row.sources {
+      [] => "<td>{parts.note("Not a parish in these years")}</td>"
+      [source] => parts.source_cell(history, source)
+      else => panic("a parish's own table names no other parish")
+    }
+
+    lines.push("<tr><th scope=\"row\">{row.years.label()}</th>{cell}</tr>\n")
+  }
+
+  parts.grid(["Years", "Where to look"], lines)
+}
+
+fn contents(volume: Volume) -> Text {
+  var kinds = List<Text>()
+  for kind in Kind.all {
+    spans =
+      volume.sections.filter(section => section.kind == kind).map(section => section.years.label())
+    if not spans.is_empty() { kinds.push("{kind.title} {spans.join(", ")}") }
+  }
+
+  kinds.join("; ")
+}
+
+fn volumes_table(history: History, shelf: [Volume]) -> Html {
+  if shelf.is_empty() { return "<p>No register or copy is known.</p>" }
+
+  var lines = List<Html>()
+  for at, volume in shelf {
+    archive = parts.archive_link(history.archives[volume.archive])
+    citation: Html =
+      "{parts.form_tag(volume.form)} {archive}, {volume.reference}{parts.note(volume.note)}"
+    lines.push("<tr id=\"volume-{at + 1}\"><td>{citation}</td><td>{contents(volume)}</td></tr>\n")
+  }
+
+  parts.grid(["Volume", "Contents"], lines)
+}
+
+pub fn render(history: History, id: ParishId, members: [Member]) -> Html {
+  var records = List<Html>()
+  for kind in Kind.all {
+    rows = parishes.parish_rows(history, id, kind)
+    records.push("<h2 id=\"{kind.name}\">{kind.title}</h2>\n{records_table(history, rows)}")
+  }
+
+  content: Html = """
+    <h2 id="history">History</h2>
+    {events_list(history, id)}
+    <h2 id="villages">Villages</h2>
+    {members_table(history, members)}
+    {records}
+    <h2 id="volumes">Surviving volumes</h2>
+    {volumes_table(history, history.shelf(id))}
+    """
+  parts.place_page(history, "parish", history.parish_name(id), content)
+}
