@@ -1,9 +1,13 @@
 // The names of villages and parishes, and the codes of archives.
+import text_search
 import unicode
 
 // Names that differ only in case, spacing or punctuation have the same key, and mean the same
 // place. The key is also the name of the place's file, so two places can't share a page.
 pub data Name { text: Text, key: Text }
+
+// Lists of names ignore accents too.
+pub fn Name.sort_key(self) -> Text { text_search.fold(@key) }
 
 fn is_word_char(char: Char) -> Bool { unicode.category(char).label[0] is 'L' | 'M' | 'N' }
 

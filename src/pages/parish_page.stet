@@ -1,6 +1,5 @@
 // A parish's page: its history, its villages, where to look for each year, and all of its volumes.
 import markup
-import text_search
 import /src/coverage { Row }
 import /src/history { Event, History, ParishId }
 import /src/parishes { Member }
@@ -44,9 +43,7 @@ fn members_table(history: History, members: [Member]) -> Html {
   if members.is_empty() { return "<p>No village is listed.</p>" }
 
   var lines = List<Html>()
-  for member in members.sorted_by(
-    member => text_search.fold(history.villages[member.village].name.key)
-  ) {
+  for member in members.sorted_by(member => history.villages[member.village].name.sort_key()) {
     link = parts.village_link(history.villages[member.village])
     lines.push("<tr><td>{link}</td>{parts.stay_cells(member.stay)}</tr>\n")
   }
