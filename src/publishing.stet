@@ -1,0 +1,52 @@
+// Replaces a site's folder in one step, so that its pages always come from one history.
+import file_trees
+import io
+import system
+import ./site { File }
+
+// Lists the files that a build wrote, which are the only ones that the next build may delete.
+const manifest = ".parish-pages"
+
+// The folder holds something that no build wrote.
+pub data ForeignFile { name: Text }
+
+fn check_is_ours(folder: Path) {
+  if not io.exists(folder) { return }
+
+  listed = io.read_text("{folder}/{manifest}") catch io.Error { reason: :missing, .. } { "" }
+  written = Set.of(listed.lines())
+  for entry in io.walk(folder, is_page_folder) {
+    is_ours = if entry.stat.kind is :folder {
+      is_page_folder(entry.name)
+    } else {
+      entry.stat.kind is :file and written.has(entry.name)
+    }
+
+    if not is_ours { fail ForeignFile { name: entry.name } }
+  }
+}
+
+fn is_page_folder(name: Str) -> Bool { name is "villages" | "parishes" }
+
+pub fn publish(folder: Path, files: [File]) {
+  options = system.TreeOptions {
+    max_total_bytes: system.no_limit,
+    max_entries: system.no_limit,
+    mode: 0o666,
+    replace_target: true,
+  }
+
+  file_trees.save_tree_with(folder, options, tree => {
+    var listed = "{manifest}\n"
+    for file in files {
+      tree.add_file(file.path, add => add(file.contents))
+      listed.add("{file.path}\n")
+    }
+
+    tree.add_file(manifest, add => add(listed))
+
+    // The check comes just before the swap, while other builds are locked out, so that it sees a
+    // file that someone added during this build.
+    check_is_ours(folder)
+  })
+}
