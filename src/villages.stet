@@ -1,7 +1,7 @@
 // Follows a village from parish to parish.
 import ./history { ParishId }
 import ./names { Name }
-import ./years { Date, Year }
+import ./years { Date, Span, Year }
 
 // A time that a village spent in one parish, or in none. It has no date at an end that lies beyond
 // the known history.
@@ -12,6 +12,18 @@ pub fn Stay.covers(self, year: Int) -> Bool {
   if @began is some(date) and year < date.first_new { return false }
   if @ended is some(date) and year > date.last_old { return false }
   true
+}
+
+// The years of the period that the stay covers.
+pub fn Stay.possible_years(self, period: Span) -> Span? {
+  period.clipped(@began?.first_new else period.first, @ended?.last_old else period.last)
+}
+
+// The same, without the doubtful years at its ends.
+pub fn Stay.certain_years(self, period: Span) -> Span? {
+  first = if @began is some(date) { date.last_old + 1 } else { period.first }
+  last = if @ended is some(date) { date.first_new - 1 } else { period.last }
+  period.clipped(first, last)
 }
 
 // The last year, up to `limit`, for which `covers` goes on giving the answer that it gives for

@@ -10,6 +10,12 @@ pub fn Span.has(self, year: Int) -> Bool { @first <= year <= @last }
 
 pub fn Span.size(self) -> Int { @last - @first + 1 }
 
+// The part of the span that lies from `first` to `last`.
+pub fn Span.clipped(self, first: Int, last: Int) -> Span? {
+  (low, high) = (max(first, @first), min(last, @last))
+  if low <= high { Span { first: low, last: high } } else { none }
+}
+
 pub fn Span.label(self) -> Text {
   if @first == @last { "{@first}" } else { "{@first}–{@last}" }
 }

@@ -5,6 +5,7 @@ import /src/history { Event, History, ParishId }
 import /src/parishes { Member }
 import /src/volumes { Kind, Volume }
 import ./parts
+import ./timeline { Lane }
 
 // Joins items as in "A, B and C".
 fn in_words(items: [Html]) -> Html {
@@ -43,7 +44,7 @@ fn members_table(history: History, members: [Member]) -> Html {
   if members.is_empty() { return "<p>No village is listed.</p>" }
 
   var lines = List<Html>()
-  for member in members.sorted_by(member => history.villages[member.village].name.sort_key()) {
+  for member in members {
     link = parts.village_link(history.villages[member.village])
     lines.push("<tr><td>{link}</td>{parts.stay_cells(member.stay)}</tr>\n")
   }
@@ -92,17 +93,22 @@ fn volumes_table(history: History, shelf: [Volume]) -> Html {
 }
 
 pub fn render(history: History, id: ParishId, members: [Member]) -> Html {
+  sorted = members.sorted_by(member => history.villages[member.village].name.sort_key())
+  var lanes =
+    sorted.map(member => Lane.stay(history.villages[member.village].name.text, member.stay))
   var records = List<Html>()
   for kind in Kind.all {
     rows = parishes.parish_rows(history, id, kind)
     records.push("<h2 id=\"{kind.name}\">{kind.title}</h2>\n{records_table(history, rows)}")
+    lanes.push(:records(kind, rows))
   }
 
   content: Html = """
+    {timeline.render(history, lanes)}
     <h2 id="history">History</h2>
     {events_list(history, id)}
     <h2 id="villages">Villages</h2>
-    {members_table(history, members)}
+    {members_table(history, sorted)}
     {records}
     <h2 id="volumes">Surviving volumes</h2>
     {volumes_table(history, history.shelf(id))}

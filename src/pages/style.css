@@ -3,6 +3,8 @@
   --muted: #6b6258;
   --paper: #fcfaf5;
   --rule: #ddd5c7;
+  --certain: #4d7350;
+  --possible: #b7d3ae;
   --original: #2f5d7c;
   --duplicate: #e9b949;
   --gap: #a8352b;
@@ -35,3 +37,17 @@ td p { margin: 0; }
 .tag.original { background: var(--original); color: white; }
 .tag.duplicate { background: var(--duplicate); color: var(--ink); }
 .tag.gap { background: var(--gap-fill); color: var(--gap); box-shadow: inset 0 0 0 1px; }
+.tag.certain { background: var(--certain); color: white; }
+.tag.possible { background: var(--possible); color: var(--ink); }
+
+.timeline { margin: 1.5rem 0.6rem; }
+.timeline svg { overflow: visible; font: 13px system-ui, sans-serif; }
+.timeline figcaption { margin-top: 0.5rem; }
+.timeline line { stroke: var(--rule); }
+.timeline text { fill: var(--ink); }
+.timeline text.year { fill: var(--muted); text-anchor: middle; }
+rect.certain { fill: var(--certain); }
+rect.possible { fill: var(--possible); }
+rect.original { fill: var(--original); stroke: var(--paper); stroke-width: 0.5; }
+rect.duplicate { fill: var(--duplicate); stroke: var(--paper); stroke-width: 0.5; }
+rect.gap { fill: var(--gap-fill); stroke: var(--gap); stroke-width: 0.5; }

@@ -5,6 +5,7 @@ import /src/history { History }
 import /src/villages { Cause, Village }
 import /src/volumes { Kind }
 import ./parts
+import ./timeline { Lane }
 
 table reason(cause: Cause) -> Str {
   :foundation => "Parish founded"
@@ -52,13 +53,16 @@ fn records_table(history: History, rows: [Row]) -> Html {
 }
 
 pub fn render(history: History, village: Village) -> Html {
+  var lanes = village.stays().map(stay => Lane.stay(history.parish_name(stay.parish), stay))
   var records = List<Html>()
   for kind in Kind.all {
     rows = coverage.village_rows(history, village, kind)
     records.push("<h2 id=\"{kind.name}\">{kind.title}</h2>\n{records_table(history, rows)}")
+    lanes.push(:records(kind, rows))
   }
 
   content: Html = """
+    {timeline.render(history, lanes)}
     <h2 id="parishes">Parishes</h2>
     {stays_table(history, village)}
     {records}

@@ -1,0 +1,110 @@
+// Draws stays and coverage as bars along one axis of years. Widths are percentages, so the bars
+// stretch to fit the page while the text keeps its size.
+import markup
+import /src/coverage { Row, Source }
+import /src/history { History }
+import /src/villages { Stay }
+import /src/volumes { Kind }
+import /src/years { Span }
+import ./parts
+
+pub type Lane = stay(label: Text, Stay) | records(Kind, List<Row>)
+
+// These are in pixels. A lane has its label above its bar.
+const axis_height = 22
+const label_height = 18
+const bar_height = 18
+const lane_height = 42
+
+const max_ticks = 8
+const tick_steps = [1, 2, 5, 10, 25, 50, 100, 250, 500, 1000, 2500]
+
+fn percent(period: Span, years: Int) -> Text {
+  "{(F64(years) * 100.0 / F64(period.size())).to_fixed(3)}%"
+}
+
+fn ticks(period: Span) -> List<Int> {
+  step = tick_steps.first_where(step => period.size() <= step * max_ticks)
+    else panic("the last step suits any period")
+  var marked = List<Int>()
+  for year in period.first.round_up(step)..=period.last by step { marked.push(year) }
+  marked
+}
+
+fn tick(period: Span, year: Int) -> Html {
+  x = percent(period, year - period.first)
+  "<text class=\"year\" x=\"{x}\" y=\"12\">{year}</text><line x1=\"{x}\" x2=\"{x}\" y1=\"16\" y2=\"100%\"/>\n"
+}
+
+data Bar { years: Span, top: Int, height: Int = bar_height, class: Str, tooltip: Text }
+
+fn Bar.draw(self, period: Span) -> Html {
+  (x, width) = (percent(period, @years.first - period.first), percent(period, @years.size()))
+  title: Html = "<title>{@years.label()}: {@tooltip}</title>"
+  "<rect class=\"{@class}\" x=\"{x}\" width=\"{width}\" y=\"{@top}\" height=\"{@height}\">{title}</rect>\n"
+}
+
+// The certain years are drawn over the possible ones, which show at either end.
+fn stay_bars(period: Span, label: Str, stay: Stay, top: Int) -> List<Bar> {
+  var bars = List<Bar>()
+  if stay.possible_years(period) is some(years) {
+    bars.push(Bar { years, top, class: "possible", tooltip: "{label}, with the doubtful years" })
+  }
+
+  if stay.certain_years(period) is some(years) {
+    bars.push(Bar { years, top, class: "certain", tooltip: label })
+  }
+
+  bars
+}
+
+fn source_bar(history: History, source: Source, years: Span, top: Int, height: Int) -> Bar {
+  shelf = history.shelf(source.parish)
+  parish = history.parish_name(source.parish)
+  first = source.volumes.first()
+    else return Bar { years, top, height, class: "gap", tooltip: "{parish}, gap" }
+  references = source.volumes.map(at => shelf[at].reference).join(", ")
+  Bar { years, top, height, class: shelf[first].form.name, tooltip: "{parish}, {references}" }
+}
+
+// The parishes of a doubtful row share the bar's height.
+fn record_bars(history: History, rows: [Row], top: Int) -> List<Bar> {
+  var bars = List<Bar>()
+  for row in rows {
+    for at, source in row.sources {
+      (above, below) =
+        (bar_height * at / row.sources.size, bar_height * (at + 1) / row.sources.size)
+      bars.push(source_bar(history, source, row.years, top + above, below - above))
+    }
+  }
+
+  bars
+}
+
+fn draw_lane(history: History, lane: Lane, top: Int) -> Html {
+  bar_top = top + label_height
+  (label, bars) = match lane {
+    :stay(name, stay) => (name[..], stay_bars(history.period, name, stay, bar_top))
+    :records(kind, rows) => (kind.title, record_bars(history, rows, bar_top))
+  }
+
+  "<text x=\"0\" y=\"{bar_top - 4}\">{label}</text>\n{bars.map(bar => bar.draw(history.period))}"
+}
+
+pub fn render(history: History, lanes: [Lane]) -> Html {
+  var shapes = ticks(history.period).map(year => tick(history.period, year)), height = axis_height
+  for lane in lanes {
+    if lane is :stay(_, stay) and stay.possible_years(history.period) is none { continue }
+    shapes.push(draw_lane(history, lane, height))
+    height += lane_height
+  }
+
+  """
+    <figure class="timeline">
+    <svg width="100%" height="{height}" role="img" aria-label="A timeline of the tables below">
+    {shapes}</svg>
+    <figcaption><span class="tag certain">Certain</span> <span class="tag possible">Doubtful</span>
+    {parts.form_tag(:original)} {parts.form_tag(:duplicate)} <span class="tag gap">Gap</span></figcaption>
+    </figure>
+    """
+}
