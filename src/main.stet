@@ -6,6 +6,7 @@ import system
 import ./publishing
 import ./reading { Problem }
 import ./site
+import ./warnings
 
 // Reads the file HISTORY, and writes a page for each of its villages and parishes to the folder
 // SITE.
@@ -32,6 +33,9 @@ fn build(options: Options) {
 
   history = reading.parse(io.read(options.history.path()))
   publishing.publish(options.site.path(), site.files(history))
+  for warning in warnings.find(history) {
+    io.print_error("{options.history.text()}: warning: {warning}")
+  }
 
   villages = history.villages.size.with_noun("village", "villages")
   parishes = history.parishes.size.with_noun("parish", "parishes")

@@ -10,8 +10,11 @@ const second_edition = "site | Dale | 1600-1700\nparish | Ash | Newton\n"
 fn with_site(scene: fn()) {
   files: [(Str, [u8])] = [("first", first_edition), ("second", second_edition)]
   scenarios.run(main, autostart: false, files: files, () => {
-    expect run_command("first site")
-      == CommandResult { stdout: "Wrote pages for 1 village and 1 parish to site\n" }
+    expect run_command("first site") == CommandResult {
+      stdout: "Wrote pages for 1 village and 1 parish to site\n",
+      stderr: "first: warning: no volume is listed for Ash\n",
+    }
+
     scene()
   })
 }

@@ -34,3 +34,15 @@ test "the index is in alphabetical order, whatever the accents" {
   expect section(files(reading.parse(awkward))[0].contents, "villages")
     == ["Ash", "Évry", "../index", "Zell"]
 }
+
+test "a damaged history is refused or built, and never crashes" (position: u16, new_byte: u8?) {
+  var file = copy samples.wendale_file
+  at = Int(position) % file.size
+  if new_byte is some(byte) { file[at] = byte } else { file.truncate(at) }
+  damaged = reading.parse(file) catch refusal {
+    expect not refusal.problems.is_empty()
+    return
+  }
+
+  expect files(damaged).size == 2 + damaged.villages.size + damaged.parishes.size
+}
