@@ -5,7 +5,6 @@ import io
 import system
 import ./publishing
 import ./reading { Problem }
-import ./site
 import ./warnings
 
 // Reads the file HISTORY, and writes a page for each of its villages and parishes to the folder
@@ -32,7 +31,7 @@ fn build(options: Options) {
   claim never uses files except [io.read, publishing.publish]
 
   history = reading.parse(io.read(options.history.path()))
-  publishing.publish(options.site.path(), site.files(history))
+  publishing.publish(options.site.path(), history)
   for warning in warnings.find(history) {
     io.print_error("{options.history.text()}: warning: {warning}")
   }

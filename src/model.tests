@@ -246,7 +246,7 @@ test "the pages match the model, and just the impossible changes are refused" (
     expect reading.parse(model.text + book_lines(listed)) fails reading.Refusal { .. }
   }
 
-  files = site.files(reading.parse(model.text + book_lines(books)))
+  files = samples.files(reading.parse(model.text + book_lines(books)))
   for village, name in village_names {
     model.check_village(books, village, page(files, "villages", name) else panic("it has a page"))
   }

@@ -2,7 +2,8 @@
 import file_trees
 import io
 import system
-import ./site { File }
+import ./history { History }
+import ./site
 
 // Lists the files that a build wrote, which are the only ones that the next build may delete.
 const manifest = ".parish-pages"
@@ -28,7 +29,7 @@ fn check_is_ours(folder: Path) {
 
 fn is_page_folder(name: Str) -> Bool { name is "villages" | "parishes" }
 
-pub fn publish(folder: Path, files: [File]) {
+pub fn publish(folder: Path, history: History) {
   options = system.TreeOptions {
     max_total_bytes: system.no_limit,
     max_entries: system.no_limit,
@@ -38,10 +39,10 @@ pub fn publish(folder: Path, files: [File]) {
 
   file_trees.save_tree_with(folder, options, tree => {
     var listed = "{manifest}\n"
-    for file in files {
+    site.each_file(history, file => {
       tree.add_file(file.path, add => add(file.contents))
       listed.add("{file.path}\n")
-    }
+    })
 
     tree.add_file(manifest, add => add(listed))
 

@@ -2,6 +2,7 @@
 import ./history { Archive, ArchiveId, History, Parish, ParishId }
 import ./names { Name }
 import ./reading
+import ./site { File }
 import ./villages { Move }
 import ./volumes { Form, Kind, Section, Volume }
 import ./years { Span }
@@ -32,6 +33,12 @@ pub fn volume(form: Form, kind: Kind, spans: Str) -> Volume {
 pub const wendale_file: [u8] = embed "../example/wendale.txt"
 
 pub fn wendale() -> History { reading.parse(wendale_file) }
+
+pub fn files(known: History) -> List<File> {
+  var made = List<File>()
+  site.each_file(known, file => made.push(file))
+  made
+}
 
 // What a reader sees below the heading with this id. Each row is a line, with | between its cells.
 pub fn section(page: Str, id: Str) -> List<Text> {

@@ -10,21 +10,18 @@ const stylesheet: Str = embed "pages/style.css"
 // The path is below the site's folder.
 pub data File { path: Text, contents: Text }
 
-pub fn files(history: History) -> List<File> {
-  var made: List<File> = [
-    File { path: "index.html", contents: index_page.render(history).into_text() },
-    File { path: "style.css", contents: stylesheet },
-  ]
+// Passes on each file as it's made, since a whole country's pages take gigabytes.
+pub fn each_file<E>(history: History, write: fn(File) fails E) {
+  write(File { path: "index.html", contents: index_page.render(history).into_text() })
+  write(File { path: "style.css", contents: stylesheet })
   for village in history.villages {
     page = village_page.render(history, village)
-    made.push(File { path: "villages/{village.name.key}.html", contents: page.into_text() })
+    write(File { path: "villages/{village.name.key}.html", contents: page.into_text() })
   }
 
   members = parishes.members(history)
   for id: ParishId, parish in history.parishes {
     page = parish_page.render(history, id, members[Int(id)])
-    made.push(File { path: "parishes/{parish.name.key}.html", contents: page.into_text() })
+    write(File { path: "parishes/{parish.name.key}.html", contents: page.into_text() })
   }
-
-  made
 }

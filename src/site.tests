@@ -1,5 +1,5 @@
 import ./reading
-import ./samples { section, wendale }
+import ./samples { files, section, wendale }
 
 const awkward = """
   site | <script>alert(1)</script> | 1600-1700

@@ -1,0 +1,25 @@
+#!/bin/sh
+# Builds the site of a large county, twice. Set PARISHES to try another size.
+set -eu
+parishes=${PARISHES:-1000}
+
+awk -v count="$parishes" 'BEGIN {
+  print "site | County | 1538-1950"
+  print "archive | RO | Record Office"
+  for (p = 0; p < count; p++) {
+    printf "parish | P%d | A%d; B%d; C%d; D%d\n", p, p, p, p, p
+    printf "transfer | 1640-1660 | P%d -> P%d | B%d\n", p, (p + 1) % count, p
+    printf "duplicate | P%d | baptisms, marriages, burials 1600-1837 | RO | BT/%d\n", p, p
+    for (year = 1550; year < 1950; year += 25) {
+      printf "register | P%d | baptisms, marriages, burials %d-%d | RO | P%d/%d\n", p, year, year + 22, p, year
+    }
+    if (p % 2 == 1) printf "merge | 1920 | P%d -> P%d\n", p, p - 1
+  }
+}' > history
+
+"$PROGRAM" history site 2> warnings
+"$PROGRAM" history site 2> warnings
+test "$(ls site/villages | wc -l)" -eq $((parishes * 4))
+test "$(ls site/parishes | wc -l)" -eq "$parishes"
+grep -qF 'P7/1650' site/villages/b7.html
+grep -qF 'P8/1650' site/villages/b7.html
