@@ -38,16 +38,7 @@ fn sources_in(history: History, stays: [Stay], kind: Kind, year: Year) -> List<S
   claim is_right(history, stays, kind, year, result)
 
   var sources = List<Source>()
-  for at, stay in stays {
-    invariant every done in stays[..at] {
-      if done.covers(year) {
-        any source in sources { source.parish == done.parish }
-      }
-    }
-
-    invariant every source in sources { may_be_in(stays, source.parish, year) }
-    invariant every source in sources { has_right_volumes(history, source, kind, year) }
-
+  for stay in stays {
     // A village that left a parish and came back can have two stays there in one doubtful year.
     if not stay.covers(year) or sources.any(source => source.parish == stay.parish) { continue }
     sources.push(Source {
@@ -76,31 +67,12 @@ fn steady_until(history: History, stays: [Stay], kind: Kind, from: Year) -> Year
   }
 
   var last = history.period.last
-  for at, stay in stays {
-    invariant from <= last <= history.period.last
-    invariant every done in stays[..at] {
-      every year in from..=last { is_steady(history, done, kind, from, year) }
-    }
-
+  for stay in stays {
     last =
       volumes.steady_until(history.shelf(stay.parish), kind, from, stay.steady_until(from, last))
   }
 
   last
-}
-
-proof fn stays_right(
-  history: History,
-  stays: [Stay],
-  kind: Kind,
-  from: Int,
-  year: Int,
-  sources: [Source],
-) {
-  require is_right(history, stays, kind, from, sources)
-  require every stay in stays { is_steady(history, stay, kind, from, year) }
-
-  claim is_right(history, stays, kind, year, sources)
 }
 
 pub spec fn is_right_row(history: History, stays: [Stay], kind: Kind, row: Row) -> Bool {
@@ -116,9 +88,6 @@ fn row_from(history: History, stays: [Stay], kind: Kind, first: Year) -> Row {
 
   last = steady_until(history, stays, kind, first)
   sources = sources_in(history, stays, kind, first)
-  prove every year in first..=last { is_right(history, stays, kind, year, sources) } by {
-    stays_right(history, stays, kind, first, year, sources)
-  }
 
   Row { years: Span { first, last }, sources }
 }

@@ -79,20 +79,7 @@ pub fn members(history: History) -> List<List<Member>> {
   }
 
   var lists = List.filled(history.parishes.size, List<Member>())
-  for at, village in history.villages {
-    invariant lists.size == history.parishes.size
-    invariant every parish, listed in lists {
-      every member in listed { is_true(history, member, parish) }
-    }
-
-    invariant every done in 0..at {
-      every made in 0..=history.villages[done].moves.size {
-        is_listed(lists, done, history.villages[done].stay_after(made))
-      }
-    }
-
-    enroll(edit lists, at, village.stays())
-  }
+  for at, village in history.villages { enroll(edit lists, at, village.stays()) }
 
   lists
 }
@@ -105,14 +92,7 @@ fn enroll(edit lists: List<List<Member>>, village: Size, stays: [Stay]) {
 
   claim every stay in stays { is_listed(lists, village, stay) }
 
-  for at, stay in stays {
-    invariant lists.size == (old lists).size
-    invariant every parish in 0..lists.size {
-      gains((old lists)[parish], lists[parish], parish, village, stays)
-    }
-
-    invariant every done in stays[..at] { is_listed(lists, village, done) }
-
+  for stay in stays {
     if stay.parish is some(id) { lists[Int(id)].push(Member { village, stay }) }
   }
 }

@@ -112,8 +112,6 @@ pub proof fn a_doubtful_year_is_in_both_parishes(village: Village, at: Size, yea
 
   claim may_be_in(village.stays(), village.parish_after(at), year)
   claim may_be_in(village.stays(), village.moves[at].to, year)
-
-  prove village.stays()[at].covers(year) and village.stays()[at + 1].covers(year)
 }
 
 // In a year that's clear of the moves on either side, no other parish is named.
@@ -128,6 +126,4 @@ pub proof fn a_certain_year_is_in_one_parish(
   require moves_made == village.moves.size or year < village.moves[moves_made].date.first_new
 
   claim may_be_in(village.stays(), parish, year) == (parish == village.parish_after(moves_made))
-
-  prove village.stays()[moves_made].covers(year)
 }

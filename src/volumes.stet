@@ -67,16 +67,7 @@ fn Volume.steady_until(self, kind: Kind, from: Year, limit: Year) -> Year {
   claim every year in from..=result { records(self, kind, year) == records(self, kind, from) }
 
   var last = limit
-  for at, section in @sections {
-    invariant from <= last <= limit
-    invariant every done in @sections[..at] {
-      if done.kind == kind {
-        last < done.years.first
-          or done.years.last < from
-          or (done.years.first <= from and last <= done.years.last)
-      }
-    }
-
+  for section in @sections {
     if section.kind != kind or section.years.last < from { continue }
     last = min(
       last,
@@ -96,14 +87,7 @@ pub fn steady_until(shelf: [Volume], kind: Kind, from: Year, limit: Year) -> Yea
   }
 
   var last = limit
-  for at, volume in shelf {
-    invariant from <= last <= limit
-    invariant every done in shelf[..at] {
-      every year in from..=last { records(done, kind, year) == records(done, kind, from) }
-    }
-
-    last = volume.steady_until(kind, from, last)
-  }
+  for volume in shelf { last = volume.steady_until(kind, from, last) }
 
   last
 }
