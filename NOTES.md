@@ -18,3 +18,21 @@
 5. Village pages and parish pages always agree, even after a build that failed halfway.
 6. A history that contradicts itself is refused, and changes no page.
 7. A build never deletes a file that it didn't write.
+
+## Other rules
+- Years run from 1 to 9999, and are taken as written. Nothing is converted from Old Style dates.
+- Changes happen in order of their first years, then of their last, and then of their lines.
+- Uncertain dates may overlap, so a year can list three parishes or more. But a change can't end before
+  one that it has to follow: the village's previous move, the parish's foundation or, for the end or the
+  restoration of a parish, any earlier change to it.
+- A `found` or a `split` can restore a parish that was merged away, and it keeps its page and volumes.
+  A merger or a transfer into such a parish is refused.
+- Changes and volumes outside the site's years are accepted and listed, but get no rows.
+- A village's years in no parish are a gap. A parish's years before its foundation or after its end
+  are marked as such, and aren't a gap.
+- A parish with no volumes, or a volume with years when its parish didn't exist, gets a warning, and
+  the site is still written. A book that served two parishes is listed once under each.
+- All malformed lines are reported together, but only the first contradiction among the changes.
+- A page's file is named after its place, so its address lasts as long as the name does.
+- An edit by hand to a file that a build wrote, such as style.css, is lost at the next build.
+- The folder above the site's has to exist, and the site's own can't be a symbolic link.
