@@ -1,40 +1,84 @@
 // Compares the finished pages with a plain model that keeps every year separately. The model uses
 // none of the program's code, and the test sees only the history's text and the pages' text.
+import arrays
+import random
 import ./reading
 import ./samples { section }
 import ./site { File }
 
 const first_year = 1602
 const last_year = 1620
-const parish_names: List<Text> = ["A", "B", "C", "D"]
-const village_names: List<Text> = ["U", "V", "W", "X"]
+const parish_names: List<Text> = ["A", "B", "C", "D", "E"]
+const village_names: List<Text> = ["U", "V", "W", "X", "Y", "Z"]
 const kinds: List<Text> = ["baptisms", "marriages", "burials"]
 const doubtful_years = [0, 1, 4, 9]
 const nowhere = "No known parish"
 
-type Pick = Int where 0 <= it < 4
-type Offset = Int where 0 <= it <= 22
+const opening: List<Text> = [
+  "site | Dale | 1602-1620",
+  "archive | RO | Office",
+  "parish | A | U; V; Y",
+  "parish | B | W",
+  "village | X",
+  "village | Z",
+]
+
+type ParishPick = Int where 0 <= it < 5
+type VillagePick = Int where 0 <= it < 6
 type KindPick = Int where 0 <= it < 3
+type DoubtPick = Int where 0 <= it < 4
+type Offset = Int where 0 <= it <= 22
+type Wait = Int where 1 <= it <= 3
 type Verb = found | split | merge | transfer
 
-// A step with no wait has the same date as the one before it.
-data Step { verb: Verb, village: Pick, parish: Pick, wait: Pick, doubt: Pick }
+// A step's date, as it compares with the one before. A wider one begins in the same year.
+type Timing = same | wider | later(Wait, DoubtPick)
+
+// A step changes one village or its parish, along with some others. A careful step leaves out those
+// others that can't take part, or few steps would be possible.
+data Step {
+  verb: Verb,
+  timing: Timing,
+  village: VillagePick,
+  parish: ParishPick,
+  others: [Bool; 6],
+  is_careful: Bool,
+}
+
 data Run { kind: KindPick, start: Offset, length: Offset }
-data Book { parish: Pick, is_copy: Bool, runs: [Run; 2] }
+data Book { parish: ParishPick, is_copy: Bool, runs: [Run; 2] }
+
+// A line of the history. Its doubtful years run from `first` to `last`.
+data Change {
+  verb: Verb,
+  first: Int,
+  last: Int,
+  from: List<Text>,
+  to: Text,
+  villages: List<Int>,
+  note: Text,
+}
+
+fn Change.line(self) -> Text {
+  date = if @last < @first { "start of {@first}" } else { "{@first}-{@last}" }
+  arrow = "{@from.filter(parish => parish != nowhere).join("; ")} -> {@to}"
+  listed = @villages.map(village => village_names[village]).join("; ")
+  match @verb {
+    :found => "found | {date} | {@to} | {listed} | {@note}"
+    :merge => "merge | {date} | {arrow} | {@note}"
+    :split | :transfer => "{@verb.name} | {date} | {arrow} | {listed} | {@note}"
+  }
+}
+
+// The parishes that the change ends.
+fn Change.ended(self) -> List<Text> { @from.filter(parish => @verb is :merge and parish != @to) }
 
 type Model {
-  text: Text = """
-    site | Dale | 1602-1620
-    archive | RO | Office
-    parish | A | U; V
-    parish | B | W
-    village | X
-
-    """,
-  homes: List<Text> = ["A", "A", "B", nowhere],
+  changes: List<Change> = [],
+  homes: List<Text> = ["A", "A", "B", nowhere, "A", nowhere],
   open: Set<Text> = Set.of(["A", "B"]),
-  // For each village, its moves: the first and last doubtful years, and the new parish.
-  moves: List<List<(Int, Int, Text)>> = [[], [], [], []],
+  // For each village, the changes that moved it.
+  moves: List<List<Change>> = [[], [], [], [], [], []],
   // The years from which a parish did or didn't exist.
   turns: List<(Text, Int, Bool)> = [("A", 0, true), ("B", 0, true)],
   // The last doubtful year of a parish's foundation, and of any change that named it.
@@ -42,66 +86,91 @@ type Model {
   settled_by: Map<Text, Int> = Map(),
 }
 
-fn Model.line(self, step: Step, first: Int, last: Int) -> Text {
-  (village, from, to) =
-    (village_names[step.village], @homes[step.village], parish_names[step.parish])
-  date = if last < first { "start of {first}" } else { "{first}-{last}" }
-  arrow = if from == nowhere { "-> {to}" } else { "{from} -> {to}" }
-  match step.verb {
-    :found => "found | {date} | {to} | {village}\n"
-    :merge => "merge | {date} | {arrow}\n"
-    :split | :transfer => "{step.verb.name} | {date} | {arrow} | {village}\n"
+fn Model.change_for(self, step: Step, first: Int, last: Int) -> Change {
+  home = @homes[step.village]
+  var from: List<Text> = [home], villages = List<Int>()
+  if step.verb is :merge {
+    from.retain(parish => parish != nowhere)
+    for at, parish in parish_names {
+      if step.others[at] and (@open.has(parish) or not step.is_careful) {
+        _ = from.push_unique(parish)
+      }
+    }
+  } else {
+    if step.verb is :found { from = [nowhere] }
+    villages.push(step.village)
+    for other, is_named in step.others {
+      if is_named { _ = villages.push_unique(other) }
+    }
+
+    if step.is_careful { villages.retain(village => @homes[village] == from[0]) }
   }
+
+  to = parish_names[step.parish]
+  Change { verb: step.verb, first, last, from, to, villages, note: "Deed {@changes.size}" }
 }
 
 fn Model.knows(self, parish: Str) -> Bool { @turns.any(turn => turn.0 == parish) }
 
-fn Model.allows(self, step: Step, last: Int) -> Bool {
-  if @moves[step.village].any(move => move.1 > last) { return false }
+fn Model.would_move(self, change: Change, village: Int) -> Bool {
+  change.villages.has(village) or change.ended().has(@homes[village])
+}
 
-  (from, to) = (@homes[step.village], parish_names[step.parish])
-  can_leave = (@founded_by.get(from) else 0) <= last
-  can_close = from != nowhere and (@settled_by.get(from) else 0) <= last
-  can_join = @open.has(to) and from != to and (@founded_by.get(to) else 0) <= last
+fn Model.allows(self, change: Change) -> Bool {
+  Change { from, to, last, .. } = change
+  if change.villages.any(village => @homes[village] != from[0]) { return false }
+  for village, moves in @moves {
+    if @would_move(change, village) and moves.any(move => move.last > last) { return false }
+  }
+
+  ended = change.ended()
+  can_close = not ended.is_empty()
+    and ended.all(parish => @open.has(parish) and (@settled_by.get(parish) else 0) <= last)
   can_open = not @open.has(to) and (@settled_by.get(to) else 0) <= last
-  match step.verb {
-    :found => from == nowhere and can_open
-    :split => from != nowhere and can_leave and can_open
-    :merge => can_close and (can_join or not @knows(to))
-    :transfer => can_leave and can_join
+  match change.verb {
+    :found => can_open
+    :split => @is_open_by(from[0], last) and can_open
+    :merge => can_close and (@is_open_by(to, last) or not (@knows(to) or from.has(to)))
+    :transfer =>
+      (from[0] == nowhere or @is_open_by(from[0], last)) and @is_open_by(to, last) and from[0] != to
   }
 }
 
-fn Model.apply(edit self, step: Step, first: Int, last: Int) {
-  @text += @line(step, first, last)
-  (from, to) = (copy @homes[step.village], parish_names[step.parish])
-  for village in 0..4 {
-    if village == step.village or (step.verb is :merge and @homes[village] == from) {
-      @homes[village] = to
-      @moves[village].push((first, last, to))
+fn Model.is_open_by(self, parish: Str, year: Int) -> Bool {
+  @open.has(parish) and (@founded_by.get(parish) else 0) <= year
+}
+
+fn Model.apply(edit self, change: Change) {
+  @changes.push(change)
+  for village in 0..village_names.size {
+    if @would_move(change, village) {
+      @homes[village] = change.to
+      @moves[village].push(change)
     }
   }
 
-  if @open.add(to) {
-    @turns.push((to, first, true))
-    @founded_by[to] = last
+  if @open.add(change.to) {
+    @turns.push((change.to, change.first, true))
+    @founded_by[change.to] = change.last
   }
 
-  if step.verb is :merge {
-    _ = @open.swap_remove(from)
-    @turns.push((from, last + 1, false))
+  for parish in change.ended() {
+    _ = @open.swap_remove(parish)
+    @turns.push((parish, change.last + 1, false))
   }
 
-  for parish in [from, to] {
-    @settled_by[parish] = max(@settled_by.get(parish) else 0, last)
+  for parish in change.from + [change.to] {
+    @settled_by[parish] = max(@settled_by.get(parish) else 0, change.last)
   }
 }
 
+fn Model.lines(self) -> List<Text> { opening + @changes.map(change => change.line()) }
+
 fn Model.parishes_of(self, village: Int, year: Int) -> List<Text> {
   var possible: List<Text> = [Model {}.homes[village]]
-  for (first, last, to) in @moves[village] {
-    if year > last { possible.clear() }
-    if year >= first { _ = possible.push_unique(to) }
+  for move in @moves[village] {
+    if year > move.last { possible.clear() }
+    if year >= move.first { _ = possible.push_unique(move.to) }
   }
 
   possible.sorted()
@@ -134,16 +203,16 @@ fn advice(books: [Book], parish: Str, kind: Int, year: Int) -> Text {
   }
 }
 
-fn book_lines(books: [Book]) -> Text {
-  var text = ""
+fn book_lines(books: [Book]) -> List<Text> {
+  var lines = List<Text>()
   for at, book in books {
     keyword = if book.is_copy { "duplicate" } else { "register" }
     runs =
       book.runs.map(run => "{kinds[run.kind]} {1600 + run.start}-{1600 + run.start + run.length}")
-    text += "{keyword} | {parish_names[book.parish]} | {runs.join("; ")} | RO | R{at}\n"
+    lines.push("{keyword} | {parish_names[book.parish]} | {runs.join("; ")} | RO | R{at}")
   }
 
-  text
+  lines
 }
 
 fn page(files: [File], folder: Str, name: Str) -> Str? {
@@ -223,37 +292,108 @@ fn Model.check_parish(self, books: [Book], parish: Text, text: Str) {
   }
 }
 
-test "the pages match the model, and just the impossible changes are refused" (
-  steps: List<Step>,
-  listed: List<Book>,
-) {
+// Takes the steps that are possible, and checks that each of the others is refused.
+fn play(steps: [Step]) -> Model {
   var model = Model {}, first = 1600, last = 1600
   for step in steps {
-    if step.wait > 0 {
-      first += step.wait
-      last = first + doubtful_years[step.doubt] - 1
+    match step.timing {
+      :same => {}
+      :wider => last += 1
+      :later(wait, doubt) => {
+        first += wait
+        last = first + doubtful_years[doubt] - 1
+      }
     }
 
-    if model.allows(step, last) {
-      model.apply(step, first, last)
+    change = model.change_for(step, first, last)
+    if model.allows(change) {
+      model.apply(change)
     } else {
-      expect reading.parse(model.text + model.line(step, first, last)) fails reading.Refusal { .. }
+      text = (model.lines() + [change.line()]).join("\n")
+      expect reading.parse(text) fails reading.Refusal { .. }
     }
   }
 
-  books = listed.filter(book => model.knows(parish_names[book.parish]))
+  model
+}
+
+// The history with its lines mixed up. Books keep their order, and so do the changes of one date.
+fn Model.shuffled_text(self, books: [Book], seed: Int) -> Text {
+  dates = @changes.chunks_by(change => (change.first, change.last))
+  var piles = dates.map(changes => changes.map(change => change.line()))
+  piles.push(book_lines(books))
+  for line in opening { piles.push([line]) }
+
+  var draws = List<Int>(), rng = random.new(seed)
+  for at, pile in piles { draws.grow_by(pile.size, at) }
+  rng.shuffle(edit draws)
+  draws.map(at => piles[at].remove(0)).join("\n")
+}
+
+fn Model.check_site(self, listed: [Book], seed: Int) {
+  books = listed.filter(book => @knows(parish_names[book.parish]))
   if books != listed {
-    expect reading.parse(model.text + book_lines(listed)) fails reading.Refusal { .. }
+    expect reading.parse(@shuffled_text(listed, seed)) fails reading.Refusal { .. }
   }
 
-  files = samples.files(reading.parse(model.text + book_lines(books)))
+  files = samples.files(reading.parse(@shuffled_text(books, seed)))
   for village, name in village_names {
-    model.check_village(books, village, page(files, "villages", name) else panic("it has a page"))
+    @check_village(books, village, page(files, "villages", name) else panic("it has a page"))
   }
 
   for parish in parish_names {
     found = page(files, "parishes", parish)
-    expect (found is not none) == model.knows(parish)
-    if found is some(text) { model.check_parish(books, parish, text) }
+    expect (found is not none) == @knows(parish)
+    if found is some(text) { @check_parish(books, parish, text) }
   }
+}
+
+test "the pages match the model, and just the impossible changes are refused" (
+  steps: List<Step>,
+  books: List<Book>,
+  seed: Int,
+) {
+  play(steps).check_site(books, seed)
+}
+
+fn random_step(edit rng: random.Rng) -> Step {
+  Step {
+    verb: Verb.all[rng.below(4)],
+    timing: match rng.below(8) {
+      0..=3 => :same
+      4 => :wider
+      else => :later(1 + rng.below(3), rng.below(4))
+    },
+    village: rng.below(6),
+    parish: rng.below(5),
+    others: arrays.map([0; 6], _ => rng.below(2) == 0),
+    is_careful: rng.below(8) > 0,
+  }
+}
+
+fn random_book(edit rng: random.Rng) -> Book {
+  runs =
+    arrays.map([0; 2], _ => Run { kind: rng.below(3), start: rng.below(23), length: rng.below(12) })
+  Book { parish: rng.below(5), is_copy: rng.below(2) == 0, runs }
+}
+
+// Generated lists are mostly short, so this makes sure that the rarer changes are reached.
+test "busy histories match the model, and have every shape of change" {
+  var models = List<Model>()
+  for seed in 0..60 {
+    var rng = random.new(seed)
+    model = play(List.filled_by(24, _ => random_step(edit rng)))
+    model.check_site(List.filled_by(12, _ => random_book(edit rng)), seed)
+    models.push(model)
+  }
+
+  changes = models.flat_map(model => model.changes)
+  for verb in [Verb.found, :split, :transfer] {
+    expect changes.count(change => change.verb == verb and change.villages.size > 1) >= 5
+  }
+
+  expect changes.count(change => change.verb is :found and change.villages.is_empty()) >= 5
+  expect changes.count(change => change.ended().size > 1) >= 5
+  expect changes.count(change => change.from.has(change.to)) >= 5
+  expect models.count(model => model.turns.count(turn => turn.0 == "A") > 2) >= 5  // A is restored.
 }
