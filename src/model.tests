@@ -4,6 +4,7 @@ import arrays
 import random
 import ./reading
 import ./samples { section }
+import ./scraping { Lane }
 import ./site { File }
 
 const first_year = 1602
@@ -29,7 +30,13 @@ type KindPick = Int where 0 <= it < 3
 type DoubtPick = Int where 0 <= it < 4
 type Offset = Int where 0 <= it <= 22
 type Wait = Int where 1 <= it <= 3
-type Verb = found | split | merge | transfer
+
+table Verb | reason: Str {
+  found    | "Parish founded"
+  split    | "Parish split"
+  merge    | "Parishes merged"
+  transfer | "Village transferred"
+}
 
 // A step's date, as it compares with the one before. A wider one begins in the same year.
 type Timing = same | wider | later(Wait, DoubtPick)
@@ -68,6 +75,31 @@ fn Change.line(self) -> Text {
     :merge => "merge | {date} | {arrow} | {@note}"
     :split | :transfer => "{@verb.name} | {date} | {arrow} | {listed} | {@note}"
   }
+}
+
+fn Change.when(self) -> Text {
+  if @last < @first { return "at the start of {@first}" }
+  if @last == @first { "in {@first}" } else { "between {@first} and {@last}" }
+}
+
+fn in_words(items: [Text]) -> Text {
+  if items.size < 2 { return items.join("") }
+  "{items[..items.size - 1].join(", ")} and {items[items.size - 1]}"
+}
+
+// The change as a parish's History list tells it.
+fn Change.sentence(self) -> Text {
+  moved = in_words(@villages.map(village => village_names[village]))
+  told = match @verb {
+    :found if moved == "" => "{@to} was founded {@when()}"
+    :found => "{@to} was founded {@when()}, for {moved}"
+    :split => "{@to} was split from {@from[0]} {@when()}, taking {moved}"
+    :merge => "{in_words(@ended())} merged into {@to} {@when()}"
+    :transfer if @from[0] == nowhere => "{moved} joined {@to} {@when()}"
+    :transfer => "{moved} moved from {@from[0]} to {@to} {@when()}"
+  }
+
+  "{told}. {@note}"
 }
 
 // The parishes that the change ends.
@@ -176,31 +208,77 @@ fn Model.parishes_of(self, village: Int, year: Int) -> List<Text> {
   possible.sorted()
 }
 
+data Stay { village: Text, parish: Text, joined: Change? = none, left: Change? = none }
+
+fn Model.stays(self) -> List<Stay> {
+  var stays = List<Stay>()
+  for at, village in village_names {
+    stays.push(Stay { village, parish: Model {}.homes[at] })
+    for move in @moves[at] {
+      stays[stays.size - 1].left = move
+      stays.push(Stay { village, parish: move.to, joined: move })
+    }
+  }
+
+  stays
+}
+
+fn Stay.dates(self) -> Text { "{@joined?.when() else "—"} | {@left?.when() else "—"}" }
+
+fn Stay.reason(self) -> Text {
+  change = @joined else return "Earliest known"
+  "{change.verb.reason} {change.note}"
+}
+
+// The class and tooltip of each of the stay's bars in this year, from the bottom one up.
+fn Stay.bars(self, label: Str, year: Int) -> List<Text> {
+  if not (@joined?.first else 0) <= year <= (@left?.last else 9999) { return [] }
+  pale = "possible {label}, with the doubtful years"
+  is_certain = (@joined?.last else 0) < year < (@left?.first else 9999)
+  if is_certain { [pale, "certain {label}"] } else { [pale] }
+}
+
+fn Stay.is_drawn(self) -> Bool {
+  any year in first_year..=last_year { not @bars("", year).is_empty() }
+}
+
 fn Model.exists(self, parish: Str, year: Int) -> Bool {
   @turns.last_where(turn => turn.0 == parish and turn.1 <= year) is some(turn) and turn.2
 }
 
-fn advice(books: [Book], parish: Str, kind: Int, year: Int) -> Text {
-  if parish == nowhere { return "Gap Try the neighbouring parishes" }
-
-  var originals = "", copies = ""
+// The positions of the books to search: the originals, or else the copies.
+fn cited(books: [Book], parish: Str, kind: Int, year: Int) -> List<Int> {
+  var originals = List<Int>(), copies = List<Int>()
   for at, book in books {
     has_year = book.runs.any(run => run.kind == kind and 0 <= year - 1600 - run.start <= run.length)
     if parish_names[book.parish] != parish or not has_year { continue }
-    if book.is_copy {
-      copies += "Copy Office, R{at}"
-    } else {
-      originals += "Original Office, R{at}"
-    }
+    if book.is_copy { copies.push(at) } else { originals.push(at) }
   }
 
-  if originals != "" {
-    originals
-  } else if copies != "" {
-    copies
-  } else {
-    "Gap No register or copy is known"
-  }
+  if originals.is_empty() { copies } else { originals }
+}
+
+fn citation(books: [Book], at: Int) -> Text {
+  if books[at].is_copy { "Copy Office, R{at}" } else { "Original Office, R{at}" }
+}
+
+fn advice(books: [Book], parish: Str, kind: Int, year: Int) -> Text {
+  if parish == nowhere { return "Gap Try the neighbouring parishes" }
+  found = cited(books, parish, kind, year)
+  if found.is_empty() { return "Gap No register or copy is known" }
+  found.map(at => citation(books, at)).join("")
+}
+
+// The same advice as a bar's class and tooltip.
+fn advice_bar(books: [Book], parish: Str, kind: Int, year: Int) -> Text {
+  found = cited(books, parish, kind, year)
+  if found.is_empty() { return "gap {lane_label(parish)}, gap" }
+  class = if books[found[0]].is_copy { "duplicate" } else { "original" }
+  "{class} {parish}, {found.map(at => "R{at}").join(", ")}"
+}
+
+fn lane_label(parish: Str) -> Text {
+  if parish == nowhere { "no known parish" } else { parish }
 }
 
 fn book_lines(books: [Book]) -> List<Text> {
@@ -250,8 +328,57 @@ fn named_in(stay_lines: [Text], year: Int) -> Set<Text> {
   named
 }
 
+fn drawn_in(lane: Lane, year: Int) -> List<Text> {
+  lane.bars_in(year).map(bar => "{bar.class} {bar.tooltip}")
+}
+
+// A timeline has a lane for each stay that touches the period, and then one for each kind of
+// record.
+fn check_timeline(
+  text: Str,
+  books: [Book],
+  stays: [Stay],
+  label: fn(Stay) -> Text,
+  parishes_in: fn(Int) -> List<Text>,
+) {
+  lanes = scraping.lanes(text, first_year, last_year)
+  drawn = stays.filter(stay => stay.is_drawn())
+  expect lanes.size == drawn.size + kinds.size
+  for at, stay in drawn {
+    expect lanes[at].label == label(stay)
+    for year in first_year..=last_year {
+      expect drawn_in(lanes[at], year) == stay.bars(label(stay), year)
+    }
+  }
+
+  for kind, lane in lanes[drawn.size..] {
+    expect lane.label.lower_ascii() == kinds[kind]
+    for year in first_year..=last_year {
+      expected = parishes_in(year).map(parish => advice_bar(books, parish, kind, year))
+      expect drawn_in(lane, year).sorted() == expected.sorted()
+
+      // No parish's bar hides another's.
+      bars = lane.bars_in(year)
+      expect bars.all(bar => bar.height > 0)
+      for at in 1..bars.size {
+        expect bars[at].top == bars[at - 1].top + bars[at - 1].height
+      }
+    }
+  }
+}
+
 fn Model.check_village(self, books: [Book], village: Int, text: Str) {
+  stays = @stays().filter(stay => stay.village == village_names[village])
+  check_timeline(
+    text,
+    books,
+    stays,
+    stay => lane_label(stay.parish),
+    year => @parishes_of(village, year),
+  )
+
   stay_lines = section(text, "parishes")
+  expect stay_lines == stays.map(stay => "{stay.parish} | {stay.dates()} | {stay.reason()}")
   for year in first_year..=last_year {
     expect named_in(stay_lines, year) == Set.of(@parishes_of(village, year))
   }
@@ -267,7 +394,31 @@ fn Model.check_village(self, books: [Book], village: Int, text: Str) {
 }
 
 fn Model.check_parish(self, books: [Book], parish: Text, text: Str) {
+  stays = @stays().filter(stay => stay.parish == parish)
+  check_timeline(
+    text,
+    books,
+    stays,
+    stay => stay.village,
+    year => {
+      if @exists(parish, year) { [parish] } else { [] }
+    },
+  )
+
+  changes = @changes.filter(change => change.to == parish or change.from.has(parish))
+  expect section(text, "history").filter(line => line != "No change is known.")
+    == changes.map(change => change.sentence())
+
+  var shelf = List<Text>()
+  for at, book in books {
+    if parish_names[book.parish] == parish { shelf.push(citation(books, at)) }
+  }
+
+  if shelf.is_empty() { shelf.push("No register or copy is known.") }
+  expect section(text, "volumes").map(line => "{line.cut_text(" | ").0}") == shelf
+
   stay_lines = section(text, "villages").filter(line => line != "No village is listed.")
+  expect stay_lines == stays.map(stay => "{stay.village} | {stay.dates()}")
   for year in first_year..=last_year {
     named = named_in(stay_lines, year)
     for village, name in village_names {
@@ -337,6 +488,9 @@ fn Model.check_site(self, listed: [Book], seed: Int) {
   }
 
   files = samples.files(reading.parse(@shuffled_text(books, seed)))
+  scraping.check_links(files)
+  expect section(files[0].contents, "villages") == village_names
+  expect section(files[0].contents, "parishes") == parish_names.filter(parish => @knows(parish))
   for village, name in village_names {
     @check_village(books, village, page(files, "villages", name) else panic("it has a page"))
   }

@@ -50,6 +50,6 @@ pub fn section(page: Str, id: Str) -> List<Text> {
     .filter(line => not line.is_empty())
 }
 
-fn without_tags(line: Str) -> Text {
+pub fn without_tags(line: Str) -> Text {
   line.split('<').map(piece => piece.cut('>').1 else piece).join("")
 }

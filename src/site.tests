@@ -1,5 +1,6 @@
 import ./reading
 import ./samples { files, section, wendale }
+import ./scraping
 
 const awkward = """
   site | <script>alert(1)</script> | 1600-1700
@@ -10,20 +11,8 @@ const awkward = """
   register | Łódź | burials 1600-1700 | RO | <script> | <script>
   """
 
-test "every link within the site leads somewhere" {
-  made = files(each(wendale(), reading.parse(awkward)))
-  for file in made {
-    for piece in file.contents.split_text(`href="`).list()[1..] {
-      link = piece.cut('"').0
-      if link.starts_with("https://") { continue }
-
-      expect link.starts_with("../") == file.path.contains("/")
-      (path, anchor) = link.trim_prefix("../").trim_prefix("./").cut('#')
-      decoded = path.bytes.percent_decode() else panic("a link is well encoded")
-      target = made.first_where(other => other.path.bytes == decoded) else panic("a link is broken")
-      if anchor is some(id) { expect target.contents.contains("id=\"{id}\"") }
-    }
-  }
+test "every link within the site leads to what it names" {
+  scraping.check_links(files(each(wendale(), reading.parse(awkward))))
 }
 
 test "the editor's text can't become markup" {
