@@ -2,7 +2,7 @@
 // happened.
 import ./history { Archive, ArchiveId, Event, EventId, History, Life, Parish, ParishId, VillageId }
 import ./names { Name }
-import ./statements { Change, Listing, Mistake }
+import ./statements { Action, Change, Listing, Mistake }
 import ./villages { Cause, Move, Village }
 import ./volumes { Volume }
 import ./years { Date, Span }
@@ -33,6 +33,7 @@ pub fn Chronicle.add_village(edit self, name: Name, parish: ParishId?) {
 
 // Adds a parish that's older than any change.
 pub fn Chronicle.add_ancient_parish(edit self, name: Name, village_names: [Name]) {
+  @check_can_open(name, none)
   id = @open(name, none)
   for village in village_names { @add_village(village, id) }
 }
@@ -60,6 +61,21 @@ pub fn Chronicle.add_volume(edit self, listing: Listing) {
 // Finds a parish that has existed at any time so far.
 fn Chronicle.parish_id(self, name: Name) -> ParishId? { @parish_ids.get(name.key) }
 
+// Finds a parish that hasn't been merged away.
+fn Chronicle.current_id(self, name: Name) -> ParishId? {
+  id = try @parish_id(name)
+  if @members.has(id) { id } else { none }
+}
+
+fn Chronicle.check_can_open(self, name: Name, founded: Date?) {
+  id = @parish_id(name) else return
+  if @members.has(id) {
+    fail Mistake { message: "there's already a parish called {name.text}" }
+  }
+
+  if founded is some(date) { @check_follows_all(id, date) }
+}
+
 // Founds a parish, or restores one that was merged away.
 fn Chronicle.open(edit self, name: Name, founded: Date?) -> ParishId {
   if not @parish_ids.has(name.key) {
@@ -68,18 +84,12 @@ fn Chronicle.open(edit self, name: Name, founded: Date?) -> ParishId {
   }
 
   id = @parish_ids[name.key]
-  if @members.has(id) {
-    fail Mistake { message: "there's already a parish called {name.text}" }
-  }
-
-  if founded is some(date) { @check_follows_all(id, date) }
   @history.parishes[id].lives.push(Life { founded })
   @members[id] = Set()
   id
 }
 
 fn Chronicle.close(edit self, id: ParishId, date: Date) {
-  @check_follows_all(id, date)
   edit lives = @history.parishes[id].lives
   lives[lives.size - 1].ended = date
   _ = @members.swap_remove(id)
@@ -119,8 +129,9 @@ fn Chronicle.existing(self, name: Name, date: Date) -> ParishId {
 }
 
 // Finds villages that the editor says are in this parish, or in none.
-fn Chronicle.villages_in(self, parish: ParishId?, listed: [Name]) -> List<VillageId> {
-  listed.map(name => {
+fn Chronicle.villages_in(self, parish: ParishId?, listed: [Name]) -> Set<VillageId> {
+  var found = Set<VillageId>()
+  for name in listed {
     id = @village_ids.get(name.key)
       else fail Mistake { message: "no parish or village line lists a village called {name.text}" }
 
@@ -135,17 +146,22 @@ fn Chronicle.villages_in(self, parish: ParishId?, listed: [Name]) -> List<Villag
       fail Mistake { message: "{name.text} is in {@history.parish_name(actual)} by then, {advice}" }
     }
 
-    id
-  })
+    found.add(id)
+  }
+
+  found
+}
+
+fn Chronicle.check_can_move(self, id: VillageId, date: Date) {
+  if @history.villages[id].moves.last() is some(latest) and not date.can_follow(latest.date) {
+    last_move = @history.events.last_where(event => event.villages.has(id))
+    fail dates_clash(last_move else panic("an event moved the village"))
+  }
 }
 
 fn Chronicle.move_village(edit self, id: VillageId, move: Move) {
   left = @history.villages[id].last_parish()
-  if not @history.villages[id].add_move(move) {
-    last_move = @history.events.last_where(event => event.villages.has(id))
-    fail dates_clash(last_move else panic("an event moved the village"))
-  }
-
+  if not @history.villages[id].add_move(move) { panic("the move's date was checked") }
   if left is some(parish) { _ = @members[parish].swap_remove(id) }
   @members[move.to].add(id)
 }
@@ -159,76 +175,60 @@ fn Chronicle.record(edit self, event: Event) {
   for parish in event.from + [event.to] { @history.parishes[parish].events.push(id) }
 }
 
-// Looks up the places in a change, and opens the parish that it founds, if any.
-fn Chronicle.prepare(edit self, line: Int, change: Change) -> Event {
-  Change { date, action, note } = change
+// What a change would do: the parishes that it takes villages from, and those villages.
+data Plan { cause: Cause, from: List<ParishId>, villages: Set<VillageId> }
+
+fn Chronicle.plan_merger(self, old_names: [Name], new_name: Name, date: Date) -> Plan {
+  merged = old_names.map(name => @existing(name, date))
+  to: ParishId? = if @parish_id(new_name) is none { none } else { @existing(new_name, date) }
+  from = merged.filter(id => id != to)
+  if from.is_empty() {
+    fail Mistake { message: "{new_name.text} can't merge with itself" }
+  }
+
+  var moved = Set<VillageId>()
+  for id in from { moved.add_all(@members[id]) }
+  Plan { cause: :merger, from, villages: moved }
+}
+
+// Looks up the places in a change.
+fn Chronicle.plan(self, action: Action, date: Date) -> Plan {
   match action {
     :found(name, listed) => {
       moved = @villages_in(none, listed)
-      Event {
-        line,
-        date,
-        note,
-        cause: :foundation,
-        from: [],
-        to: @open(name, date),
-        villages: moved,
-      }
+      @check_can_open(name, date)
+      Plan { cause: :foundation, from: [], villages: moved }
     }
     :split(old_name, new_name, listed) => {
       from = @existing(old_name, date)
-      to = @open(new_name, date)
-      Event {
-        line,
-        date,
-        note,
-        cause: :split,
-        from: [from],
-        to,
-        villages: @villages_in(from, listed),
-      }
+      @check_can_open(new_name, date)
+      Plan { cause: :split, from: [from], villages: @villages_in(from, listed) }
     }
-    :merge(old_names, new_name) => {
-      merged = old_names.map(name => @existing(name, date))
-      to = if @parish_id(new_name) is none {
-        @open(new_name, date)
-      } else {
-        @existing(new_name, date)
-      }
-
-      from = merged.filter(id => id != to)
-      if from.is_empty() {
-        fail Mistake { message: "{new_name.text} can't merge with itself" }
-      }
-
-      Event {
-        line,
-        date,
-        note,
-        cause: :merger,
-        from,
-        to,
-        villages: from.flat_map(id => @members[id].keys()),
-      }
-    }
+    :merge(old_names, new_name) => @plan_merger(old_names, new_name, date)
     :transfer(old_name, new_name, listed) => {
       home = old_name.map(name => @existing(name, date))
-      to = @existing(new_name, date)
-      if home == to {
+      if home == @existing(new_name, date) {
         fail Mistake { message: "a transfer needs two different parishes" }
       }
 
       from: List<ParishId> = if home is some(id) { [id] } else { [] }
-      Event { line, date, note, cause: :transfer, from, to, villages: @villages_in(home, listed) }
+      Plan { cause: :transfer, from, villages: @villages_in(home, listed) }
     }
   }
 }
 
-// Changes have to come in order of their dates. After a failure, the chronicle is of no more use.
+// Changes have to come in order of their dates.
 pub fn Chronicle.apply(edit self, line: Int, change: Change) {
-  event = @prepare(line, change)
-  @record(event)
-  if event.cause is :merger {
-    for parish in event.from { @close(parish, event.date) }
-  }
+  // A change that's refused leaves no trace, so it can be tried again later.
+  claim if fails { identical(self, old self) }
+
+  Change { date, action, note } = change
+  Plan { cause, from, villages: moved } = @plan(action, date)
+  ended: [ParishId] = if cause is :merger { from } else { [] }
+  for village in moved { @check_can_move(village, date) }
+  for parish in ended { @check_follows_all(parish, date) }
+
+  to = @current_id(action.destination()) else @open(action.destination(), date)
+  @record(Event { line, date, cause, from, to, villages: moved.keys(), note })
+  for parish in ended { @close(parish, date) }
 }

@@ -15,6 +15,13 @@ pub type Action =
   | merge(from: List<Name>, to: Name)
   | transfer(from: Name?, to: Name, villages: List<Name>)
 
+// The parish that the change's villages join.
+pub fn Action.destination(self) -> Name {
+  match self {
+    :found(name, _) | :split(_, name, _) | :merge(_, name) | :transfer(_, name, _) => name
+  }
+}
+
 pub data Listing {
   form: Form,
   parish: Name,
