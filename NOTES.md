@@ -6,6 +6,9 @@
 - **May one date narrow another?** If a village moved in 1740-1760 and moved again in 1750, the first
   date can't be as wide as it says. The program refuses the history and names both lines. It doesn't
   guess which of them is wrong.
+- **In what order do the changes of one date happen?** The program finds an order that works, if the
+  lines' own doesn't. Where a village goes away and comes back, or a parish is both founded and ended,
+  several orders may work and mean different things, so there the editor has to list them in order.
 - **Can a village lie in two parishes at once?** Not here. The editor lists each part under a name of
   its own, such as "Newton (north)".
 
@@ -21,7 +24,9 @@
 
 ## Other rules
 - Years run from 1 to 9999, and are taken as written. Nothing is converted from Old Style dates.
-- Changes happen in order of their first years, then of their last, and then of their lines.
+- Changes happen in order of their first years, and then of their last. Those of one date happen in
+  the order of their lines, but one that can't happen yet waits for the rest. A merger also waits for
+  those that name a parish that it ends, or that found the one that it leads to.
 - Uncertain dates may overlap, so a year can list three parishes or more. But a change can't end before
   one that it has to follow: the village's previous move, the parish's foundation or, for the end or the
   restoration of a parish, any earlier change to it.
@@ -32,7 +37,8 @@
   are marked as such, and aren't a gap.
 - A parish with no volumes, or a volume with years when its parish didn't exist, gets a warning, and
   the site is still written. A book that served two parishes is listed once under each.
-- All malformed lines are reported together, but only the first contradiction among the changes.
+- All malformed lines are reported together. Of the contradictions among the changes, only those of
+  the earliest date are, along with any change of that date that they hold up.
 - A page's file is named after its place, so its address lasts as long as the name does.
 - An edit by hand to a file that a build wrote, such as style.css, is lost at the next build.
 - The folder above the site's has to exist, and the site's own can't be a symbolic link.

@@ -16,8 +16,8 @@ written, 1 if the history has mistakes, which are listed by line, and 2 for a wr
 file that can't be read or saved.
 
 ## The history file
-It's UTF-8 text with one fact on each line, and `|` between the fields. Lines may be in any order, and
-one that begins with `#` is a comment. [example/wendale.txt](example/wendale.txt) has more than this:
+It's UTF-8 text with one fact on each line, and `|` between the fields. A line that begins with `#`
+is a comment. [example/wendale.txt](example/wendale.txt) has more than this:
 
     site      | Parishes of Ashdale | 1600-1900
     archive   | RO | County Record Office
@@ -40,6 +40,10 @@ one that begins with `#` is a comment. [example/wendale.txt](example/wendale.txt
 | `transfer` | date, `From -> To`, villages, [note] | Villages change parish. Write `-> To` if they had none. |
 | `register` | parish, contents, archive's code, reference, [note] | A surviving original. Leave lost years out of its contents. |
 | `duplicate` | the same | A copy, which is cited for the years that no original covers. |
+
+Lines may be in any order, with one exception. If changes of the same date take a village out of a
+parish and back again, or end a parish that one of them founds or splits off, list that date's changes
+in the order that they happened.
 
 Semicolons separate the names in a list. Case and punctuation don't tell names apart, so two villages
 called Newton need names such as `Newton (Ash)` and `Newton (Elm)`.

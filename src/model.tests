@@ -1,5 +1,6 @@
 // Compares the finished pages with a plain model that keeps every year separately. The model uses
-// none of the program's code, and the test sees only the history's text and the pages' text.
+// none of the program's code, and the test sees only the history's text, the pages' text, and the
+// order in which the changes were played.
 import arrays
 import random
 import ./reading
@@ -195,8 +196,6 @@ fn Model.apply(edit self, change: Change) {
     @settled_by[parish] = max(@settled_by.get(parish) else 0, change.last)
   }
 }
-
-fn Model.lines(self) -> List<Text> { opening + @changes.map(change => change.line()) }
 
 fn Model.parishes_of(self, village: Int, year: Int) -> List<Text> {
   var possible: List<Text> = [Model {}.homes[village]]
@@ -443,6 +442,61 @@ fn Model.check_parish(self, books: [Book], parish: Text, text: Str) {
   }
 }
 
+// The model after these changes, unless one of them is impossible.
+fn replay(changes: [Change]) -> Model? {
+  var model = Model {}
+  for change in changes {
+    if not model.allows(change) { return none }
+    model.apply(change)
+  }
+
+  model
+}
+
+fn history_text(changes: [Change]) -> Text {
+  (opening + changes.map(change => change.line())).join("\n")
+}
+
+// The changes in the order that the program chose for them, or none if it refused them.
+fn chosen_order(changes: [Change]) -> List<Change>? {
+  known = reading.parse(history_text(changes)) catch _ { return none }
+  order = known.events.map(event => changes[event.line - opening.size - 1])
+  expect order.map(change => change.line()).sorted()
+    == changes.map(change => change.line()).sorted()
+  expect order.map(change => (change.first, change.last)).is_sorted()
+  order
+}
+
+// A change that's impossible now has to be refused, unless it fits earlier among those of its date.
+fn Model.check_refused(self, change: Change) {
+  expect chosen_order(@changes + [change]) is not some(order) or replay(order) is not none
+}
+
+// Whether one date has a village leave a parish and come back, or both founds a parish and ends it.
+fn Model.depends_on_order(self) -> Bool {
+  stays = @stays()
+  for at, stay in stays {
+    for later in stays[at + 1..] {
+      is_back = later.village == stay.village and later.parish == stay.parish
+      if is_back and later.joined?.when() == stay.left?.when() { return true }
+    }
+  }
+
+  any founding in @changes {
+    founding.verb is :found | :split
+      and @changes.any(other => other.when() == founding.when() and other.ended().has(founding.to))
+  }
+}
+
+// With its changes in this other order, the history is accepted and means the same.
+fn Model.check_reordered(self, changes: [Change]) {
+  if @depends_on_order() { return }
+
+  order = chosen_order(changes) else panic("the history is accepted in any order")
+  replayed = replay(order) else panic("the order that was chosen is possible")
+  expect replayed.moves == @moves and Set.of(replayed.turns) == Set.of(@turns)
+}
+
 // Takes the steps that are possible, and checks that each of the others is refused.
 fn play(steps: [Step]) -> Model {
   var model = Model {}, first = 1600, last = 1600
@@ -457,12 +511,7 @@ fn play(steps: [Step]) -> Model {
     }
 
     change = model.change_for(step, first, last)
-    if model.allows(change) {
-      model.apply(change)
-    } else {
-      text = (model.lines() + [change.line()]).join("\n")
-      expect reading.parse(text) fails reading.Refusal { .. }
-    }
+    if model.allows(change) { model.apply(change) } else { model.check_refused(change) }
   }
 
   model
@@ -482,6 +531,10 @@ fn Model.shuffled_text(self, books: [Book], seed: Int) -> Text {
 }
 
 fn Model.check_site(self, listed: [Book], seed: Int) {
+  var mixed = copy @changes, rng = random.new(seed)
+  rng.shuffle(edit mixed)
+  @check_reordered(mixed)
+
   books = listed.filter(book => @knows(parish_names[book.parish]))
   if books != listed {
     expect reading.parse(@shuffled_text(listed, seed)) fails reading.Refusal { .. }
@@ -550,4 +603,37 @@ test "busy histories match the model, and have every shape of change" {
   expect changes.count(change => change.ended().size > 1) >= 5
   expect changes.count(change => change.from.has(change.to)) >= 5
   expect models.count(model => model.turns.count(turn => turn.0 == "A") > 2) >= 5  // A is restored.
+}
+
+test "any three changes of one date may come in any order" {
+  var steps = List<Step>()
+  for verb in Verb.all {
+    for village in 0..4 {
+      for parish in 0..4 {
+        steps.push(Step {
+          verb,
+          timing: :same,
+          village,
+          parish,
+          others: [false; 6],
+          is_careful: true,
+        })
+      }
+    }
+  }
+
+  var models: List<Model> = [Model {}]
+  for _ in 0..3 {
+    models = models.flat_map(model => {
+      changes = Set.of(steps.map(step => model.change_for(step, 1610, 1610))).keys()
+      changes.filter_map(change => replay(model.changes + [change]))
+    })
+  }
+
+  expect models.count(model => not model.depends_on_order()) > 1000
+  for model in models {
+    for order in [[0, 2, 1], [1, 0, 2], [1, 2, 0], [2, 0, 1], [2, 1, 0]] {
+      model.check_reordered(order.map(at => model.changes[at]))
+    }
+  }
 }

@@ -1,4 +1,5 @@
 // Reads a whole history file, whose lines may be in any order.
+import ./agenda { Agenda }
 import ./chronicle { Chronicle }
 import ./history { Archive, History }
 import ./statements { Change, Statement }
@@ -9,6 +10,8 @@ pub data Problem { line: Int?, message: Text }
 pub data Refusal { problems: List<Problem> }
 
 data Numbered { line: Int, statement: Statement }
+
+data Entry { line: Int, change: Change }
 
 fn refusal(line: Int?, message: Str) -> Refusal {
   Refusal { problems: [Problem { line, message }] }
@@ -55,17 +58,48 @@ fn for_each_statement(parsed: [Numbered], apply: fn(Statement) fails statements.
   if not problems.is_empty() { fail Refusal { problems } }
 }
 
-// Changes on the same date keep the file's order. This stops at the first mistake, since later
-// changes would only echo it.
+// Plays the changes of one date in the order of their lines, and comes back to any that can't
+// happen yet. If that gets stuck it reports them all, since it can't tell which one holds up the
+// others.
+fn play_together(edit story: Chronicle, entries: [Entry]) {
+  var waiting = copy entries, is_forced = false
+  var to_do = Agenda(entries.map(entry => entry.change.action))
+  while not waiting.is_empty() {
+    var left = List<Entry>(), problems = List<Problem>()
+    for entry in waiting {
+      if not is_forced and to_do.holds_back(entry.change.action) {
+        left.push(entry)
+        continue
+      }
+
+      story.apply(entry.line, entry.change) catch mistake {
+        problems.push(Problem { line: entry.line, message: mistake.message })
+        left.push(entry)
+        continue
+      }
+
+      to_do.cross_off(entry.change.action)
+    }
+
+    if left.size == waiting.size {
+      if not problems.is_empty() { fail Refusal { problems } }
+      is_forced = true  // Mergers are waiting for each other, so playing them finds the mistake.
+    }
+
+    waiting = left
+  }
+}
+
+// This stops at the first date with a mistake, since later changes would only echo it.
 fn play_changes(edit story: Chronicle, parsed: [Numbered]) {
-  var changes = List<(Int, Change)>()
-  for entry in parsed {
-    if entry.statement is :change(change) { changes.push((entry.line, change)) }
+  var entries = List<Entry>()
+  for numbered in parsed {
+    if numbered.statement is :change(change) { entries.push(Entry { line: numbered.line, change }) }
   }
 
-  changes.sort_by(((_, change)) => (change.date.first_new, change.date.last_old))
-  for (line, change) in changes {
-    story.apply(line, change) catch mistake { fail refusal(line, mistake.message) }
+  entries.sort_by(entry => (entry.change.date.first_new, entry.change.date.last_old))
+  for together in entries.chunks_by(entry => entry.change.date) {
+    play_together(edit story, together)
   }
 }
 

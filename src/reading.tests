@@ -21,11 +21,58 @@ test "lines may come in any order" {
   expect known.parishes.map(parish => parish.volumes.size) == [0, 0, 1]
 }
 
-test "changes on one date are played in the order of their lines" {
-  (found, transfer) = ("found | 1700 | B\n", "transfer | 1700 | A -> B | U\n")
-  expect problems("{site}parish | A | U\n{found}{transfer}").is_empty()
-  expect problems("{site}parish | A | U\n{transfer}{found}")
-    == [(3, "no parish called B has been founded by then")]
+const two_parishes = "{site}parish | A | U\nparish | B | V\n"
+
+// The parishes that U has been in after these changes.
+fn path(changes: [Str]) -> Text {
+  known = parse(two_parishes + changes.join("\n"))
+  known.villages[0].stays().map(stay => known.parish_name(stay.parish)).join("")
+}
+
+test "changes on one date may come in either order" {
+  (first, second, expected) = each(
+    ("found | 1842 | C", "transfer | 1842 | A -> C | U", "AC"),
+    ("transfer | 1842 | A -> B | U", "split | 1842 | B -> C | U", "ABC"),
+    ("transfer | 1842 | A -> B | U", "merge | 1842 | A -> C", "AB"),
+    ("transfer | 1842 | A -> B | U", "merge | 1842 | B -> C", "ABC"),
+    ("merge | 1842 | A -> C", "transfer | 1842 | C -> B | U", "ACB"),
+    ("merge | 1842 | A -> B", "merge | 1842 | B -> C", "ABC"),
+    ("split | 1842 | B -> C | V", "merge | 1842 | A -> C", "AC"),
+  )
+  expect path([first, second]) == expected
+  expect path([second, first]) == expected
+}
+
+test "the lines' order decides if a parish is both founded and ended on one date" {
+  (found, join, end) = ("found | 1842 | C", "merge | 1842 | A -> C", "merge | 1842 | C -> B")
+  expect path([found, join, end]) == "ACB"
+  expect path([found, end, found, join]) == "AC"
+}
+
+test "a change doesn't wait for one of another date" {
+  expect problems(
+    "{two_parishes}transfer | 1842 | A -> C | U\nfound | {each("1843", "1842-1843")} | C"
+  ) == [(4, "no parish called C has been founded by then")]
+}
+
+test "a mistake is reported along with the changes that it holds up, but no later ones" {
+  expect problems(
+    two_parishes + """
+      transfer | 1842 | A -> C | U
+      merge | 1842 | B -> A
+      split | 1842 | B -> C | W
+      transfer | 1850 | C -> A | U
+      """
+  )
+    == [
+      (4, "no parish called C has been founded by then"),
+      (6, "no parish or village line lists a village called W"),
+    ]
+}
+
+test "mergers that wait for each other are refused" {
+  expect problems("{two_parishes}merge | 1842 | A -> B\nmerge | 1842 | {each("B -> A", "A -> C")}")
+    == [(5, "A has been merged away by then, on line 4")]
 }
 
 test "a file from Windows is read" {
