@@ -1,6 +1,7 @@
 // Builds a history by playing its changes in order, and refuses a change that couldn't have
 // happened.
 import ./history { Archive, ArchiveId, Event, EventId, History, Life, Parish, ParishId, VillageId }
+import ./meaning { is_called }
 import ./names { Name }
 import ./statements { Action, Change, Listing, Mistake }
 import ./villages { Cause, Move, Village }
@@ -14,6 +15,26 @@ pub type Chronicle {
   village_ids: Map<Text, VillageId> = Map(),
   members: Map<ParishId, Set<VillageId>> = Map(),  // It has just the parishes that exist now.
 }
+  claim @history.parishes.size <= 1 << 32 and @history.villages.size <= 1 << 32  // Each has an id.
+  // A name finds just the place that has it.
+  claim every key, id in @parish_ids { @history.has(id) and @history.parishes[id].name.key == key }
+  claim every id: ParishId, parish in @history.parishes { @parish_ids.get(parish.name.key) == id }
+  claim every key, id in @village_ids {
+    Int(id) < @history.villages.size and @history.villages[id].name.key == key
+  }
+  claim every id: VillageId, village in @history.villages {
+    @village_ids.get(village.name.key) == id
+  }
+  // A parish's members are just the villages that are in it, and no village is in one that has
+  // ended.
+  claim every parish, ids in @members {
+    @history.has(parish) and every id in ids {
+      Int(id) < @history.villages.size and @history.villages[id].last_parish() == parish
+    }
+  }
+  claim every id: VillageId, village in @history.villages {
+    if village.last_parish() is some(parish) { @members.get(parish) is some(ids) and ids.has(id) }
+  }
 
 pub fn Chronicle.new(title: Str, period: Span) -> Chronicle {
   Chronicle { history: History { title, period } }
@@ -78,6 +99,10 @@ fn Chronicle.check_can_open(self, name: Name, founded: Date?) {
 
 // Founds a parish, or restores one that was merged away.
 fn Chronicle.open(edit self, name: Name, founded: Date?) -> ParishId {
+  proved require @current_id(name) is none
+  claim is_called(@history, result, name) and keeps_names(old @history, @history)
+  claim @history.villages == old @history.villages
+
   if not @parish_ids.has(name.key) {
     @history.parishes.push(Parish { name })
     @parish_ids[name.key] = ParishId.at(@history.parishes, @history.parishes.size - 1)
@@ -89,7 +114,15 @@ fn Chronicle.open(edit self, name: Name, founded: Date?) -> ParishId {
   id
 }
 
+spec fn keeps_names(was: History, now: History) -> Bool {
+  was.parishes.size <= now.parishes.size
+    and every at, parish in was.parishes { now.parishes[at].name == parish.name }
+}
+
 fn Chronicle.close(edit self, id: ParishId, date: Date) {
+  proved require every village in @history.villages { village.last_parish() != id }
+  claim keeps_names(old @history, @history) and @history.villages == old @history.villages
+
   edit lives = @history.parishes[id].lives
   lives[lives.size - 1].ended = date
   _ = @members.swap_remove(id)
@@ -111,6 +144,8 @@ fn Chronicle.check_follows_all(self, id: ParishId, date: Date) {
 
 // Finds a parish that exists on this date.
 fn Chronicle.existing(self, name: Name, date: Date) -> ParishId {
+  claim if succeeds { @current_id(name) == result }
+
   id = @parish_id(name)
     else fail Mistake { message: "no parish called {name.text} has been founded by then" }
 
@@ -130,6 +165,20 @@ fn Chronicle.existing(self, name: Name, date: Date) -> ParishId {
 
 // Finds villages that the editor says are in this parish, or in none.
 fn Chronicle.villages_in(self, parish: ParishId?, listed: [Name]) -> Set<VillageId> {
+  claim if succeeds {
+    every id: VillageId, village in @history.villages {
+      result.has(id) == any name in listed { name.key == village.name.key }
+    }
+  }
+
+  claim if succeeds {
+    every name in listed {
+      any village in @history.villages {
+        village.name.key == name.key and village.last_parish() == parish
+      }
+    }
+  }
+
   var found = Set<VillageId>()
   for name in listed {
     id = @village_ids.get(name.key)
@@ -160,25 +209,105 @@ fn Chronicle.check_can_move(self, id: VillageId, date: Date) {
 }
 
 fn Chronicle.move_village(edit self, id: VillageId, move: Move) {
+  claim @history.parishes == old @history.parishes
+    and @history.villages.size == old @history.villages.size
+  claim every other: VillageId, was in old @history.villages {
+    if other == id {
+      @history.villages[other].has_made(move, was)
+    } else {
+      @history.villages[other] == was
+    }
+  }
+
   left = @history.villages[id].last_parish()
   if not @history.villages[id].add_move(move) { panic("the move's date was checked") }
   if left is some(parish) { _ = @members[parish].swap_remove(id) }
   @members[move.to].add(id)
 }
 
+spec fn just_these_moved(was: History, now: History, moved: [VillageId], move: Move) -> Bool {
+  now.villages.size == was.villages.size and every id: VillageId, village in was.villages {
+    if moved.has(id) {
+      now.villages[id].has_made(move, village)
+    } else {
+      now.villages[id] == village
+    }
+  }
+}
+
+spec fn are_distinct(ids: [VillageId]) -> Bool {
+  every later in 0..ids.size {
+    every earlier in 0..later { ids[earlier] != ids[later] }
+  }
+}
+
 fn Chronicle.record(edit self, event: Event) {
-  move = Move { date: event.date, cause: event.cause, to: event.to, note: event.note }
-  for village in event.villages { @move_village(village, move) }
+  proved require are_distinct(event.villages)
+  claim keeps_names(old @history, @history)
+  claim just_these_moved(old @history, @history, event.villages, event.move())
+
+  move = event.move()
+  for at, village in event.villages {
+    invariant @history.parishes == old @history.parishes
+    invariant just_these_moved(old @history, @history, event.villages[..at], move)
+
+    @move_village(village, move)
+  }
 
   @history.events.push(event)
   id = EventId.at(@history.events, @history.events.size - 1)
   for parish in event.from + [event.to] { @history.parishes[parish].events.push(id) }
 }
 
+fn Chronicle.carry_out(edit self, event: Event) {
+  proved require are_distinct(event.villages)
+  proved require if event.cause == :merger {
+    not event.from.has(event.to) and every id: VillageId, village in @history.villages {
+      if village.last_parish() is some(parish) and event.from.has(parish) { event.villages.has(id) }
+    }
+  }
+
+  claim keeps_names(old @history, @history)
+  claim just_these_moved(old @history, @history, event.villages, event.move())
+
+  @record(event)
+  if event.cause is :merger {
+    spec moved = @history.villages
+    prove every id: VillageId, village in old @history.villages {
+      moved[Int(id)].last_parish()
+        == if event.villages.has(id) { some(event.to) } else { village.last_parish() }
+    }
+
+    prove every village in moved {
+      every parish in event.from { village.last_parish() != parish }
+    }
+
+    for parish in event.from {
+      invariant @history.villages == moved and keeps_names(old @history, @history)
+
+      @close(parish, event.date)
+    }
+  }
+}
+
 // What a change would do: the parishes that it takes villages from, and those villages.
 data Plan { cause: Cause, from: List<ParishId>, villages: Set<VillageId> }
 
 fn Chronicle.plan_merger(self, old_names: [Name], new_name: Name, date: Date) -> Plan {
+  claim if succeeds { result.cause == :merger }
+  claim if succeeds {
+    every id: ParishId {
+      result.from.has(id)
+        == any name in old_names { name.key != new_name.key and is_called(@history, id, name) }
+    }
+  }
+
+  claim if succeeds {
+    every id: VillageId, village in @history.villages {
+      result.villages.has(id) == (village.last_parish() is some(parish) and result.from.has(parish))
+    }
+  }
+
   merged = old_names.map(name => @existing(name, date))
   to: ParishId? = if @parish_id(new_name) is none { none } else { @existing(new_name, date) }
   from = merged.filter(id => id != to)
@@ -193,6 +322,19 @@ fn Chronicle.plan_merger(self, old_names: [Name], new_name: Name, date: Date) ->
 
 // Looks up the places in a change.
 fn Chronicle.plan(self, action: Action, date: Date) -> Plan {
+  claim if succeeds { meaning.finds_its_villages(@history, action) }
+  claim if succeeds {
+    every id: VillageId, village in @history.villages {
+      result.villages.has(id) == meaning.moves(@history, action, village)
+    }
+  }
+
+  claim if succeeds {
+    every id: ParishId {
+      (result.cause == :merger and result.from.has(id)) == meaning.ends(@history, action, id)
+    }
+  }
+
   match action {
     :found(name, listed) => {
       moved = @villages_in(none, listed)
@@ -222,13 +364,46 @@ pub fn Chronicle.apply(edit self, line: Int, change: Change) {
   // A change that's refused leaves no trace, so it can be tried again later.
   claim if fails { identical(self, old self) }
 
+  claim if succeeds { meaning.finds_its_villages(old @history, change.action) }
+
+  // A change moves just its own villages, once each, on its date and to its parish.
+  claim @history.villages.size == old @history.villages.size
+  claim if succeeds {
+    every at, was in old @history.villages {
+      now = @history.villages[at]
+      if meaning.moves(old @history, change.action, was) {
+        now.moves.last() is some(move)
+          and now.has_made(move, was)
+          and meaning.is_move_of(@history, change, move)
+      } else {
+        now == was
+      }
+    }
+  }
+
+  // A merger leaves no village behind.
+  claim if succeeds {
+    every village in @history.villages {
+      not meaning.ends(@history, change.action, village.last_parish())
+    }
+  }
+
   Change { date, action, note } = change
   Plan { cause, from, villages: moved } = @plan(action, date)
-  ended: [ParishId] = if cause is :merger { from } else { [] }
   for village in moved { @check_can_move(village, date) }
-  for parish in ended { @check_follows_all(parish, date) }
+  if cause is :merger {
+    for parish in from { @check_follows_all(parish, date) }
+  }
 
   to = @current_id(action.destination()) else @open(action.destination(), date)
-  @record(Event { line, date, cause, from, to, villages: moved.keys(), note })
-  for parish in ended { @close(parish, date) }
+  prove is_called(@history, to, action.destination()) and keeps_names(old @history, @history)
+  prove meaning.leads_to(@history, action, cause, to)
+  event = Event { line, date, cause, from, to, villages: moved.keys(), note }
+  prove every id: VillageId, village in @history.villages {
+    event.villages.has(id) == meaning.moves(old @history, action, village)
+  }
+
+  prove not meaning.ends(old @history, action, to)
+  @carry_out(event)
+  prove meaning.is_move_of(@history, change, event.move())
 }

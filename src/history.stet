@@ -1,6 +1,6 @@
 // What's known of a district: its parishes, their books, and its villages.
 import ./names { Name }
-import ./villages { Cause, Village }
+import ./villages { Cause, Move, Village }
 import ./volumes { Volume }
 import ./years { Date, Span }
 
@@ -31,6 +31,8 @@ pub data Event {
   villages: List<VillageId>,
   note: Text,
 }
+
+pub fn Event.move(self) -> Move { Move { date: @date, cause: @cause, to: @to, note: @note } }
 
 pub data History {
   title: Text = "",

@@ -65,6 +65,11 @@ pub fn Village.add_move(edit self, move: Move) -> Bool {
   true
 }
 
+// The village is the one that it was, with this one move added.
+pub spec fn Village.has_made(self, move: Move, was: Village) -> Bool {
+  @name == was.name and @first_parish == was.first_parish and @moves == was.moves + [move]
+}
+
 // Where the village was once it had made this many moves.
 pub fn Village.parish_after(self, moves_made: Int) -> ParishId? {
   require 0 <= moves_made <= @moves.size
@@ -72,7 +77,11 @@ pub fn Village.parish_after(self, moves_made: Int) -> ParishId? {
   if moves_made == 0 { @first_parish } else { @moves[moves_made - 1].to }
 }
 
-pub fn Village.last_parish(self) -> ParishId? { @parish_after(@moves.size) }
+pub fn Village.last_parish(self) -> ParishId? {
+  claim result == if @moves.last() is some(move) { some(move.to) } else { @first_parish }
+
+  @parish_after(@moves.size)
+}
 
 pub fn Village.stay_after(self, moves_made: Int) -> Stay {
   require 0 <= moves_made <= @moves.size

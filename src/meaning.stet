@@ -1,0 +1,59 @@
+// What a change means, in the editor's terms of names and dates. Only claims use this, and it
+// shares no code with the chronicle, which is proved to follow it.
+import ./history { History, ParishId }
+import ./names { Name }
+import ./statements { Action, Change }
+import ./villages { Cause, Move, Village }
+
+pub spec fn is_called(history: History, parish: ParishId?, name: Name) -> Bool {
+  parish is some(id) and history.has(id) and history.parishes[id].name.key == name.key
+}
+
+// Whether the action merges this parish away.
+pub spec fn ends(history: History, action: Action, parish: ParishId?) -> Bool {
+  action is :merge(from, to)
+    and any name in from { name.key != to.key and is_called(history, parish, name) }
+}
+
+// A merger moves the villages of the parishes that it ends, and any other change those that it
+// lists.
+pub spec fn moves(history: History, action: Action, village: Village) -> Bool {
+  match action {
+    :merge(_, _) => ends(history, action, village.last_parish())
+    :found(_, listed) | :split(_, _, listed) | :transfer(_, _, listed) => any name in listed {
+      name.key == village.name.key
+    }
+  }
+}
+
+// Each village that the action lists exists, and is where the editor says that it is.
+pub spec fn finds_its_villages(history: History, action: Action) -> Bool {
+  match action {
+    :merge(_, _) => true
+    :found(_, listed) | :transfer(none, _, listed) => every name in listed {
+      any village in history.villages {
+        village.name.key == name.key and village.last_parish() is none
+      }
+    }
+    :split(from, _, listed) | :transfer(some(from), _, listed) => every name in listed {
+      any village in history.villages {
+        village.name.key == name.key and is_called(history, village.last_parish(), from)
+      }
+    }
+  }
+}
+
+pub spec fn leads_to(history: History, action: Action, cause: Cause, to: ParishId) -> Bool {
+  match action {
+    :found(name, _) => cause == :foundation and is_called(history, to, name)
+    :split(_, name, _) => cause == :split and is_called(history, to, name)
+    :merge(_, name) => cause == :merger and is_called(history, to, name)
+    :transfer(_, name, _) => cause == :transfer and is_called(history, to, name)
+  }
+}
+
+pub spec fn is_move_of(history: History, change: Change, move: Move) -> Bool {
+  move.date == change.date
+    and move.note == change.note
+    and leads_to(history, change.action, move.cause, move.to)
+}
