@@ -35,6 +35,39 @@ pub type Chronicle {
   claim every id: VillageId, village in @history.villages {
     if village.last_parish() is some(parish) { @members.get(parish) is some(ids) and ids.has(id) }
   }
+  claim every parish, _ in @members { current_life(@history, parish) is not none }
+  claim @history.has_stays_within_lives()
+  // A parish has an event for each time that a village left it, so it can't end before any of them.
+  claim every village in @history.villages {
+    every made, move in village.moves {
+      has_event_on(@history, village.parish_after(made), move.date)
+    }
+  }
+
+spec fn current_life(history: History, parish: ParishId) -> Life? {
+  life = try (try history.parishes.get(Int(parish))).lives.last()
+  if life.ended is none { life } else { none }
+}
+
+spec fn is_founded_by(history: History, parish: ParishId, date: Date) -> Bool {
+  current_life(history, parish) is some(life)
+    and (life.founded is not some(founded) or founded.first_new <= date.first_new)
+}
+
+spec fn has_event_on(history: History, parish: ParishId?, date: Date) -> Bool {
+  id = parish else return true
+  history.has(id) and any event in history.parishes[id].events {
+    Int(event) < history.events.size and history.events[event].date == date
+  }
+}
+
+spec fn is_settled_by(history: History, parish: ParishId, date: Date) -> Bool {
+  every village in history.villages {
+    every made, move in village.moves {
+      if village.parish_after(made) == parish { move.date.last_old <= date.last_old }
+    }
+  }
+}
 
 pub fn Chronicle.new(title: Str, period: Span) -> Chronicle {
   Chronicle { history: History { title, period } }
@@ -42,6 +75,9 @@ pub fn Chronicle.new(title: Str, period: Span) -> Chronicle {
 
 // Adds a village as it was before any change.
 pub fn Chronicle.add_village(edit self, name: Name, parish: ParishId?) {
+  proved require if parish is some(id) { current_life(@history, id) == Life {} }
+  claim @history.parishes == old @history.parishes
+
   if @village_ids.has(name.key) {
     fail Mistake { message: "there's already a village called {name.text}" }
   }
@@ -102,6 +138,7 @@ fn Chronicle.open(edit self, name: Name, founded: Date?) -> ParishId {
   proved require @current_id(name) is none
   claim is_called(@history, result, name) and keeps_names(old @history, @history)
   claim @history.villages == old @history.villages
+  claim current_life(@history, result) == Life { founded }
 
   if not @parish_ids.has(name.key) {
     @history.parishes.push(Parish { name })
@@ -121,6 +158,7 @@ spec fn keeps_names(was: History, now: History) -> Bool {
 
 fn Chronicle.close(edit self, id: ParishId, date: Date) {
   proved require every village in @history.villages { village.last_parish() != id }
+  proved require is_settled_by(@history, id, date)
   claim keeps_names(old @history, @history) and @history.villages == old @history.villages
 
   edit lives = @history.parishes[id].lives
@@ -136,6 +174,8 @@ fn dates_clash(earlier: Event) -> Mistake {
 }
 
 fn Chronicle.check_follows_all(self, id: ParishId, date: Date) {
+  claim if succeeds { is_settled_by(@history, id, date) }
+
   for event_id in @history.parishes[id].events {
     event = @history.events[event_id]
     if not date.can_follow(event.date) { fail dates_clash(event) }
@@ -144,7 +184,9 @@ fn Chronicle.check_follows_all(self, id: ParishId, date: Date) {
 
 // Finds a parish that exists on this date.
 fn Chronicle.existing(self, name: Name, date: Date) -> ParishId {
-  claim if succeeds { @current_id(name) == result }
+  claim if succeeds {
+    @current_id(name) == result and is_founded_by(@history, result, date)
+  }
 
   id = @parish_id(name)
     else fail Mistake { message: "no parish called {name.text} has been founded by then" }
@@ -209,6 +251,12 @@ fn Chronicle.check_can_move(self, id: VillageId, date: Date) {
 }
 
 fn Chronicle.move_village(edit self, id: VillageId, move: Move) {
+  proved require is_founded_by(@history, move.to, move.date)
+  proved require if Int(id) < @history.villages.size {
+    has_event_on(@history, @history.villages[id].last_parish(), move.date)
+  }
+
+  claim @history.events == old @history.events
   claim @history.parishes == old @history.parishes
     and @history.villages.size == old @history.villages.size
   claim every other: VillageId, was in old @history.villages {
@@ -241,26 +289,52 @@ spec fn are_distinct(ids: [VillageId]) -> Bool {
   }
 }
 
-fn Chronicle.record(edit self, event: Event) {
-  proved require are_distinct(event.villages)
-  claim keeps_names(old @history, @history)
-  claim just_these_moved(old @history, @history, event.villages, event.move())
-
-  move = event.move()
-  for at, village in event.villages {
-    invariant @history.parishes == old @history.parishes
-    invariant just_these_moved(old @history, @history, event.villages[..at], move)
-
-    @move_village(village, move)
+// Each of these villages is in one of these parishes, or in none.
+spec fn come_from(history: History, moved: [VillageId], from: [ParishId]) -> Bool {
+  every id: VillageId, village in history.villages {
+    if moved.has(id) and village.last_parish() is some(parish) { from.has(parish) }
   }
+}
+
+spec fn fits(history: History, event: Event) -> Bool {
+  are_distinct(event.villages)
+    and come_from(history, event.villages, event.from)
+    and is_founded_by(history, event.to, event.date)
+}
+
+// Adds the event to the history of each parish that it names.
+fn Chronicle.log(edit self, event: Event) {
+  claim keeps_names(old @history, @history) and @history.villages == old @history.villages
+  claim current_life(@history, event.to) == current_life(old @history, event.to)
+  claim every parish in event.from { has_event_on(@history, parish, event.date) }
 
   @history.events.push(event)
   id = EventId.at(@history.events, @history.events.size - 1)
   for parish in event.from + [event.to] { @history.parishes[parish].events.push(id) }
 }
 
+fn Chronicle.record(edit self, event: Event) {
+  proved require fits(@history, event)
+  claim keeps_names(old @history, @history)
+  claim just_these_moved(old @history, @history, event.villages, event.move())
+
+  @log(event)
+  spec logged = @history
+  move = event.move()
+  for at, village in event.villages {
+    invariant @history.parishes == logged.parishes and @history.events == logged.events
+    invariant just_these_moved(old @history, @history, event.villages[..at], move)
+
+    @move_village(village, move)
+  }
+}
+
 fn Chronicle.carry_out(edit self, event: Event) {
-  proved require are_distinct(event.villages)
+  proved require fits(@history, event)
+  proved require if event.cause == :merger {
+    every parish in event.from { is_settled_by(@history, parish, event.date) }
+  }
+
   proved require if event.cause == :merger {
     not event.from.has(event.to) and every id: VillageId, village in @history.villages {
       if village.last_parish() is some(parish) and event.from.has(parish) { event.villages.has(id) }
@@ -295,6 +369,7 @@ data Plan { cause: Cause, from: List<ParishId>, villages: Set<VillageId> }
 
 fn Chronicle.plan_merger(self, old_names: [Name], new_name: Name, date: Date) -> Plan {
   claim if succeeds { result.cause == :merger }
+  claim if succeeds and @current_id(new_name) is some(to) { is_founded_by(@history, to, date) }
   claim if succeeds {
     every id: ParishId {
       result.from.has(id)
@@ -323,6 +398,11 @@ fn Chronicle.plan_merger(self, old_names: [Name], new_name: Name, date: Date) ->
 // Looks up the places in a change.
 fn Chronicle.plan(self, action: Action, date: Date) -> Plan {
   claim if succeeds { meaning.finds_its_villages(@history, action) }
+  claim if succeeds { come_from(@history, result.villages.keys(), result.from) }
+  claim if succeeds and @current_id(action.destination()) is some(to) {
+    is_founded_by(@history, to, date)
+  }
+
   claim if succeeds {
     every id: VillageId, village in @history.villages {
       result.villages.has(id) == meaning.moves(@history, action, village)

@@ -1,6 +1,6 @@
 // What's known of a district: its parishes, their books, and its villages.
 import ./names { Name }
-import ./villages { Cause, Move, Village }
+import ./villages { Cause, Move, Stay, Village }
 import ./volumes { Volume }
 import ./years { Date, Span }
 
@@ -13,6 +13,14 @@ pub data Archive { name: Text, website: Text? = none }
 
 // A time when a parish existed. One that was merged away and later restored has two.
 pub data Life { founded: Date? = none, ended: Date? = none }
+
+// The stay begins no sooner than the life, and ends no later.
+pub spec fn Life.contains(self, stay: Stay) -> Bool {
+  (@founded is not some(founded)
+      or (stay.began is some(began) and founded.first_new <= began.first_new))
+    and (@ended is not some(ended)
+      or (stay.ended is some(left) and left.last_old <= ended.last_old))
+}
 
 pub data Parish {
   name: Name,
@@ -56,4 +64,16 @@ pub fn History.parish_name(self, parish: ParishId?) -> Str {
 
 pub spec fn History.has(self, parish: ParishId?) -> Bool {
   if parish is some(id) { Int(id) < @parishes.size } else { true }
+}
+
+pub spec fn is_within_a_life(parishes: [Parish], stay: Stay) -> Bool {
+  id = stay.parish else return true
+  Int(id) < parishes.size and any life in parishes[Int(id)].lives { life.contains(stay) }
+}
+
+// No village is ever in a parish before its foundation or after its end.
+pub spec fn History.has_stays_within_lives(self) -> Bool {
+  every village in @villages {
+    every made in 0..=village.moves.size { is_within_a_life(@parishes, village.stay_after(made)) }
+  }
 }

@@ -104,6 +104,8 @@ fn play_changes(edit story: Chronicle, parsed: [Numbered]) {
 }
 
 pub fn parse(file: [u8]) -> History {
+  claim if succeeds { result.has_stays_within_lives() }
+
   parsed = parse_lines(file)
   var story = begin(parsed)
   for_each_statement(parsed, statement => match statement {
