@@ -16,6 +16,12 @@ pub spec fn has_right_volumes(history: History, source: Source, kind: Kind, year
   }
 }
 
+spec fn has_no_parish_twice(sources: [Source]) -> Bool {
+  every later in 0..sources.size {
+    every earlier in 0..later { sources[earlier].parish != sources[later].parish }
+  }
+}
+
 // The sources are just the parishes that the year may belong to, each with just the right volumes.
 pub spec fn is_right(
   history: History,
@@ -29,6 +35,7 @@ pub spec fn is_right(
       any source in sources { source.parish == stay.parish }
     }
   })
+    and has_no_parish_twice(sources)
     and every source in sources {
       may_be_in(stays, source.parish, year) and has_right_volumes(history, source, kind, year)
     }
@@ -161,6 +168,21 @@ pub fn village_rows(history: History, village: Village, kind: Kind) -> List<Row>
     villages.a_doubtful_year_is_in_both_parishes(village, at, year)
   }
 
+  // In any other year, just the village's one parish is listed.
+  claim every made in 0..=village.moves.size {
+    every year in history.period.first..=history.period.last {
+      if village.is_certain_after(made, year) {
+        lists_only(result, village.parish_after(made), year)
+      }
+    }
+  } by {
+    prove every parish: ParishId? {
+      may_be_in(village.stays(), parish, year) == (parish == village.parish_after(made))
+    } by {
+      villages.a_certain_year_is_in_one_parish(village, made, year, parish)
+    }
+  }
+
   rows(history, village.stays(), kind)
 }
 
@@ -169,5 +191,11 @@ spec fn lists(rows: [Row], parish: ParishId?, year: Int) -> Bool {
     if row.years.has(year) {
       any source in row.sources { source.parish == parish }
     }
+  }
+}
+
+spec fn lists_only(rows: [Row], parish: ParishId?, year: Int) -> Bool {
+  every row in rows {
+    if row.years.has(year) { row.sources is [source] and source.parish == parish }
   }
 }

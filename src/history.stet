@@ -53,6 +53,8 @@ pub data History {
 
 // The books of a parish. A village that's in no parish has none.
 pub fn History.shelf(self, parish: ParishId?) -> [Volume] {
+  claim if parish is some(id) { result == @parishes[id].volumes } else { result.is_empty() }
+
   id = parish else return []
   @parishes[id].volumes
 }

@@ -1,7 +1,7 @@
 // What a parish's page says. It's drawn from the same stays and volumes as the village pages.
 import ./coverage { Row, is_right_row }
-import ./history { History, ParishId }
-import ./villages { Stay, Village }
+import ./history { History, ParishId, is_within_a_life }
+import ./villages { Stay, Village, may_be_in }
 import ./volumes { Kind }
 
 // The times when the parish existed.
@@ -18,6 +18,7 @@ pub fn lifetimes(history: History, parish: ParishId) -> List<Stay> {
 pub fn parish_rows(history: History, parish: ParishId, kind: Kind) -> List<Row> {
   claim coverage.tiles(result, history.period.first, history.period.last)
   claim every row in result { is_right_row(history, lifetimes(history, parish), kind, row) }
+  claim every row in result { row.sources.size <= 1 }
 
   coverage.rows(history, lifetimes(history, parish), kind)
 }
@@ -33,6 +34,26 @@ spec fn agree(one: Row, other: Row, year: Int) -> Bool {
   }
 }
 
+// If the village's row sends the reader to this parish for the year, the parish's row has one
+// source, with the same volumes. So it doesn't say that there was no such parish.
+spec fn confirms(parish_row: Row, village_row: Row, parish: ParishId, year: Int) -> Bool {
+  not parish_row.years.has(year)
+    or not village_row.years.has(year)
+    or every cited in village_row.sources {
+      if cited.parish == parish {
+        parish_row.sources is [own]
+          and own.parish == parish
+          and every at: Int { own.volumes.has(at) == cited.volumes.has(at) }
+      }
+    }
+}
+
+proof fn exists_throughout(history: History, stay: Stay, parish: ParishId, year: Int) {
+  require is_within_a_life(history.parishes, stay), stay.parish == parish, stay.covers(year)
+
+  claim may_be_in(lifetimes(history, parish), parish, year)
+}
+
 pub proof fn tables_agree(
   history: History,
   village: Village,
@@ -46,6 +67,29 @@ pub proof fn tables_agree(
         every other in parish_table { agree(one, other, year) }
       }
     }
+  }
+
+  // Every history that's published meets this condition, as `site.each_file` requires.
+  claim if history.has_stays_within_lives() and history.villages.has(village) {
+    if coverage.village_rows(history, village, kind) returns village_table {
+      if parish_rows(history, parish, kind) returns parish_table {
+        every one in village_table {
+          every other in parish_table { confirms(other, one, parish, year) }
+        }
+      }
+    }
+  }
+
+  prove if history.has_stays_within_lives() and history.villages.has(village) {
+    every stay in village.stays() { is_within_a_life(history.parishes, stay) }
+  }
+
+  prove every stay in village.stays() {
+    if is_within_a_life(history.parishes, stay) and stay.parish == parish and stay.covers(year) {
+      may_be_in(lifetimes(history, parish), parish, year)
+    }
+  } by {
+    exists_throughout(history, stay, parish, year)
   }
 }
 

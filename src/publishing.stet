@@ -30,6 +30,8 @@ fn check_is_ours(folder: Path) {
 fn is_page_folder(name: Str) -> Bool { name is "villages" | "parishes" }
 
 pub fn publish(folder: Path, history: History) {
+  proved require history.has_stays_within_lives()
+
   options = system.TreeOptions {
     max_total_bytes: system.no_limit,
     max_entries: system.no_limit,

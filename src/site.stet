@@ -12,6 +12,9 @@ pub data File { path: Text, contents: Text }
 
 // Passes on each file as it's made, since a whole country's pages take gigabytes.
 pub fn each_file<E>(history: History, write: fn(File) fails E) {
+  // Village pages and parish pages only agree if this holds.
+  proved require history.has_stays_within_lives()
+
   write(File { path: "index.html", contents: index_page.render(history).into_text() })
   write(File { path: "style.css", contents: stylesheet })
   for village in history.villages {

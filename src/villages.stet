@@ -123,16 +123,20 @@ pub proof fn a_doubtful_year_is_in_both_parishes(village: Village, at: Size, yea
   claim may_be_in(village.stays(), village.moves[at].to, year)
 }
 
-// In a year that's clear of the moves on either side, no other parish is named.
+// The year comes after this many moves, and is clear of the doubtful years on either side.
+pub spec fn Village.is_certain_after(self, moves_made: Int, year: Int) -> Bool {
+  0 <= moves_made <= @moves.size
+    and (moves_made == 0 or @moves[moves_made - 1].date.last_old < year)
+    and (moves_made == @moves.size or year < @moves[moves_made].date.first_new)
+}
+
 pub proof fn a_certain_year_is_in_one_parish(
   village: Village,
   moves_made: Size,
   year: Int,
   parish: ParishId?,
 ) {
-  require moves_made <= village.moves.size
-  require moves_made == 0 or village.moves[moves_made - 1].date.last_old < year
-  require moves_made == village.moves.size or year < village.moves[moves_made].date.first_new
+  require village.is_certain_after(moves_made, year)
 
   claim may_be_in(village.stays(), parish, year) == (parish == village.parish_after(moves_made))
 }
