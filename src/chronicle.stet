@@ -14,6 +14,7 @@ pub type Chronicle {
   parish_ids: Map<Text, ParishId> = Map(),
   village_ids: Map<Text, VillageId> = Map(),
   members: Map<ParishId, Set<VillageId>> = Map(),  // It has just the parishes that exist now.
+  pub readonly played: ProofOnly<List<Change>> = proof_only([]),
 }
   claim @history.parishes.size <= 1 << 32 and @history.villages.size <= 1 << 32  // Each has an id.
   // A name finds just the place that has it.
@@ -106,6 +107,8 @@ pub fn Chronicle.add_archive(edit self, code: Name, archive: Archive) {
 
 // Volumes come after the changes, which may found their parishes.
 pub fn Chronicle.add_volume(edit self, listing: Listing) {
+  claim @history.villages == old @history.villages
+
   parish = @parish_id(listing.parish)
     else fail Mistake { message: "there's no parish called {listing.parish.text}" }
   archive = @archive_ids.get(listing.archive.key)
@@ -444,6 +447,7 @@ pub fn Chronicle.apply(edit self, line: Int, change: Change) {
   // A change that's refused leaves no trace, so it can be tried again later.
   claim if fails { identical(self, old self) }
 
+  claim if succeeds { @played == old @played + [change] }
   claim if succeeds { meaning.finds_its_villages(old @history, change.action) }
 
   // A change moves just its own villages, once each, on its date and to its parish.
@@ -485,5 +489,6 @@ pub fn Chronicle.apply(edit self, line: Int, change: Change) {
 
   prove not meaning.ends(old @history, action, to)
   @carry_out(event)
+  @played = proof_only(@played + [change])
   prove meaning.is_move_of(@history, change, event.move())
 }

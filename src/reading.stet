@@ -58,15 +58,40 @@ fn for_each_statement(parsed: [Numbered], apply: fn(Statement) fails statements.
   if not problems.is_empty() { fail Refusal { problems } }
 }
 
+spec fn times_in(entries: [Entry], change: Change) -> Int {
+  entries.count(entry => entry.change == change)
+}
+
+// The changes that were played have gained these entries, apart from those that are still waiting.
+spec fn gains(was: [Change], now: [Change], entries: [Entry], waiting: [Entry]) -> Bool {
+  every change: Change {
+    now.count_of(change) + times_in(waiting, change)
+      == was.count_of(change) + times_in(entries, change)
+  }
+}
+
+spec fn times_stated(parsed: [Numbered], change: Change) -> Int {
+  parsed.count(numbered => numbered.statement is :change(stated) and stated == change)
+}
+
 // Plays the changes of one date in the order of their lines, and comes back to any that can't
 // happen yet. If that gets stuck it reports them all, since it can't tell which one holds up the
 // others.
 fn play_together(edit story: Chronicle, entries: [Entry]) {
+  claim if succeeds { gains(old story.played, story.played, entries, []) }
+  claim terminates
+
   var waiting = copy entries, is_forced = false
   var to_do = Agenda(entries.map(entry => entry.change.action))
   while not waiting.is_empty() {
+    invariant gains(old story.played, story.played, entries, waiting)
+    decreases waiting.size + if is_forced { 0 } else { 1 }
+
     var left = List<Entry>(), problems = List<Problem>()
-    for entry in waiting {
+    for at, entry in waiting {
+      invariant gains(old story.played, story.played, entries, left + waiting[at..])
+      invariant left.size <= at and (not is_forced or problems.size == left.size)
+
       if not is_forced and to_do.holds_back(entry.change.action) {
         left.push(entry)
         continue
@@ -92,13 +117,29 @@ fn play_together(edit story: Chronicle, entries: [Entry]) {
 
 // This stops at the first date with a mistake, since later changes would only echo it.
 fn play_changes(edit story: Chronicle, parsed: [Numbered]) {
+  // No change is left out, played twice or made up.
+  claim if succeeds {
+    every change: Change {
+      story.played.count_of(change)
+        == (old story.played).count_of(change) + times_stated(parsed, change)
+    }
+  }
+
   var entries = List<Entry>()
-  for numbered in parsed {
+  for at, numbered in parsed {
+    invariant every change: Change {
+      times_in(entries, change) == times_stated(parsed[..at], change)
+    }
+
     if numbered.statement is :change(change) { entries.push(Entry { line: numbered.line, change }) }
   }
 
   entries.sort_by(entry => (entry.change.date.first_new, entry.change.date.last_old))
-  for together in entries.chunks_by(entry => entry.change.date) {
+  dates = entries.chunks_by(entry => entry.change.date)
+  prove dates.flat_map(together => together) == entries
+  for at, together in dates {
+    invariant gains(old story.played, story.played, dates[..at].flat_map(done => done), [])
+
     play_together(edit story, together)
   }
 }
