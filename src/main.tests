@@ -42,7 +42,7 @@ test "a history that's refused changes no page" with scenarios {
 }
 
 test "a file that no build wrote is never deleted" with scenarios {
-  name = each("history.txt", "villages/essay.html")
+  name = each("history.txt", ".htaccess", "villages/essay.html", "parishes/essay.html")
   with_site(() => {
     write_file("site/{name}", "mine")
     expect run_command("second site") == CommandResult {

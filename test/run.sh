@@ -44,6 +44,26 @@ expect_exit 0 "$PROGRAM" history empty
 expect_exit 2 "$PROGRAM" history .
 test -f history
 
+# Files with the names that a build uses aren't ours, unless a build listed them.
+mkdir handmade
+echo mine > handmade/index.html
+expect_exit 2 "$PROGRAM" history handmade
+expect_text handmade/index.html mine
+
+mkdir site/photos
+echo mine > site/photos/font.jpg
+expect_exit 2 "$PROGRAM" history site
+expect_text site/photos/font.jpg mine
+rm -r site/photos
+
+# No build makes a link, so none is replaced.
+ln -s site shortcut
+expect_exit 2 "$PROGRAM" history shortcut
+test -L shortcut
+ln -sf ../history empty/style.css
+expect_exit 2 "$PROGRAM" history empty
+test -L empty/style.css
+
 echo 'merge | 1750 | Elm -> Ash' >> history
 expect_exit 1 "$PROGRAM" history site
 expect_text err 'history:8: no parish called Elm'
