@@ -1,5 +1,7 @@
 // Builds a history by playing its changes in order, and refuses a change that couldn't have
 // happened.
+part chronicle_specs
+
 import ./history { Archive, ArchiveId, Event, EventId, History, Life, Parish, ParishId, VillageId }
 import ./meaning { is_called }
 import ./names { Name }
@@ -14,6 +16,7 @@ pub type Chronicle {
   parish_ids: Map<Text, ParishId> = Map(),
   village_ids: Map<Text, VillageId> = Map(),
   members: Map<ParishId, Set<VillageId>> = Map(),  // It has just the parishes that exist now.
+  // The changes that have been made, which only proofs can see.
   pub readonly played: ProofOnly<List<Change>> = proof_only([]),
 }
   claim @history.parishes.size <= 1 << 32 and @history.villages.size <= 1 << 32  // Each has an id.
@@ -44,31 +47,6 @@ pub type Chronicle {
       has_event_on(@history, village.parish_after(made), move.date)
     }
   }
-
-spec fn current_life(history: History, parish: ParishId) -> Life? {
-  life = try (try history.parishes.get(Int(parish))).lives.last()
-  if life.ended is none { life } else { none }
-}
-
-spec fn is_founded_by(history: History, parish: ParishId, date: Date) -> Bool {
-  current_life(history, parish) is some(life)
-    and (life.founded is not some(founded) or founded.first_new <= date.first_new)
-}
-
-spec fn has_event_on(history: History, parish: ParishId?, date: Date) -> Bool {
-  id = parish else return true
-  history.has(id) and any event in history.parishes[id].events {
-    Int(event) < history.events.size and history.events[event].date == date
-  }
-}
-
-spec fn is_settled_by(history: History, parish: ParishId, date: Date) -> Bool {
-  every village in history.villages {
-    every made, move in village.moves {
-      if village.parish_after(made) == parish { move.date.last_old <= date.last_old }
-    }
-  }
-}
 
 pub fn Chronicle.new(title: Str, period: Span) -> Chronicle {
   Chronicle { history: History { title, period } }
@@ -152,11 +130,6 @@ fn Chronicle.open(edit self, name: Name, founded: Date?) -> ParishId {
   @history.parishes[id].lives.push(Life { founded })
   @members[id] = Set()
   id
-}
-
-spec fn keeps_names(was: History, now: History) -> Bool {
-  was.parishes.size <= now.parishes.size
-    and every at, parish in was.parishes { now.parishes[at].name == parish.name }
 }
 
 fn Chronicle.close(edit self, id: ParishId, date: Date) {
@@ -276,35 +249,6 @@ fn Chronicle.move_village(edit self, id: VillageId, move: Move) {
   @members[move.to].add(id)
 }
 
-spec fn just_these_moved(was: History, now: History, moved: [VillageId], move: Move) -> Bool {
-  now.villages.size == was.villages.size and every id: VillageId, village in was.villages {
-    if moved.has(id) {
-      now.villages[id].has_made(move, village)
-    } else {
-      now.villages[id] == village
-    }
-  }
-}
-
-spec fn are_distinct(ids: [VillageId]) -> Bool {
-  every later in 0..ids.size {
-    every earlier in 0..later { ids[earlier] != ids[later] }
-  }
-}
-
-// Each of these villages is in one of these parishes, or in none.
-spec fn come_from(history: History, moved: [VillageId], from: [ParishId]) -> Bool {
-  every id: VillageId, village in history.villages {
-    if moved.has(id) and village.last_parish() is some(parish) { from.has(parish) }
-  }
-}
-
-spec fn fits(history: History, event: Event) -> Bool {
-  are_distinct(event.villages)
-    and come_from(history, event.villages, event.from)
-    and is_founded_by(history, event.to, event.date)
-}
-
 // Adds the event to the history of each parish that it names.
 fn Chronicle.log(edit self, event: Event) {
   claim keeps_names(old @history, @history) and @history.villages == old @history.villages
@@ -322,10 +266,8 @@ fn Chronicle.record(edit self, event: Event) {
   claim just_these_moved(old @history, @history, event.villages, event.move())
 
   @log(event)
-  spec logged = @history
   move = event.move()
   for at, village in event.villages {
-    invariant @history.parishes == logged.parishes and @history.events == logged.events
     invariant just_these_moved(old @history, @history, event.villages[..at], move)
 
     @move_village(village, move)
@@ -394,7 +336,15 @@ fn Chronicle.plan_merger(self, old_names: [Name], new_name: Name, date: Date) ->
   }
 
   var moved = Set<VillageId>()
-  for id in from { moved.add_all(@members[id]) }
+  for at, parish in from {
+    // The villages so far are those of the parishes so far.
+    invariant every id: VillageId, village in @history.villages {
+      moved.has(id) == (village.last_parish() is some(home) and from[..at].has(home))
+    }
+
+    moved.add_all(@members[parish])
+  }
+
   Plan { cause: :merger, from, villages: moved }
 }
 
@@ -448,6 +398,8 @@ pub fn Chronicle.apply(edit self, line: Int, change: Change) {
   claim if fails { identical(self, old self) }
 
   claim if succeeds { @played == old @played + [change] }
+
+  // A change is refused if a village isn't where it says.
   claim if succeeds { meaning.finds_its_villages(old @history, change.action) }
 
   // A change moves just its own villages, once each, on its date and to its parish.
