@@ -73,6 +73,8 @@ test "a change can't lie inside the doubtful years of one that it depends on" {
   (first, second) = each(
     ("transfer | 1700-1760 | A -> B | U", "transfer | 1750 | B -> A | U"),
     ("transfer | 1700-1760 | A -> B | U", "merge | 1750 | A -> C"),
+    ("transfer | 1700-1760 | B -> A | W", "merge | 1750 | A; B -> A"),
+    ("split | 1700-1760 | B -> C | W", "merge | 1750 | A; B -> D"),
     ("found | 1700-1760 | C", "transfer | 1750 | A -> C | U"),
     ("merge | 1700-1760 | B -> A", "found | 1750 | B"),
   )

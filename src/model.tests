@@ -1,7 +1,6 @@
 // Compares the finished pages with a plain model that keeps every year separately. The model uses
 // none of the program's code, and the test sees only the history's text, the pages' text, and the
 // order in which the changes were played.
-import arrays
 import random
 import ./reading
 import ./samples { section }
@@ -564,6 +563,8 @@ test "the pages match the model, and just the impossible changes are refused" (
 }
 
 fn random_step(edit rng: random.Rng) -> Step {
+  var others = [false; 6]
+  for edit is_named in others { is_named = rng.below(2) == 0 }
   Step {
     verb: Verb.all[rng.below(4)],
     timing: match rng.below(8) {
@@ -573,14 +574,17 @@ fn random_step(edit rng: random.Rng) -> Step {
     },
     village: rng.below(6),
     parish: rng.below(5),
-    others: arrays.map([0; 6], _ => rng.below(2) == 0),
+    others,
     is_careful: rng.below(8) > 0,
   }
 }
 
+fn random_run(edit rng: random.Rng) -> Run {
+  Run { kind: rng.below(3), start: rng.below(23), length: rng.below(12) }
+}
+
 fn random_book(edit rng: random.Rng) -> Book {
-  runs =
-    arrays.map([0; 2], _ => Run { kind: rng.below(3), start: rng.below(23), length: rng.below(12) })
+  runs = [random_run(edit rng), random_run(edit rng)]
   Book { parish: rng.below(5), is_copy: rng.below(2) == 0, runs }
 }
 
