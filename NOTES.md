@@ -21,6 +21,8 @@
 5. Village pages and parish pages always agree, even after a build that failed halfway.
 6. A history that contradicts itself is refused, and changes no page.
 7. A build never deletes a file that it didn't write.
+8. A change moves just its own villages, on its date and to its parish. A merger leaves none behind.
+9. A village is never in a parish before that parish's foundation or after its end.
 
 ## Other rules
 - Years run from 1 to 9999, and are taken as written. Nothing is converted from Old Style dates.

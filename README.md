@@ -55,22 +55,41 @@ called Newton need names such as `Newton (Ash)` and `Newton (Elm)`.
 | `start of 1740` | no year |
 
 ## What's proved and what's tested
-These are proved of the tables that the pages show, for any villages' moves and parishes' volumes:
+The proofs begin with the file's lines once they've been read, and end with the tables before they
+become HTML.
+
+Proved of the changes, in any history that's accepted:
+- Each change that was read is made exactly once, and no other is.
+- A foundation, split or transfer moves just the villages that it lists, and each was where the line
+  says. A merger moves just the villages of the parishes that it ends, and leaves none behind. Every
+  such move has the change's date, parish and note.
+- No village is in a parish before that parish's foundation or after its end.
+
+Proved of the tables:
 - For each village and kind of record, every year of the site is in exactly one row, which has volumes
   or a gap.
-- Both parishes are listed throughout the doubtful years of a move, and only one in other years.
+- Both parishes are listed throughout the doubtful years of a move, and just the village's one parish
+  in other years.
 - A row cites every original of its parish that has that kind of record for its years. If there's none
-  it cites every such copy, and it shows a gap only if there's neither.
-- A village's table and a parish's table cite the same volumes wherever both speak of that parish in
-  the same year. A parish lists just the villages that list it, with the same dates.
+  it cites every such copy, and it shows a gap only if there's neither. It cites nothing else.
+- Wherever a village's table names a parish for a year, that parish's table has the same volumes or the
+  same gap, and never says "Not a parish in these years".
+- A parish lists just the villages that list it, with the same dates.
 
 It's also proved that nothing is written unless the history was accepted.
 
 The rest is only tested:
-- Reading the file, working out the moves from the changes, refusing contradictions, and turning the
-  tables into HTML. The finished pages of generated histories are compared, year by year, with a plain
-  model.
-- The timelines, the links between pages, and the escaping of the editor's text.
+- Reading the lines and telling names apart, and giving each village its first parish and each volume
+  its parish and archive.
+- That the changes are made in order of date, and that a parish begins and ends on the dates of its
+  changes.
+- That a possible history is accepted, with its lines in any order, and that the other contradictions
+  are refused. Any three simple changes of one date in a small district are tried in every order, apart from
+  the exception above.
+- Turning the tables into HTML. The finished pages of generated histories are compared with a plain
+  model: their tables and timelines year by year, their History lists and the index. Every link between
+  pages has to lead to the place or the volume that it names. No test draws a page in a browser.
+- The escaping of the editor's text, the warnings, and that a damaged file doesn't crash the program.
 - That a crash, a power cut or a second build leaves the old site or the new one and never a mixture,
   and that no file of yours is deleted.
 
