@@ -80,6 +80,11 @@ test "a file from Windows is read" {
   expect problems(concat([site, "village | M", [0xfc], "nster"])) == [(2, "this isn't UTF-8 text")]
 }
 
+test "a change isn't lost behind a comment that ends in a carriage return alone" {
+  expect problems("{two_parishes}# From the tithe books\rtransfer | 1750 | A -> B | U")
+    == [(4, "this line has a stray line break or control character (U+000D) inside it")]
+}
+
 test "there has to be one site line" {
   expect problems("") == [(none, "expected a line such as: site | Our parishes | 1538-1900")]
   expect problems(site + site) == [(2, "there's already a site line")]
