@@ -1,3 +1,5 @@
+import ./samples
+
 fn problems(file: [u8]) -> List<(Int?, Text)> {
   _ = parse(file) catch e {
     return e.problems.map(problem => (problem.line, problem.message))
@@ -83,6 +85,18 @@ test "a file from Windows is read" {
 test "a change isn't lost behind a comment that ends in a carriage return alone" {
   expect problems("{two_parishes}# From the tithe books\rtransfer | 1750 | A -> B | U")
     == [(4, "this line has a stray line break or control character (U+000D) inside it")]
+}
+
+test "however a line ends, the history means the same or is refused at that line" {
+  lines = samples.wendale_file.split('\n').list()
+  line = each(1..lines.size)
+  ending = each("\r\n", "\r", "\u{b}", "\u{c}", "\u{85}", "\u{2028}", "\u{2029}")
+  known = parse(concat([lines[..line].join("\n"), ending, lines[line..].join("\n")])) catch e {
+    expect e.problems.map(problem => problem.line) == [line] and ending != "\r\n"
+    return
+  }
+
+  expect samples.files(known) == samples.files(samples.wendale())
 }
 
 test "there has to be one site line" {
