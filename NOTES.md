@@ -39,6 +39,8 @@
   are marked as such, and aren't a gap.
 - A parish with no volumes, or a volume with years when its parish didn't exist, gets a warning, and
   the site is still written. A book that served two parishes is listed once under each.
+- Lines end in LF or CR LF. A line or a comment with any other line break inside it, or any control
+  character but a tab, is malformed.
 - All malformed lines are reported together. Of the contradictions among the changes, only those of
   the earliest date are, along with any change of that date that they hold up.
 - A page's file is named after its place, so its address lasts as long as the name does.

@@ -170,9 +170,23 @@ fn parse_fields(keyword: Keyword, fields: [Str]) -> Statement {
   }
 }
 
+// A text editor may show what follows such a character as a line of its own. Here it would be lost
+// in a comment or a note.
+fn check_is_one_line(text: Str) {
+  for char in text.chars {
+    if char != '\t' and unicode.category(char).label is "Cc" | "Zl" | "Zp" {
+      code = Int(char).hex(4).upper_ascii()
+      fail Mistake {
+        message: "this line has a stray line break or control character (U+{code}) inside it",
+      }
+    }
+  }
+}
+
 // Returns none for a blank line or a comment.
 pub fn parse(line: Str) -> Statement? {
   text = unicode.trim(line)
+  check_is_one_line(text)
   if text.is_empty() or text.starts_with("#") { return none }
 
   var fields = text.split('|').map(field => unicode.trim(field))

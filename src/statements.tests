@@ -20,6 +20,12 @@ test "the site, archives and places" {
   expect parse("village | Moor") == :village(name("Moor"))
 }
 
+test "a tab is the only control character that a line may have" {
+  expect parse("village\t|\tMoor") == :village(name("Moor"))
+  expect mistake("village | Mo{each("\u{0}", "\u{1b}", "\u{92}")}or")
+    .starts_with("this line has a stray line break or control character")
+}
+
 test "each kind of change" {
   (a, b, v) = (name("A"), name("B"), name("V"))
   expect action("found | 1700 | A") == :found(a, [])
