@@ -109,6 +109,14 @@ test "every malformed line is reported" {
     == [(2, "expected village | VILLAGE"), (4, `expected a name, but found "?"`)]
 }
 
+test "a line that isn't UTF-8 doesn't hide the other malformed lines" {
+  expect problems(concat([site, "village\nvillage | M", [0xfc], "nster\nvillage | ?"])) == [
+    (2, "expected village | VILLAGE"),
+    (3, "this isn't UTF-8 text"),
+    (4, `expected a name, but found "?"`),
+  ]
+}
+
 test "every repeated name is reported" {
   expect problems(
     "{site}parish | St Ann | U\nparish | St. Ann\nvillage | u\narchive | R | X\narchive | R | Y"
