@@ -117,6 +117,27 @@ test "a line that isn't UTF-8 doesn't hide the other malformed lines" {
   ]
 }
 
+type Damage = encoding | line_break | keyword | field_count | name
+
+test "just the malformed lines are reported, in any mixture" (lines: List<Damage?>) {
+  var file = copy site.bytes, malformed = List<Int?>()
+  for at, line in lines {
+    file += match line {
+      none => concat(["village | V{at}"])
+      some(:encoding) => concat(["village | V", [0xfc]])
+      some(:line_break) => concat(["village | V\rW"])
+      some(:keyword) => concat(["hamlet | V"])
+      some(:field_count) => concat(["village"])
+      some(:name) => concat(["village | ?"])
+    }
+
+    file.push('\n')
+    if line is not none { malformed.push(at + 2) }
+  }
+
+  expect problems(file).map(problem => problem.0) == malformed
+}
+
 test "every repeated name is reported" {
   expect problems(
     "{site}parish | St Ann | U\nparish | St. Ann\nvillage | u\narchive | R | X\narchive | R | Y"
