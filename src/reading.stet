@@ -17,13 +17,17 @@ fn refusal(line: Int?, message: Str) -> Refusal {
   Refusal { problems: [Problem { line, message }] }
 }
 
+fn parse_line(bytes: [u8]) -> Statement? {
+  text = bytes.utf8() else fail statements.Mistake { message: "this isn't UTF-8 text" }
+  statements.parse(text)
+}
+
 fn parse_lines(file: [u8]) -> List<Numbered> {
   var parsed = List<Numbered>(), problems = List<Problem>()
   without_mark = file.strip_prefix("\u{feff}") else file
   for at, bytes in without_mark.split('\n').list() {
     line = at + 1
-    text = bytes.utf8() else fail refusal(line, "this isn't UTF-8 text")
-    found = statements.parse(text) catch mistake {
+    found = parse_line(bytes) catch mistake {
       problems.push(Problem { line, message: mistake.message })
       continue
     }
