@@ -138,6 +138,11 @@ test "just the malformed lines are reported, in any mixture" (lines: List<Damage
   expect problems(file).map(problem => problem.0) == malformed
 }
 
+test "a pasted name in a merger doesn't found a second parish of that name" {
+  pasted = each("King‘s Newton", "King's New\u{ad}ton")
+  expect path(["parish | King's Newton", "merge | 1750 | A -> {pasted}"]) == "AKing's Newton"
+}
+
 test "every repeated name is reported" {
   expect problems(
     "{site}parish | St Ann | U\nparish | St. Ann\nvillage | u\narchive | R | X\narchive | R | Y"
