@@ -25,6 +25,21 @@ test "case, spacing and punctuation don't matter" {
     == "st-marys-upton"
 }
 
+test "it doesn't matter how an apostrophe is typed, or if it's left out" {
+  expect parse("King{each("", "'", "‘", "’", "‛", "ʻ", "ʼ", "`", "´", "′", "＇")}s End")?.key
+    == "kings-end"
+}
+
+test "no invisible character changes a name, wherever it stands, or is a name by itself" {
+  (start, end) = each(("", "Mün"), ("M", "ün"), ("Mu", "\u{308}n"), ("Mün", ""))
+  for code in 0..=0x10ffff {
+    char = Char.of(u32(code)) else continue
+    if not unicode.is_default_ignorable(char) { continue }
+    expect parse("{start}{char}{end}")?.key == "mün"
+    expect parse("{char}") is none
+  }
+}
+
 test "accents matter, but not how they're typed" {
   expect parse(each("Münster", "Mu\u{308}nster"))?.key == "münster"
 }
