@@ -45,8 +45,9 @@ Lines may be in any order, with one exception. If changes of the same date take 
 parish and back again, or end a parish that one of them founds or splits off, list that date's changes
 in the order that they happened.
 
-Semicolons separate the names in a list. Case and punctuation don't tell names apart, so two villages
-called Newton need names such as `Newton (Ash)` and `Newton (Elm)`.
+Semicolons separate the names in a list. Case, apostrophes and invisible characters don't tell names
+apart, and other punctuation counts as a space. So `Cold-Harbour` is `Cold Harbour`, but isn't
+`Coldharbour`. Two villages called Newton need names such as `Newton (Ash)` and `Newton (Elm)`.
 
 | Date | Both parishes are listed for |
 |-|-|

@@ -2,8 +2,9 @@
 import text_search
 import unicode
 
-// Names that differ only in case, spacing or punctuation have the same key, and mean the same
-// place. The key is also the name of the place's file, so two places can't share a page.
+// Names with the same words have the same key and mean the same place, whatever their case and
+// whatever parts the words. The key is also the name of the place's file, so two places can't share
+// a page.
 pub data Name { text: Text, key: Text }
 
 // Lists of names ignore accents too.
@@ -11,9 +12,15 @@ pub fn Name.sort_key(self) -> Text { text_search.fold(@key) }
 
 fn is_word_char(char: Char) -> Bool { unicode.category(char).label[0] is 'L' | 'M' | 'N' }
 
+// These neither belong to a word nor end it.
+fn is_ignored(char: Char) -> Bool {
+  is_apostrophe = char is '\'' | '‘' | '’' | '‛' | 'ʻ' | 'ʼ' | '`' | '´' | '′' | '＇'
+  is_apostrophe or unicode.is_default_ignorable(char)
+}
+
 // Returns none if the text has no letter or digit.
 pub fn parse(text: Str) -> Name? {
-  folded = unicode.name_key(text.replace("'", "").replace("’", ""))
+  folded = unicode.name_key(unicode.split_where(text, is_ignored).join(""))
   words =
     unicode.split_where(folded, char => not is_word_char(char)).filter(word => not word.is_empty())
   if words.is_empty() { return none }
