@@ -41,6 +41,17 @@ test "a history that's refused changes no page" with scenarios {
   })
 }
 
+test "a name that's too long for a file is a mistake in the history" with scenarios {
+  long = "ж".repeat(126)
+  with_site(() => {
+    write_file("second", "{second_edition}village | {long}")
+    expect run_command("second site") == CommandResult {
+      exit_code: 1,
+      stderr: "second:3: expected a shorter name, but found \"{long}\"\n",
+    }
+  })
+}
+
 test "a file that no build wrote is never deleted" with scenarios {
   name = each("history.txt", ".htaccess", "villages/essay.html", "parishes/essay.html")
   with_site(() => {
