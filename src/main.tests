@@ -52,6 +52,26 @@ test "a name that's too long for a file is a mistake in the history" with scenar
   })
 }
 
+test "any new place gets its page, or is refused by its line if no file fits" with scenarios {
+  line = each(
+    "village | NAME",
+    "parish | NAME",
+    "parish | Elm | NAME",
+    "found | 1650 | NAME",
+    "split | 1650 | Ash -> NAME | Newton",
+    "merge | 1650 | Ash -> NAME",
+  )
+  (letter, most) = each(("x", 250), ("村", 83), ("İ", 83))  // İ is longer in lower case.
+  with_site(() => {
+    write_file("second", second_edition + line.replace("NAME", letter.repeat(most)))
+    expect run_command("second site").exit_code == 0
+
+    write_file("second", second_edition + line.replace("NAME", letter.repeat(most + 1)))
+    refused = run_command("second site")
+    expect refused.exit_code == 1 and refused.stderr.starts_with("second:3: ")
+  })
+}
+
 test "a file that no build wrote is never deleted" with scenarios {
   name = each("history.txt", ".htaccess", "villages/essay.html", "parishes/essay.html")
   with_site(() => {
