@@ -43,6 +43,7 @@
   character but a tab, is malformed.
 - All malformed lines are reported together. Of the contradictions among the changes, only those of
   the earliest date are, along with any change of that date that they hold up.
-- A page's file is named after its place, so its address lasts as long as the name does.
+- A page's file is named after its place, so its address lasts as long as the name does. A name
+  or an archive's code is refused if it takes over 250 bytes in that form.
 - An edit by hand to a file that a build wrote, such as style.css, is lost at the next build.
 - The folder above the site's has to exist, and the site's own can't be a symbolic link.

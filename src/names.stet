@@ -7,6 +7,9 @@ import unicode
 // a page.
 pub data Name { text: Text, key: Text }
 
+// A file's name has at most 255 bytes, and ".html" takes five.
+pub const max_key_bytes = 250
+
 // Lists of names ignore accents too.
 pub fn Name.sort_key(self) -> Text { text_search.fold(@key) }
 

@@ -59,7 +59,9 @@ fn expected(what: Str, found: Str) -> Mistake {
 
 fn parse_name(text: Str) -> Name {
   if text.contains(";") or text.contains("->") { fail expected("one name", text) }
-  names.parse(text) else fail expected("a name", text)
+  name = names.parse(text) else fail expected("a name", text)
+  if name.key.size > names.max_key_bytes { fail expected("a shorter name", text) }
+  name
 }
 
 // Semicolons separate names, since a name may have a comma.
