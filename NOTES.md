@@ -11,6 +11,11 @@
   several orders may work and mean different things, so there the editor has to list them in order.
 - **Can a village lie in two parishes at once?** Not here. The editor lists each part under a name of
   its own, such as "Newton (north)".
+- **May the program edit the folder above the site's?** It may not today, so it can't keep the old site
+  to look through after the swap. That leaves a hole in rule 7: a file that someone puts in the site's
+  folder while the finished pages are being synced to disk is deleted with the old site. That wait was
+  half a second for 3,000 parishes. Closing the hole means giving the program the right to edit
+  everything beside the site, which may include the history.
 
 ## Rules that must always hold
 1. For each village and kind of record, every year is either matched to a volume or shown as a gap.
@@ -20,7 +25,7 @@
 4. I'm sent to a duplicate copy only for the years whose original is lost.
 5. Village pages and parish pages always agree, even after a build that failed halfway.
 6. A history that contradicts itself is refused, and changes no page.
-7. A build never deletes a file that it didn't write.
+7. A build never deletes a file that it didn't write, apart from the hole in the questions above.
 8. A change moves just its own villages, on its date and to its parish. A merger leaves none behind.
 9. A village is never in a parish before that parish's foundation or after its end.
 

@@ -92,7 +92,8 @@ The rest is only tested:
   pages has to lead to the place or the volume that it names. No test draws a page in a browser.
 - The escaping of the editor's text, the warnings, and that a damaged file doesn't crash the program.
 - That a crash, a power cut or a second build leaves the old site or the new one and never a mixture,
-  and that no file of yours is deleted.
+  and that no file of yours is deleted if it's there before the last page is written. One that's added
+  between then and the swap is lost.
 
 A history of 11,000 parishes, 44,000 villages and 187,000 volumes takes about 8 seconds and 150 MB of
 memory.

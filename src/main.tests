@@ -2,6 +2,7 @@
 import server/scenarios {
   CommandResult, check_all_or_nothing, check_concurrent, read_file, run_command, write_file,
 }
+import sim
 
 const first_edition = "site | Dale | 1600-1700\nparish | Ash | Upton\n"
 const second_edition = "site | Dale | 1600-1700\nparish | Ash | Newton\n"
@@ -82,6 +83,22 @@ test "a file that no build wrote is never deleted" with scenarios {
     }
 
     expect read_file("site/{name}") == "mine"
+  })
+}
+
+test "a file that's added while the pages are being written is spared" with scenarios {
+  // Each page takes at least one file operation, so the build is paused before its last page.
+  pages = 30
+  operation = each(1..=pages)
+  with_site(() => {
+    write_file("second", second_edition + List.filled_by(pages, at => "village | V{at}").join("\n"))
+    (result, _) = sim.pause_at_file_operation(
+      operation,
+      1m,
+      () => run_command("second site"),
+      _ => write_file("site/essay.html", "mine"),
+    )
+    expect result.exit_code == 2 and read_file("site/essay.html") == "mine"
   })
 }
 

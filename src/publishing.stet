@@ -48,8 +48,9 @@ pub fn publish(folder: Path, history: History) {
 
     tree.add_file(manifest, add => add(listed))
 
-    // The check comes just before the swap, while other builds are locked out, so that it sees a
-    // file that someone added during this build.
+    // The check comes as late as it can, while other builds are locked out, so that it sees a file
+    // that someone added as the pages were written. The library then syncs the new folder before
+    // the swap, and a file that's added during that wait is lost (see NOTES.md).
     check_is_ours(folder)
   })
 }
