@@ -25,11 +25,11 @@ fn report(message: Str) -> u8 {
   io.report(file_trouble, "parish-pages: {system.unquoted_line(message)}")
 }
 
-fn build(options: Options) {
-  // A history that's refused changes no page.
-  claim before publishing.publish(_, _) { reading.parse returned _ }
-  claim never uses files except [io.read, publishing.publish]
+// A history that's refused changes no page.
+claim before publishing.publish(_, _) { reading.parse returned _ }
+claim never uses files except [io.read, publishing.publish]
 
+fn build(options: Options) {
   history = reading.parse(io.read(options.history.path()))
   publishing.publish(options.site.path(), history)
   for warning in warnings.find(history) {

@@ -148,10 +148,14 @@ fn play_changes(edit story: Chronicle, parsed: [Numbered]) {
   }
 }
 
-pub fn parse(file: [u8]) -> History {
-  claim if succeeds { result.has_stays_within_lives() }
+fn chronicle_of(parsed: [Numbered]) -> Chronicle {
+  // The finished chronicle has had each of the file's changes once, and no other.
+  claim if succeeds {
+    every change: Change {
+      result.played.count_of(change) == times_stated(parsed, change)
+    }
+  }
 
-  parsed = parse_lines(file)
   var story = begin(parsed)
   for_each_statement(parsed, statement => match statement {
     :archive(code, name, website) => story.add_archive(code, Archive { name, website })
@@ -165,5 +169,11 @@ pub fn parse(file: [u8]) -> History {
     if statement is :volume(listing) { story.add_volume(listing) }
   })
 
-  story.history
+  story
+}
+
+pub fn parse(file: [u8]) -> History {
+  claim if succeeds { result.has_stays_within_lives() }
+
+  chronicle_of(parse_lines(file)).history
 }
