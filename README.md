@@ -64,6 +64,7 @@ Proved of the changes, in any history that's accepted:
 - A foundation, split or transfer moves just the villages that it lists, and each was where the line
   says. A merger moves just the villages of the parishes that it ends, and leaves none behind. Every
   such move has the change's date, parish and note.
+- A change founds or ends just the parishes that it should, on its own date.
 - No village is in a parish before that parish's foundation or after its end.
 
 Proved of the tables:
@@ -82,8 +83,8 @@ It's also proved that nothing is written unless the history was accepted.
 The rest is only tested:
 - Reading the lines and telling names apart, and giving each village its first parish and each volume
   its parish and archive.
-- That the changes are made in order of date, and that a parish begins and ends on the dates of its
-  changes.
+- That the changes are made in order of date, and that a parish's table says "Not a parish in these
+  years" throughout the years outside its dates.
 - That a possible history is accepted, with its lines in any order, and that the other contradictions
   are refused. Any three simple changes of one date in a small district are tried in every order, apart from
   the exception above.

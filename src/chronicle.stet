@@ -3,7 +3,7 @@
 part chronicle_specs
 
 import ./history { Archive, ArchiveId, Event, EventId, History, Life, Parish, ParishId, VillageId }
-import ./meaning { is_called }
+import ./meaning { has_ended, is_called, lives_of }
 import ./names { Name }
 import ./statements { Action, Change, Listing, Mistake }
 import ./villages { Cause, Move, Village }
@@ -39,7 +39,7 @@ pub type Chronicle {
   claim every id: VillageId, village in @history.villages {
     if village.last_parish() is some(parish) { @members.get(parish) is some(ids) and ids.has(id) }
   }
-  claim every parish, _ in @members { current_life(@history, parish) is not none }
+  claim every id: ParishId { @members.has(id) == (current_life(@history, id) is not none) }
   claim @history.has_stays_within_lives()
   // A parish has an event for each time that a village left it, so it can't end before any of them.
   claim every village in @history.villages {
@@ -120,6 +120,10 @@ fn Chronicle.open(edit self, name: Name, founded: Date?) -> ParishId {
   claim is_called(@history, result, name) and keeps_names(old @history, @history)
   claim @history.villages == old @history.villages
   claim current_life(@history, result) == Life { founded }
+  claim every id: ParishId {
+    before = lives_of(old @history, id)
+    lives_of(@history, id) == if id == result { before + [Life { founded }] } else { before }
+  }
 
   if not @parish_ids.has(name.key) {
     @history.parishes.push(Parish { name })
@@ -136,6 +140,7 @@ fn Chronicle.close(edit self, id: ParishId, date: Date) {
   proved require every village in @history.villages { village.last_parish() != id }
   proved require is_settled_by(@history, id, date)
   claim keeps_names(old @history, @history) and @history.villages == old @history.villages
+  claim just_these_ended(old @history, @history, [id], date)
 
   edit lives = @history.parishes[id].lives
   lives[lives.size - 1].ended = date
@@ -252,6 +257,7 @@ fn Chronicle.move_village(edit self, id: VillageId, move: Move) {
 // Adds the event to the history of each parish that it names.
 fn Chronicle.log(edit self, event: Event) {
   claim keeps_names(old @history, @history) and @history.villages == old @history.villages
+  claim keeps_lives(old @history, @history)
   claim current_life(@history, event.to) == current_life(old @history, event.to)
   claim every parish in event.from { has_event_on(@history, parish, event.date) }
 
@@ -264,6 +270,7 @@ fn Chronicle.record(edit self, event: Event) {
   proved require fits(@history, event)
   claim keeps_names(old @history, @history)
   claim just_these_moved(old @history, @history, event.villages, event.move())
+  claim keeps_lives(old @history, @history)
 
   @log(event)
   move = event.move()
@@ -288,6 +295,11 @@ fn Chronicle.carry_out(edit self, event: Event) {
 
   claim keeps_names(old @history, @history)
   claim just_these_moved(old @history, @history, event.villages, event.move())
+  claim if event.cause == :merger {
+    just_these_ended(old @history, @history, event.from, event.date)
+  } else {
+    keeps_lives(old @history, @history)
+  }
 
   @record(event)
   if event.cause is :merger {
@@ -301,8 +313,9 @@ fn Chronicle.carry_out(edit self, event: Event) {
       every parish in event.from { village.last_parish() != parish }
     }
 
-    for parish in event.from {
+    for at, parish in event.from {
       invariant @history.villages == moved and keeps_names(old @history, @history)
+      invariant just_these_ended(old @history, @history, event.from[..at], event.date)
 
       @close(parish, event.date)
     }
@@ -422,6 +435,11 @@ pub fn Chronicle.apply(edit self, line: Int, change: Change) {
     every village in @history.villages {
       not meaning.ends(@history, change.action, village.last_parish())
     }
+  }
+
+  // A change founds and ends just its own parishes, on its date.
+  claim if succeeds {
+    every id: ParishId { meaning.dates_parish(old @history, @history, change, id) }
   }
 
   Change { date, action, note } = change

@@ -33,6 +33,20 @@ spec fn keeps_names(was: History, now: History) -> Bool {
     and every at, parish in was.parishes { now.parishes[at].name == parish.name }
 }
 
+spec fn keeps_lives(was: History, now: History) -> Bool {
+  every id: ParishId { lives_of(now, id) == lives_of(was, id) }
+}
+
+spec fn just_these_ended(was: History, now: History, ended: [ParishId], date: Date) -> Bool {
+  every id: ParishId {
+    if ended.has(id) {
+      has_ended(lives_of(was, id), lives_of(now, id), date)
+    } else {
+      lives_of(now, id) == lives_of(was, id)
+    }
+  }
+}
+
 spec fn just_these_moved(was: History, now: History, moved: [VillageId], move: Move) -> Bool {
   now.villages.size == was.villages.size and every id: VillageId, village in was.villages {
     if moved.has(id) {

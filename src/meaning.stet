@@ -1,9 +1,10 @@
 // What a change means, in the editor's terms of names and dates. Only claims use this, and it
 // shares no code with the chronicle, which is proved to follow it.
-import ./history { History, ParishId }
+import ./history { History, Life, ParishId }
 import ./names { Name }
 import ./statements { Action, Change }
 import ./villages { Cause, Move, Village }
+import ./years { Date }
 
 pub spec fn is_called(history: History, parish: ParishId?, name: Name) -> Bool {
   parish is some(id) and history.has(id) and history.parishes[id].name.key == name.key
@@ -56,4 +57,29 @@ pub spec fn is_move_of(history: History, change: Change, move: Move) -> Bool {
   move.date == change.date
     and move.note == change.note
     and leads_to(history, change.action, move.cause, move.to)
+}
+
+// A parish that's yet to be named has no lives.
+pub spec fn lives_of(history: History, parish: ParishId) -> List<Life> {
+  if history.has(parish) { history.parishes[parish].lives } else { [] }
+}
+
+// A change ends the parishes that it merges away, and founds the one that it leads to unless that
+// exists, on its own date. It leaves the dates of other parishes alone.
+pub spec fn dates_parish(was: History, now: History, change: Change, parish: ParishId) -> Bool {
+  (before, after) = (lives_of(was, parish), lives_of(now, parish))
+  if ends(now, change.action, parish) { return has_ended(before, after, change.date) }
+
+  existed = before.last() is some(life) and life.ended is none
+  if is_called(now, parish, change.action.destination()) and not existed {
+    after == before + [Life { founded: change.date }]
+  } else {
+    after == before
+  }
+}
+
+// The last life now ends on this date, and nothing else is different.
+pub spec fn has_ended(before: [Life], after: [Life], date: Date) -> Bool {
+  before.last() is some(life)
+    and after == before[..before.size - 1] + [Life { founded: life.founded, ended: date }]
 }
