@@ -260,6 +260,20 @@ fn citation(books: [Book], at: Int) -> Text {
   if books[at].is_copy { "Copy Office, R{at}" } else { "Original Office, R{at}" }
 }
 
+fn Run.label(self) -> Text {
+  if @length == 0 { "{1600 + @start}" } else { "{1600 + @start}–{1600 + @start + @length}" }
+}
+
+// The book's years, as its parish's list of volumes gives them.
+fn Book.contents(self) -> Text {
+  titles = ["Baptisms", "Marriages", "Burials"]
+  runs = @runs.sorted_by(run => run.kind)
+  runs
+    .chunks_by(run => run.kind)
+    .map(same => "{titles[same[0].kind]} {same.map(run => run.label()).join(", ")}")
+    .join("; ")
+}
+
 fn advice(books: [Book], parish: Str, kind: Int, year: Int) -> Text {
   if parish == nowhere { return "Gap Try the neighbouring parishes" }
   found = cited(books, parish, kind, year)
@@ -409,11 +423,13 @@ fn Model.check_parish(self, books: [Book], parish: Text, text: Str) {
 
   var shelf = List<Text>()
   for at, book in books {
-    if parish_names[book.parish] == parish { shelf.push(citation(books, at)) }
+    if parish_names[book.parish] == parish {
+      shelf.push("{citation(books, at)} | {book.contents()}")
+    }
   }
 
   if shelf.is_empty() { shelf.push("No register or copy is known.") }
-  expect section(text, "volumes").map(line => "{line.cut_text(" | ").0}") == shelf
+  expect section(text, "volumes") == shelf
 
   stay_lines = section(text, "villages").filter(line => line != "No village is listed.")
   expect stay_lines == stays.map(stay => "{stay.village} | {stay.dates()}")
