@@ -6,9 +6,23 @@
 - **May one date narrow another?** If a village moved in 1740-1760 and moved again in 1750, the first
   date can't be as wide as it says. The program refuses the history and names both lines. It doesn't
   guess which of them is wrong.
+- **What if a parish ends or is renamed during a transfer's doubtful years?** A village moved from A to
+  B in 1700-1760, and B became C in 1750. That's refused, and no other date is true: with 1700-1750,
+  A's books are left out for 1751-1760. The alternative is to accept it and list A throughout, with B
+  and then C. A village would then no longer have one known series of parishes.
+- **Should a chapel's books be cited before it became a parish?** If C was split from A in 1750 and its
+  register begins in 1720, its villages are sent only to A until 1749, even where A has a gap. The editor
+  gets a warning, and can list the book under A too, which cites it for all of A's villages. The
+  alternative is to cite it for just the villages that C took.
+- **Should a year of under four digits be refused?** Today `174` for 1740, or `1700-1742, 60-99`, is
+  taken as written with no warning, and the pages show the wrong parish or a false gap.
+- **May a merger restore a parish, as when an old name comes back?** It's refused unless a `found` line
+  of that date restores it. Accepting it would also let in a merger into a parish that had really ended.
 - **In what order do the changes of one date happen?** The program finds an order that works, if the
   lines' own doesn't. Where a village goes away and comes back, or a parish is both founded and ended,
   several orders may work and mean different things, so there the editor has to list them in order.
+  A wrong order that works gets no warning, and can leave a village in another parish. The alternative
+  is to warn of every such date.
 - **Can a village lie in two parishes at once?** Not here. The editor lists each part under a name of
   its own, such as "Newton (north)".
 - **May the program edit the folder above the site's?** It may not today, so it can't keep the old site
@@ -20,8 +34,8 @@
 ## Rules that must always hold
 1. For each village and kind of record, every year is either matched to a volume or shown as a gap.
 2. When a date is uncertain, both parishes are listed throughout the doubtful years.
-3. I'm never sent to a book of the wrong parish, kind or year, and never told of a gap where a book
-   survives.
+3. I'm never sent to a book of the wrong parish, kind or year, and never told of a gap where a book of
+   that year's parish survives.
 4. I'm sent to a duplicate copy only for the years whose original is lost.
 5. Village pages and parish pages always agree, even after a build that failed halfway.
 6. A history that contradicts itself is refused, and changes no page.
@@ -47,8 +61,10 @@
 - Lines end in LF or CR LF. A line or a comment with any other line break inside it, or any control
   character but a tab, is malformed.
 - All malformed lines are reported together. Of the contradictions among the changes, only those of
-  the earliest date are, along with any change of that date that they hold up.
+  the earliest date are, along with any change of that date that fails because of them. A merger that's
+  still waiting for one of them isn't checked until that is mended.
 - A page's file is named after its place, so its address lasts as long as the name does. A name
   or an archive's code is refused if it takes over 250 bytes in that form.
 - An edit by hand to a file that a build wrote, such as style.css, is lost at the next build.
-- The folder above the site's has to exist, and the site's own can't be a symbolic link.
+- The folder above the site's has to exist, and the site's own can't be a symbolic link or `.`.
+- A build that's killed leaves a folder .partial-tree-of-SITE beside the site, until the next build.

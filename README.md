@@ -13,7 +13,8 @@ Then open tmp/site/index.html.
 Each build replaces the site's folder as a whole. It refuses a folder that holds any file that no
 build wrote, so keep the history and your own files elsewhere. The exit code is 0 if the site was
 written, 1 if the history has mistakes, which are listed by line, and 2 for a wrong command line or a
-file that can't be read or saved.
+file that can't be read or saved. If the site was written but the messages after it can't be printed,
+it may be 101, or 141 for a closed pipe.
 
 ## The history file
 It's UTF-8 text with one fact on each line, and `|` between the fields. A line that begins with `#`
@@ -44,6 +45,9 @@ is a comment. [example/wendale.txt](example/wendale.txt) has more than this:
 Lines may be in any order, with one exception. If changes of the same date take a village out of a
 parish and back again, or end a parish that one of them founds or splits off, list that date's changes
 in the order that they happened.
+
+A merger needs a `found` line for its parish if that had been merged away before, or if it's new and
+another merger into it lies within the first one's doubtful years.
 
 Semicolons separate the names in a list. Case, apostrophes and invisible characters don't tell names
 apart, and other punctuation counts as a space. So `Cold-Harbour` is `Cold Harbour`, but isn't
@@ -85,9 +89,10 @@ The rest is only tested:
   its parish and archive.
 - That the changes are made in order of date, and that a parish's table says "Not a parish in these
   years" throughout the years outside its dates.
-- That a possible history is accepted, with its lines in any order, and that the other contradictions
-  are refused. Any three simple changes of one date in a small district are tried in every order, apart from
-  the exception above.
+- That a history that keeps the rules in NOTES.md is accepted, with its lines in any order, and that
+  the other contradictions are refused. Those rules refuse some histories that could have happened, where
+  one date lies inside another. Any three simple changes of one date in a small district are tried in
+  every order, apart from the exception above.
 - Turning the tables into HTML. The finished pages of generated histories are compared with a plain
   model: their tables and timelines year by year, their History lists and the index. Every link between
   pages has to lead to the place or the volume that it names. No test draws a page in a browser.
