@@ -1,30 +1,12 @@
 # Notes
 
 ## Open questions for the owner
-- **Which parish has the year of a change?** A village that moved in 1720 may be in either parish's
-  books for 1720, so both are listed. The editor writes `start of 1720` for a clean break.
-- **May one date narrow another?** If a village moved in 1740-1760 and moved again in 1750, the first
-  date can't be as wide as it says. The program refuses the history and names both lines. It doesn't
-  guess which of them is wrong.
 - **What if a parish ends or is renamed during a transfer's doubtful years?** A village moved from A to
   B in 1700-1760, and B became C in 1750. That's refused, and no other date is true: with 1700-1750,
   A's books are left out for 1751-1760. The alternative is to accept it and list A throughout, with B
   and then C. A village would then no longer have one known series of parishes.
-- **Should a chapel's books be cited before it became a parish?** If C was split from A in 1750 and its
-  register begins in 1720, its villages are sent only to A until 1749, even where A has a gap. The editor
-  gets a warning, and can list the book under A too, which cites it for all of A's villages. The
-  alternative is to cite it for just the villages that C took.
 - **Should a year of under four digits be refused?** Today `174` for 1740, or `1700-1742, 60-99`, is
   taken as written with no warning, and the pages show the wrong parish or a false gap.
-- **May a merger restore a parish, as when an old name comes back?** It's refused unless a `found` line
-  of that date restores it. Accepting it would also let in a merger into a parish that had really ended.
-- **In what order do the changes of one date happen?** The program finds an order that works, if the
-  lines' own doesn't. Where a village goes away and comes back, or a parish is both founded and ended,
-  several orders may work and mean different things, so there the editor has to list them in order.
-  A wrong order that works gets no warning, and can leave a village in another parish. The alternative
-  is to warn of every such date.
-- **Can a village lie in two parishes at once?** Not here. The editor lists each part under a name of
-  its own, such as "Newton (north)".
 - **May the program edit the folder above the site's?** It may not today, so it can't keep the old site
   to look through after the swap. That leaves a hole in rule 7: a file that someone puts in the site's
   folder while the finished pages are being synced to disk is deleted with the old site. That wait was
@@ -45,19 +27,26 @@
 
 ## Other rules
 - Years run from 1 to 9999, and are taken as written. Nothing is converted from Old Style dates.
+- The year of a change lists both parishes, unless the editor writes `start of` that year.
 - Changes happen in order of their first years, and then of their last. Those of one date happen in
   the order of their lines, but one that can't happen yet waits for the rest. A merger also waits for
   those that name a parish that it ends, or that found the one that it leads to.
+- Where README.md has the editor put one date's changes in order, a wrong order that works gets no
+  warning, and can leave a village in another parish.
 - Uncertain dates may overlap, so a year can list three parishes or more. But a change can't end before
   one that it has to follow: the village's previous move, the parish's foundation or, for the end or the
-  restoration of a parish, any earlier change to it.
+  restoration of a parish, any earlier change to it. One date never narrows another: the history is
+  refused, and both lines are named.
 - A `found` or a `split` can restore a parish that was merged away, and it keeps its page and volumes.
-  A merger or a transfer into such a parish is refused.
+  A merger or a transfer into such a parish is refused, so an old name that comes back needs a `found` line.
+- A village that lies in two parishes at once needs a name for each part, such as "Newton (north)".
 - Changes and volumes outside the site's years are accepted and listed, but get no rows.
 - A village's years in no parish are a gap. A parish's years before its foundation or after its end
   are marked as such, and aren't a gap.
 - A parish with no volumes, or a volume with years when its parish didn't exist, gets a warning, and
   the site is still written. A book that served two parishes is listed once under each.
+- A chapel's books from before it became a parish get just that warning. No village is sent to them for
+  those years, even where the mother parish has a gap.
 - Lines end in LF or CR LF. A line or a comment with any other line break inside it, or any control
   character but a tab, is malformed.
 - All malformed lines are reported together. Of the contradictions among the changes, only those of
