@@ -138,6 +138,33 @@ test "just the malformed lines are reported, in any mixture" (lines: List<Damage
   expect problems(file).map(problem => problem.0) == malformed
 }
 
+test "a mistyped year is reported along with the other malformed lines" {
+  expect problems("""
+    site | Dale | 999-1800
+    transfer | 174 | Ash -> Elm | Upton
+    village
+    register | Ash | burials 1700-1742, 60-99 | RO | Ash/1
+    """)
+    == [
+      (1, `years are written in full, from 1000 on, but found "999"`),
+      (2, `years are written in full, from 1000 on, but found "174"`),
+      (3, "expected village | VILLAGE"),
+      (4, `years are written in full, from 1000 on, but found "60"`),
+    ]
+}
+
+test "the year 1000 is accepted, and so is any number in a name, a reference or a note" {
+  expect problems("""
+    site | Dale 12 | 1000-1800
+    archive | 7 | Room 7
+    parish | Ash | Ash; 174
+    parish | Elm | Elm
+    transfer | start of 1000 | Ash -> Elm | 174 | See folio 174
+    register | Ash | burials 1000-1742 | 7 | 60-99 | Box 3
+    """)
+    .is_empty()
+}
+
 test "a pasted name in a merger doesn't found a second parish of that name" {
   pasted = each("King‘s Newton", "King's New\u{ad}ton")
   expect path(["parish | King's Newton", "merge | 1750 | A -> {pasted}"]) == "AKing's Newton"
