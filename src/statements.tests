@@ -65,3 +65,40 @@ test "contents that could be misread are refused" {
     == `expected a kind of record and its years, but found "baptisms"`
   expect mistake("register | A | baptisms 1600 - 1700 | RO | 1").ends_with(`but found "-"`)
 }
+
+const lines_with_a_year: List<Text> = [
+  "site | T | YEARS",
+  "found | DATE | A",
+  "split | DATE | A -> B | V",
+  "merge | DATE | A -> B",
+  "transfer | DATE | A -> B | V",
+  "register | A | burials YEARS | RO | 1",
+  "duplicate | A | baptisms 1600; burials 1700-1742, YEARS | RO | 1",
+]
+
+type Number = Int where 0 <= it <= 9999
+
+fn check_year_everywhere(number: Number) {
+  for year in ["{number}", number.zero_pad(4)] {
+    for written in [year, "{year}-9999", "1000–{year}", "start of {year}"] {
+      for template in lines_with_a_year {
+        if written.starts_with("start") and not template.contains("DATE") { continue }
+
+        line = template.replace("DATE", written).replace("YEARS", written)
+        if number >= 1000 {
+          expect parse(line) is not none
+        } else {
+          expect mistake(line) == "years are written in full, from 1000 on, but found \"{year}\""
+        }
+      }
+    }
+  }
+}
+
+test "wherever a year stands, it's refused just if it's below 1000" (number: Number) {
+  check_year_everywhere(number)
+}
+
+test "the same holds at each length of a year" {
+  check_year_everywhere(each(0, 1, 45, 999, 1000, 9999))
+}

@@ -42,6 +42,8 @@ fn parse_year(text: Str) -> Year? { Year.of(try unicode.trim(text).parse_digits(
 
 // Reads "1720" or "1720-1745", with a hyphen or an en dash.
 pub fn parse_span(text: Str) -> Span? {
+  claim if succeeds and result is some(span) { span.first >= 1000 }
+
   hyphenated = text.replace("–", "-")
   (start, end) = hyphenated.cut('-')
   first = try parse_year(start)
@@ -51,6 +53,8 @@ pub fn parse_span(text: Str) -> Span? {
 
 // Reads "1720", "1720-1745" or "start of 1720".
 pub fn parse_date(text: Str) -> Date? {
+  claim if succeeds and result is some(date) { date.first_new >= 1000 }
+
   if text.strip_prefix("start of ") is some(rest) {
     year = try parse_year(rest)
     return Date { first_new: year, last_old: try Year.of(year - 1) }
