@@ -5,8 +5,6 @@
   B in 1700-1760, and B became C in 1750. That's refused, and no other date is true: with 1700-1750,
   A's books are left out for 1751-1760. The alternative is to accept it and list A throughout, with B
   and then C. A village would then no longer have one known series of parishes.
-- **Should a year of under four digits be refused?** Today `174` for 1740, or `1700-1742, 60-99`, is
-  taken as written with no warning, and the pages show the wrong parish or a false gap.
 - **May the program edit the folder above the site's?** It may not today, so it can't keep the old site
   to look through after the swap. That leaves a hole in rule 7: a file that someone puts in the site's
   folder while the finished pages are being synced to disk is deleted with the old site. That wait was
@@ -26,7 +24,7 @@
 9. A village is never in a parish before that parish's foundation or after its end.
 
 ## Other rules
-- Years run from 1 to 9999, and are taken as written. Nothing is converted from Old Style dates.
+- Years are taken as written. Nothing is converted from Old Style dates.
 - The year of a change lists both parishes, unless the editor writes `start of` that year.
 - Changes happen in order of their first years, and then of their last. Those of one date happen in
   the order of their lines, but one that can't happen yet waits for the rest. A merger also waits for

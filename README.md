@@ -53,6 +53,9 @@ Semicolons separate the names in a list. Case, apostrophes and invisible charact
 apart, and other punctuation counts as a space. So `Cold-Harbour` is `Cold Harbour`, but isn't
 `Coldharbour`. Two villages called Newton need names such as `Newton (Ash)` and `Newton (Elm)`.
 
+Years are written in full, from 1000 to 9999, so a line with `174` or `1700-1742, 60-99` is malformed.
+Names, references and notes may hold any number.
+
 | Date | Both parishes are listed for |
 |-|-|
 | `1740-1745` | 1740 to 1745, since the change may have come in any of those years |

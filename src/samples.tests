@@ -9,7 +9,9 @@ import ./years { Span }
 
 pub fn name(text: Str) -> Name { names.parse(text) else panic("that's a name") }
 
-pub fn span(text: Str) -> Span { years.parse_span(text) else panic("that's a span") }
+pub fn span(text: Str) -> Span {
+  (years.parse_span(text) catch _ { none }) else panic("that's a span")
+}
 
 pub fn parish(number: Size) -> ParishId {
   known = History { period: span("1600"), parishes: List.filled(3, Parish { name: name("P") }) }
@@ -18,7 +20,7 @@ pub fn parish(number: Size) -> ParishId {
 
 pub fn transfer(date: Str, to: Size) -> Move {
   Move {
-    date: years.parse_date(date) else panic("that's a date"),
+    date: (years.parse_date(date) catch _ { none }) else panic("that's a date"),
     cause: :transfer,
     to: parish(to),
   }

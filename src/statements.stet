@@ -201,5 +201,9 @@ pub fn parse(line: Str) -> Statement? {
   }
 
   fields.grow_to(keyword.most, "")
-  parse_fields(keyword, fields)
+  parse_fields(keyword, fields) catch years.ShortYear(year) {
+    fail Mistake {
+      message: "years are written in full, from {years.earliest} on, but found \"{year.digits}\"",
+    }
+  }
 }

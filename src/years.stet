@@ -1,7 +1,15 @@
 // Years, runs of years, and the dates of changes, which may be uncertain.
 import unicode
 
-pub type Year = Int where 1 <= it <= 9999
+pub const earliest = 1000
+
+pub type Year = Int where earliest <= it <= 9999
+
+// A change at the start of the earliest year leaves the old state of things in the year before.
+pub type LastOldYear = Int where earliest - 1 <= it <= 9999
+
+// A year that's too early to be anything but a slip or an abbreviation.
+pub data ShortYear { digits: Text }
 
 // A run of years that includes both of its ends.
 pub data Span { first: Year, last: Year } where first <= last
@@ -22,7 +30,7 @@ pub fn Span.label(self) -> Text {
 
 // When a change took effect. The new state of things may hold as early as `first_new`, and the old
 // one as late as `last_old`. Only a change at the very start of a year leaves no year to both.
-pub data Date { first_new: Year, last_old: Year } where first_new <= last_old + 1
+pub data Date { first_new: Year, last_old: LastOldYear } where first_new <= last_old + 1
 
 pub fn Date.is_doubtful(self, year: Int) -> Bool { @first_new <= year <= @last_old }
 
@@ -38,12 +46,15 @@ pub fn Date.phrase(self) -> Text {
   if @last_old == @first_new { "in {@first_new}" } else { "between {@first_new} and {@last_old}" }
 }
 
-fn parse_year(text: Str) -> Year? { Year.of(try unicode.trim(text).parse_digits(10)) }
+fn parse_year(text: Str) -> Year? {
+  digits = unicode.trim(text)
+  number = try digits.parse_digits(10)
+  if number < earliest { fail ShortYear { digits } }
+  Year.of(number)
+}
 
 // Reads "1720" or "1720-1745", with a hyphen or an en dash.
 pub fn parse_span(text: Str) -> Span? {
-  claim if succeeds and result is some(span) { span.first >= 1000 }
-
   hyphenated = text.replace("–", "-")
   (start, end) = hyphenated.cut('-')
   first = try parse_year(start)
@@ -53,11 +64,9 @@ pub fn parse_span(text: Str) -> Span? {
 
 // Reads "1720", "1720-1745" or "start of 1720".
 pub fn parse_date(text: Str) -> Date? {
-  claim if succeeds and result is some(date) { date.first_new >= 1000 }
-
   if text.strip_prefix("start of ") is some(rest) {
     year = try parse_year(rest)
-    return Date { first_new: year, last_old: try Year.of(year - 1) }
+    return Date { first_new: year, last_old: year - 1 }
   }
 
   span = try parse_span(text)

@@ -6,7 +6,9 @@ test "a span is one year or two" {
 }
 
 test "what isn't a span is refused" {
-  expect parse_span(each("", "0", "10000", "1740-45", "1740-", "-1740", "1-2-3", "c1740")) is none
+  expect parse_span(each("", "10000", "1745-1740", "1740-", "-1740", "1740-1741-1742", "c1740"))
+    is none
+  expect parse_span(each("0", "1740-45", "1-2-3")) fails ShortYear { .. }
   expect parse_span("99999999999999999999999") is none
 }
 
