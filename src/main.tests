@@ -102,6 +102,36 @@ test "a file that's added while the pages are being written is spared" with scen
   })
 }
 
+// The paths of all the machine's files that have this text.
+fn files_holding(text: Str) -> List<Text> {
+  scenarios.main_host().edit_disk(disk => {
+    disk.files.keys().filter(path => disk.files[path] == text.bytes)
+  })
+}
+
+test "a file that's saved just before the new pages appear survives" with scenarios {
+  with_site(() => {
+    var operation = 0
+    loop {
+      operation += 1
+      (_, was_in_time) = sim.pause_at_file_operation(
+        operation,
+        1m,
+        () => run_command("second site"),
+        _ => {
+          write_file("site/notes.txt", "note {operation}")
+          read_file("site/villages/newton.html") is none
+        },
+      )
+      expect files_holding("note {operation}").size == 1
+      if was_in_time != true { break }
+
+      scenarios.remove_file("site/notes.txt")
+      expect run_command("first site").exit_code == 0
+    }
+  })
+}
+
 test "the history isn't overwritten if it's named as the site" with scenarios {
   with_site(() => {
     expect run_command("first first").exit_code == 2
