@@ -132,6 +132,44 @@ test "a file that's saved just before the new pages appear survives" with scenar
   })
 }
 
+type Fate = goes_on | killed | loses_power
+
+const most_operations = 200
+
+// Saves a file in the site's folder before this one of a build's file operations. The file has to
+// outlast that build and the next two, and be where it was put or where a warning says.
+fn check_survives(name: Str, operation: Int, fate: Fate) {
+  (result, paused) = sim.pause_at_file_operation(
+    operation,
+    1m,
+    () => run_command("second site"),
+    caller => {
+      write_file("site/{name}", "mine")
+      match fate {
+        :goes_on => {}
+        :killed => sim.kill(caller)
+        :loses_power => scenarios.power_loss()
+      }
+    },
+  )
+  if paused is none { return }
+  expect operation < most_operations
+
+  if fate is :goes_on { check_is_findable(name, result) }
+  for _ in 0..2 { check_is_findable(name, run_command("first site")) }
+}
+
+fn check_is_findable(name: Str, result: CommandResult) {
+  found = files_holding("mine")
+  expect found.size == 1
+  expect found[0] == "site/{name}" or result.stderr.contains(found[0])
+}
+
+test "a file survives whenever it arrives, and however that build ends" with scenarios {
+  name = each("notes.txt", "villages/essay.html", "photos/font.jpg")
+  with_site(() => check_survives(name, each(1..=most_operations), each(Fate.all)))
+}
+
 test "the history isn't overwritten if it's named as the site" with scenarios {
   with_site(() => {
     expect run_command("first first").exit_code == 2

@@ -32,6 +32,10 @@ fn is_page_folder(name: Str) -> Bool { name is "villages" | "parishes" }
 pub fn publish(folder: Path, history: History) {
   proved require history.has_stays_within_lives()
 
+  // No folder is deleted whole, since a file of the editor's may have arrived after any look at it.
+  claim before file_trees.save_tree_with(_, given, _) { not given.replace_target }
+  claim io.remove_tree never called and io.Folder.remove_tree never called
+
   options = system.TreeOptions {
     max_total_bytes: system.no_limit,
     max_entries: system.no_limit,
