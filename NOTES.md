@@ -5,11 +5,6 @@
   B in 1700-1760, and B became C in 1750. That's refused, and no other date is true: with 1700-1750,
   A's books are left out for 1751-1760. The alternative is to accept it and list A throughout, with B
   and then C. A village would then no longer have one known series of parishes.
-- **May the program edit the folder above the site's?** It may not today, so it can't keep the old site
-  to look through after the swap. That leaves a hole in rule 7: a file that someone puts in the site's
-  folder while the finished pages are being synced to disk is deleted with the old site. That wait was
-  half a second for 3,000 parishes. Closing the hole means giving the program the right to edit
-  everything beside the site, which may include the history.
 
 ## Rules that must always hold
 1. For each village and kind of record, every year is either matched to a volume or shown as a gap.
@@ -19,7 +14,8 @@
 4. I'm sent to a duplicate copy only for the years whose original is lost.
 5. Village pages and parish pages always agree, even after a build that failed halfway.
 6. A history that contradicts itself is refused, and changes no page.
-7. A build never deletes a file that it didn't write, apart from the hole in the questions above.
+7. A build never deletes or alters a file that no build wrote, whenever that file arrives, and even if
+   a build is killed. Above the site's folder it changes only the site and its own working folders.
 8. A change moves just its own villages, on its date and to its parish. A merger leaves none behind.
 9. A village is never in a parish before that parish's foundation or after its end.
 
@@ -54,4 +50,10 @@
   or an archive's code is refused if it takes over 250 bytes in that form.
 - An edit by hand to a file that a build wrote, such as style.css, is lost at the next build.
 - The folder above the site's has to exist, and the site's own can't be a symbolic link or `.`.
-- A build that's killed leaves a folder .partial-tree-of-SITE beside the site, until the next build.
+- A second build of a site that's being built stops as busy (exit 2). Another user's site is refused.
+- A build that's killed may leave a folder .parish-pages-of-SITE or .partial-tree-of-SITE beside the
+  site, until the next build. They're no place for files of your own, since an unfinished site in a
+  .partial-tree folder is deleted whole.
+- If the old site can't be cleared away, the build exits 2, though the new one is in place.
+- On a disk that can't swap two folders, such as NFS, the site is missing for a moment. After a crash in
+  that moment it's missing until the next build.

@@ -11,10 +11,14 @@ each year's baptisms, marriages and burials.
 Then open tmp/site/index.html.
 
 Each build replaces the site's folder as a whole. It refuses a folder that holds any file that no
-build wrote, so keep the history and your own files elsewhere. The exit code is 0 if the site was
-written, 1 if the history has mistakes, which are listed by line, and 2 for a wrong command line or a
-file that can't be read or saved. If the site was written but the messages after it can't be printed,
-it may be 101, or 141 for a closed pipe.
+build wrote, so keep the history and your own files elsewhere. A file that arrives too late for that
+check is kept beside the site, in a new folder such as site.kept-1. Each build then warns of it, by its
+path, until you move it away. A build works in the folder above the site's, and changes nothing else
+there.
+
+The exit code is 0 if the site was written, 1 if the history has mistakes, which are listed by line,
+and 2 for a wrong command line or a file that can't be read or saved. If the site was written but the
+messages after it can't be printed, it may be 101, or 141 for a closed pipe.
 
 ## The history file
 It's UTF-8 text with one fact on each line, and `|` between the fields. A line that begins with `#`
@@ -85,7 +89,8 @@ Proved of the tables:
   same gap, and never says "Not a parish in these years".
 - A parish lists just the villages that list it, with the same dates.
 
-It's also proved that nothing is written unless the history was accepted.
+It's also proved that nothing is written unless the history was accepted, and that an old site is
+never deleted whole: each file is removed by a name that was first checked against that site's list.
 
 The rest is only tested:
 - Reading the lines and telling names apart, and giving each village its first parish and each volume
@@ -101,8 +106,7 @@ The rest is only tested:
   pages has to lead to the place or the volume that it names. No test draws a page in a browser.
 - The escaping of the editor's text, the warnings, and that a damaged file doesn't crash the program.
 - That a crash, a power cut or a second build leaves the old site or the new one and never a mixture,
-  and that no file of yours is deleted if it's there before the last page is written. One that's added
-  between then and the swap is lost.
+  and that a file of yours survives, whichever step of a build it arrives at and however that build ends.
 
 A history of 11,000 parishes, 44,000 villages and 187,000 volumes takes about 8 seconds and 150 MB of
 memory.

@@ -31,7 +31,13 @@ claim never uses files except [io.read, publishing.publish]
 
 fn build(options: Options) {
   history = reading.parse(io.read(options.history.path()))
-  publishing.publish(options.site.path(), history)
+  publishing.publish(
+    options.site.setting(),
+    history,
+    path => io.print_error(
+      "{options.site.text()}: warning: a file that was put here during a build is kept as {path}"
+    ),
+  )
   for warning in warnings.find(history) {
     io.print_error("{options.history.text()}: warning: {warning}")
   }

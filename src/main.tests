@@ -134,7 +134,15 @@ test "a file that's saved just before the new pages appear survives" with scenar
 
 type Fate = goes_on | killed | loses_power
 
-const most_operations = 200
+fn Fate.befall(self, caller: Int) {
+  match self {
+    :goes_on => {}
+    :killed => sim.kill(caller)
+    :loses_power => scenarios.power_loss()
+  }
+}
+
+const most_operations = 300
 
 // Saves a file in the site's folder before this one of a build's file operations. The file has to
 // outlast that build and the next two, and be where it was put or where a warning says.
@@ -145,11 +153,7 @@ fn check_survives(name: Str, operation: Int, fate: Fate) {
     () => run_command("second site"),
     caller => {
       write_file("site/{name}", "mine")
-      match fate {
-        :goes_on => {}
-        :killed => sim.kill(caller)
-        :loses_power => scenarios.power_loss()
-      }
+      fate.befall(caller)
     },
   )
   if paused is none { return }
@@ -162,12 +166,21 @@ fn check_survives(name: Str, operation: Int, fate: Fate) {
 fn check_is_findable(name: Str, result: CommandResult) {
   found = files_holding("mine")
   expect found.size == 1
-  expect found[0] == "site/{name}" or result.stderr.contains(found[0])
+  named = found[0].replace("photos/font.jpg", "photos")  // A whole folder gets one warning.
+  expect found[0] == "site/{name}" or result.stderr.contains("is kept as {named}\n")
 }
 
 test "a file survives whenever it arrives, and however that build ends" with scenarios {
+  set_time_limit(120s)
   name = each("notes.txt", "villages/essay.html", "photos/font.jpg")
   with_site(() => check_survives(name, each(1..=most_operations), each(Fate.all)))
+}
+
+test "it also survives on a disk that can't swap two folders" with scenarios {
+  with_site(() => {
+    scenarios.main_host().edit_disk(disk => { disk.supports_swaps = false })
+    check_survives("notes.txt", each(1..=most_operations), each(Fate.all))
+  })
 }
 
 test "the history isn't overwritten if it's named as the site" with scenarios {
@@ -191,4 +204,64 @@ test "whatever fails, the site is the old one or the new one" with scenarios {
 
 test "two builds at once act as if one ran after the other" with scenarios {
   with_site(() => check_concurrent("second site", "first site", busy: ["busy"]))
+}
+
+test "the same holds of a site's first build" with scenarios {
+  with_site(() => {
+    if each(true, false) {
+      check_all_or_nothing("second new")
+    } else {
+      check_concurrent("second new", "first new", busy: ["busy"])
+    }
+  })
+}
+
+// Every file that isn't in the site's folder.
+fn files_outside() -> Map<Text, List<u8>> {
+  var files = scenarios.main_host().edit_disk(disk => copy disk.files)
+  files.retain((path, _) => not path.starts_with("site/"))
+  files
+}
+
+test "the build after a crash clears up, and changes nothing else beside the site" with scenarios {
+  (operation, can_swap) = (each(1..=most_operations), each(true, false))
+  fate = each(Fate.killed, :loses_power)
+  with_site(() => {
+    scenarios.main_host().edit_disk(disk => { disk.supports_swaps = can_swap })
+    for name in ["site.old/index.html", "site.kept-1", "spare"] { write_file(name, "mine") }
+    before = files_outside()
+    _ = sim.pause_at_file_operation(
+      operation,
+      1m,
+      () => run_command("second site"),
+      caller => fate.befall(caller),
+    )
+
+    expect run_command("second site").exit_code == 0
+    expect read_file("site/villages/newton.html") is not none and files_outside() == before
+  })
+}
+
+// A shell or an editor that has the old folder open goes on saving files there after the swap.
+test "a file that's saved in the old folder as it's taken apart survives" with scenarios {
+  old_site = ".parish-pages-of-site/spare"
+  with_site(() => {
+    write_file("site.kept-1/notes.txt", "earlier")
+    (result, was_saved) = sim.pause_at_file_operation(
+      each(1..=most_operations),
+      1m,
+      () => run_command("second site"),
+      _ => {
+        is_there = read_file("site/villages/newton.html") is not none
+          and scenarios.main_host().edit_disk(disk => disk.is_folder(old_site))
+        if is_there { write_file("{old_site}/notes.txt", "mine") }
+        is_there
+      },
+    )
+    if was_saved != true { return }
+
+    expect result.exit_code == 0 and result.stderr.contains("is kept as site.kept-2/notes.txt\n")
+    expect read_file("site.kept-2/notes.txt") == "mine"
+    expect read_file("site.kept-1/notes.txt") == "earlier"
+  })
 }

@@ -1,60 +1,90 @@
 // Replaces a site's folder in one step, so that its pages always come from one history.
+import error
 import file_trees
 import io
-import system
+import system { Setting, TreeOptions }
 import ./history { History }
+import ./manifest
 import ./site
-
-// Lists the files that a build wrote, which are the only ones that the next build may delete.
-const manifest = ".parish-pages"
+import ./workspace { Place }
 
 // The folder holds something that no build wrote.
 pub data ForeignFile { name: Text }
 
-fn check_is_ours(folder: Path) {
-  if not io.exists(folder) { return }
-
-  listed = io.read_text("{folder}/{manifest}") catch io.Error { reason: :missing, .. } { "" }
-  written = Set.of(listed.lines())
-  for entry in io.walk(folder, is_page_folder) {
-    is_ours = if entry.stat.kind is :folder {
-      is_page_folder(entry.name)
-    } else {
-      entry.stat.kind is :file and written.has(entry.name)
-    }
-
-    if not is_ours { fail ForeignFile { name: entry.name } }
+fn tree_options(allow_empty_target: Bool) -> TreeOptions {
+  TreeOptions {
+    max_total_bytes: system.no_limit,
+    max_entries: system.no_limit,
+    mode: 0o666,
+    allow_empty_target,
   }
 }
 
-fn is_page_folder(name: Str) -> Bool { name is "villages" | "parishes" }
+fn write_pages(edit tree: file_trees.TreeWriter, history: History) {
+  proved require history.has_stays_within_lives()
 
-pub fn publish(folder: Path, history: History) {
+  var listed = "{manifest.file_name}\n"
+  site.each_file(history, file => {
+    tree.add_file(file.path, add => add(file.contents))
+    listed.add("{file.path}\n")
+  })
+
+  tree.add_file(manifest.file_name, add => add(listed))
+}
+
+// Returns false, and saves nothing, if the folder's name is taken.
+fn create(folder: Path, history: History) -> Bool {
+  proved require history.has_stays_within_lives()
+
+  options = tree_options(allow_empty_target: false)
+  file_trees.save_tree_with(
+    folder,
+    options,
+    tree => write_pages(edit tree, history),
+  ) catch error.Error { code: "exists", .. } {
+    return false
+  }
+
+  true
+}
+
+fn replace_site(place: Place, work: io.Folder, history: History) {
+  proved require history.has_stays_within_lives()
+
+  place.make_spare(work)
+  options = tree_options(allow_empty_target: true)
+  file_trees.save_tree_in_with(
+    work,
+    workspace.spare,
+    options,
+    tree => write_pages(edit tree, history),
+  )
+
+  // A file that arrives after this check leaves with the old site, and is kept beside the new one.
+  if manifest.foreign_names(place.site()).first() is some(name) { fail ForeignFile { name } }
+  place.swap_in_spare(work)
+}
+
+// `warn` gets the path of each file of the editor's that's kept beside the site.
+pub fn publish(folder: Setting, history: History, warn: fn(Str)) {
   proved require history.has_stays_within_lives()
 
   // No folder is deleted whole, since a file of the editor's may have arrived after any look at it.
   claim before file_trees.save_tree_with(_, given, _) { not given.replace_target }
+  claim before file_trees.save_tree_in_with(_, _, given, _) { not given.replace_target }
   claim io.remove_tree never called and io.Folder.remove_tree never called
+  claim io.remove never called
+  claim before io.Folder.remove(_, removed, _) { manifest.is_ours(name: removed) returned true }
 
-  options = system.TreeOptions {
-    max_total_bytes: system.no_limit,
-    max_entries: system.no_limit,
-    mode: 0o666,
-    replace_target: true,
+  // The limits only cover the folder above once the site's exists, so this has to come first.
+  is_new = create("{folder}", history)
+  place = Place(folder)
+  if not is_new {
+    place.with_work_folder(warn, work => replace_site(place, work, history))
+  } else if place.has_work_folder() {
+    // A killed build may have left an old site to clear. A build that's running will see to that.
+    place.with_work_folder(warn, _ => {}) catch io.Error { reason: :busy, .. } {}
+  } else {
+    place.warn_of_kept_files(warn)
   }
-
-  file_trees.save_tree_with(folder, options, tree => {
-    var listed = "{manifest}\n"
-    site.each_file(history, file => {
-      tree.add_file(file.path, add => add(file.contents))
-      listed.add("{file.path}\n")
-    })
-
-    tree.add_file(manifest, add => add(listed))
-
-    // The check comes as late as it can, while other builds are locked out, so that it sees a file
-    // that someone added as the pages were written. The library then syncs the new folder before
-    // the swap, and a file that's added during that wait is lost (see NOTES.md).
-    check_is_ours(folder)
-  })
 }

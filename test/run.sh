@@ -64,6 +64,25 @@ ln -sf ../history empty/style.css
 expect_exit 2 "$PROGRAM" history empty
 test -L empty/style.css
 
+# The limits let a build work in the folder above the site's, and still read through a link there.
+mkdir www
+ln -s ../history www/history
+for site in www/site "$PWD/www/$(printf '%0255d' 0)"; do
+  expect_exit 0 "$PROGRAM" www/history "$site"
+  chmod 750 "$site"
+  expect_exit 0 "$PROGRAM" www/history "$site"
+  test -n "$(find "$site" -prune -perm 750)"
+done
+test "$(ls -A www | wc -l)" -eq 3
+
+# This is what's left if a file arrives just before the swap, and the build is killed just after it.
+mkdir -m 700 www/.parish-pages-of-site
+cp -R www/site www/.parish-pages-of-site/spare
+echo mine > www/.parish-pages-of-site/spare/notes.txt
+expect_exit 0 "$PROGRAM" history www/site
+expect_text err 'is kept as www/site.kept-1/notes.txt'
+test "$(ls -A www/site.kept-1)" = notes.txt
+
 echo 'merge | 1750 | Elm -> Ash' >> history
 expect_exit 1 "$PROGRAM" history site
 expect_text err 'history:8: no parish called Elm'
