@@ -1,3 +1,4 @@
+import /src/reading
 import /src/samples { section, wendale }
 
 fn page_of(name: Str) -> Text {
@@ -37,4 +38,51 @@ test "a village with an uncertain transfer" {
 test "a village that was in no parish" {
   expect section(page_of("Fox Moor"), "burials")[0]
     == "1550–1857 | No known parish | Gap Try the neighbouring parishes"
+}
+
+// Upton moves from Ash to Elm in 1700-1760, and these mergers follow.
+fn upton_page(mergers: [Str]) -> Text {
+  known = reading.parse("""
+    site | Dale | 1650-1800
+    parish | Ash | Upton; Ash
+    parish | Elm | Elm
+    {mergers.map(merger => "merge | {merger}").join("\n")}
+    transfer | 1700-1760 | Ash -> Elm | Upton
+    """)
+  render(known, known.villages[0]).into_text()
+}
+
+// Each row of Upton's burials, as its years and parishes.
+fn upton_rows(mergers: [Str]) -> Text {
+  section(upton_page(mergers), "burials")
+    .map(
+      line => line.cut_text(" | Gap").0
+        .replace(" Could be in either", "")
+        .replace(" Could be in any", "")
+    )
+    .join(" ")
+    .replace(" |", "")
+}
+
+const three_mergers: [Str] = [
+  "start of 1740 | Oak -> Yew",
+  "1730 | Elm -> Fir",
+  "1720-1725 | Ash -> Oak",
+]
+
+test "each side of a transfer is followed through the mergers inside its years" {
+  expect upton_rows(["1750 | Elm -> Oak"])
+    == "1650–1699 Ash 1700–1749 Ash Elm 1750 Ash Elm Oak 1751–1760 Ash Oak 1761–1800 Oak"
+  expect upton_rows(["1750 | Ash -> Oak"])
+    == "1650–1699 Ash 1700–1749 Ash Elm 1750 Ash Oak Elm 1751–1760 Oak Elm 1761–1800 Elm"
+  expect upton_rows(["1750 | Ash; Elm -> Oak"])
+    == "1650–1699 Ash 1700–1749 Ash Elm 1750 Ash Oak Elm 1751–1800 Oak"
+  expect upton_rows(three_mergers)
+    == "1650–1699 Ash 1700–1719 Ash Elm 1720–1725 Ash Oak Elm 1726–1729 Oak Elm 1730 Oak Elm Fir "
+      + "1731–1739 Oak Fir 1740–1760 Yew Fir 1761–1800 Fir"
+}
+
+test "a merger that may be as late as a transfer's last year follows the transfer" {
+  expect upton_rows(["{each("1750-1760", "1760", "1750-1770")} | Ash -> Oak"])
+    == "1650–1699 Ash 1700–1760 Ash Elm 1761–1800 Elm"
 }
