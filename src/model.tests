@@ -14,6 +14,7 @@ const village_names: List<Text> = ["U", "V", "W", "X", "Y", "Z"]
 const kinds: List<Text> = ["baptisms", "marriages", "burials"]
 const doubtful_years = [0, 1, 4, 9]
 const nowhere = "No known parish"
+const first_homes: List<Text> = ["A", "A", "B", nowhere, "A", nowhere]
 
 const opening: List<Text> = [
   "site | Dale | 1602-1620",
@@ -105,17 +106,26 @@ fn Change.sentence(self) -> Text {
 // The parishes that the change ends.
 fn Change.ended(self) -> List<Text> { @from.filter(parish => @verb is :merge and parish != @to) }
 
+// Whether this is a merger that begins after a transfer's first year and ends before its last.
+fn Change.is_inside(self, other: Change?) -> Bool {
+  outer = other else return false
+  @verb is :merge and outer.verb is :transfer and outer.first < @first and @last < outer.last
+}
+
+fn Change.clashes_with(self, earlier: Change) -> Bool {
+  earlier.last > @last and not @is_inside(earlier)
+}
+
 type Model {
   changes: List<Change> = [],
-  homes: List<Text> = ["A", "A", "B", nowhere, "A", nowhere],
+  homes: List<Text> = first_homes,
   open: Set<Text> = Set.of(["A", "B"]),
-  // For each village, the changes that moved it.
+  // For each village, the changes that moved it, apart from mergers inside its transfers.
   moves: List<List<Change>> = [[], [], [], [], [], []],
   // The years from which a parish did or didn't exist.
   turns: List<(Text, Int, Bool)> = [("A", 0, true), ("B", 0, true)],
-  // The last doubtful year of a parish's foundation, and of any change that named it.
+  // The last doubtful year of a parish's foundation.
   founded_by: Map<Text, Int> = Map(),
-  settled_by: Map<Text, Int> = Map(),
 }
 
 fn Model.change_for(self, step: Step, first: Int, last: Int) -> Change {
@@ -144,6 +154,10 @@ fn Model.change_for(self, step: Step, first: Int, last: Int) -> Change {
 
 fn Model.knows(self, parish: Str) -> Bool { @turns.any(turn => turn.0 == parish) }
 
+fn Model.changes_to(self, parish: Text) -> List<Change> {
+  @changes.filter(change => change.to == parish or change.from.has(parish))
+}
+
 fn Model.would_move(self, change: Change, village: Int) -> Bool {
   change.villages.has(village) or change.ended().has(@homes[village])
 }
@@ -152,13 +166,18 @@ fn Model.allows(self, change: Change) -> Bool {
   Change { from, to, last, .. } = change
   if change.villages.any(village => @homes[village] != from[0]) { return false }
   for village, moves in @moves {
-    if @would_move(change, village) and moves.any(move => move.last > last) { return false }
+    if @would_move(change, village) and moves.any(move => change.clashes_with(move)) {
+      return false
+    }
   }
 
   ended = change.ended()
   can_close = not ended.is_empty()
-    and ended.all(parish => @open.has(parish) and (@settled_by.get(parish) else 0) <= last)
-  can_open = not @open.has(to) and (@settled_by.get(to) else 0) <= last
+    and ended.all(
+      parish => @open.has(parish)
+        and not @changes_to(parish).any(earlier => change.clashes_with(earlier))
+    )
+  can_open = not @open.has(to) and @changes_to(to).all(earlier => earlier.last <= last)
   match change.verb {
     :found => can_open
     :split => @is_open_by(from[0], last) and can_open
@@ -177,7 +196,7 @@ fn Model.apply(edit self, change: Change) {
   for village in 0..village_names.size {
     if @would_move(change, village) {
       @homes[village] = change.to
-      @moves[village].push(change)
+      if not change.is_inside(@moves[village].last()) { @moves[village].push(change) }
     }
   }
 
@@ -190,36 +209,61 @@ fn Model.apply(edit self, change: Change) {
     _ = @open.swap_remove(parish)
     @turns.push((parish, change.last + 1, false))
   }
-
-  for parish in change.from + [change.to] {
-    @settled_by[parish] = max(@settled_by.get(parish) else 0, change.last)
-  }
-}
-
-fn Model.parishes_of(self, village: Int, year: Int) -> List<Text> {
-  var possible: List<Text> = [Model {}.homes[village]]
-  for move in @moves[village] {
-    if year > move.last { possible.clear() }
-    if year >= move.first { _ = possible.push_unique(move.to) }
-  }
-
-  possible.sorted()
 }
 
 data Stay { village: Text, parish: Text, joined: Change? = none, left: Change? = none }
 
-fn Model.stays(self) -> List<Stay> {
-  var stays = List<Stay>()
-  for at, village in village_names {
-    stays.push(Stay { village, parish: Model {}.homes[at] })
-    for move in @moves[at] {
-      stays[stays.size - 1].left = move
-      stays.push(Stay { village, parish: move.to, joined: move })
-    }
+fn Model.stays_of(self, at: Int) -> List<Stay> {
+  village = village_names[at]
+  var stays: List<Stay> = [Stay { village, parish: first_homes[at] }]
+  for move in @moves[at] {
+    stays[stays.size - 1].left = move
+    stays.push(Stay { village, parish: move.to, joined: move })
   }
 
   stays
 }
+
+fn Model.stays(self) -> List<Stay> {
+  List.filled_by(village_names.size, at => @stays_of(at)).flat_map(stays => stays)
+}
+
+// The mergers that the stay's parish goes through, inside the transfer at either end of the stay.
+fn Model.mergers_inside(self, stay: Stay) -> List<Change> {
+  var found = List<Change>()
+  for change in @changes {
+    is_inside = change.is_inside(stay.joined) or change.is_inside(stay.left)
+    if is_inside and change.ended().has(found.last()?.to else stay.parish) { found.push(change) }
+  }
+
+  found
+}
+
+// In a doubtful year this has both sides of the move, each followed through its mergers.
+fn Model.parishes_of(self, village: Int, year: Int) -> List<Text> {
+  var possible = Set<Text>()
+  for stay in @stays_of(village) {
+    if not stay.has(year) { continue }
+
+    var side: List<Text> = [stay.parish]
+    for merger in @mergers_inside(stay) {
+      if year > merger.last { side.clear() }
+      if year >= merger.first { side.push(merger.to) }
+    }
+
+    possible.extend(side)
+  }
+
+  possible.keys().sorted()
+}
+
+// The pages list such a village's stays in their own way, so they're only checked year by year.
+fn Model.has_merger_inside(self, name: Str) -> Bool {
+  village = village_names.find(name) else return false
+  @stays_of(village).any(stay => not @mergers_inside(stay).is_empty())
+}
+
+fn Stay.has(self, year: Int) -> Bool { (@joined?.first else 0) <= year <= (@left?.last else 9999) }
 
 fn Stay.dates(self) -> Text { "{@joined?.when() else "—"} | {@left?.when() else "—"}" }
 
@@ -228,12 +272,15 @@ fn Stay.reason(self) -> Text {
   "{change.verb.reason} {change.note}"
 }
 
-// The class and tooltip of each of the stay's bars in this year, from the bottom one up.
-fn Stay.bars(self, label: Str, year: Int) -> List<Text> {
-  if not (@joined?.first else 0) <= year <= (@left?.last else 9999) { return [] }
+// The class and tooltip of each of a stay's bars in one of its years, from the bottom one up.
+fn stay_bars(label: Str, is_certain: Bool) -> List<Text> {
   pale = "possible {label}, with the doubtful years"
-  is_certain = (@joined?.last else 0) < year < (@left?.first else 9999)
   if is_certain { [pale, "certain {label}"] } else { [pale] }
+}
+
+fn Stay.bars(self, label: Str, year: Int) -> List<Text> {
+  if not @has(year) { return [] }
+  stay_bars(label, (@joined?.last else 0) < year < (@left?.first else 9999))
 }
 
 fn Stay.is_drawn(self) -> Bool {
@@ -344,16 +391,38 @@ fn drawn_in(lane: Lane, year: Int) -> List<Text> {
   lane.bars_in(year).map(bar => "{bar.class} {bar.tooltip}")
 }
 
+// In each year that the village may be in the parish, the page lists and draws that once, under
+// this name. It's certain if there's no other parish.
+fn Model.check_shown_once(
+  self,
+  village: Int,
+  parish: Text,
+  name: Str,
+  lines: [Text],
+  lanes: [Lane],
+) {
+  label = lane_label(name)
+  for year in first_year..=last_year {
+    possible = @parishes_of(village, year)
+    listed = lines.count(line => named_in([line], year).has(name))
+    drawn = lanes.filter(lane => lane.label == label).flat_map(lane => drawn_in(lane, year))
+    if possible.has(parish) {
+      expect listed == 1 and drawn == stay_bars(label, possible.size == 1)
+    } else {
+      expect listed == 0 and drawn.is_empty()
+    }
+  }
+}
+
 // A timeline has a lane for each stay that touches the period, and then one for each kind of
 // record.
 fn check_timeline(
-  text: Str,
+  lanes: [Lane],
   books: [Book],
   stays: [Stay],
   label: fn(Stay) -> Text,
   parishes_in: fn(Int) -> List<Text>,
 ) {
-  lanes = scraping.lanes(text, first_year, last_year)
   drawn = stays.filter(stay => stay.is_drawn())
   expect lanes.size == drawn.size + kinds.size
   for at, stay in drawn {
@@ -380,17 +449,27 @@ fn check_timeline(
 }
 
 fn Model.check_village(self, books: [Book], village: Int, text: Str) {
-  stays = @stays().filter(stay => stay.village == village_names[village])
+  stay_lines = section(text, "parishes")
+  var stays = @stays_of(village), lanes = scraping.lanes(text, first_year, last_year)
+  if @has_merger_inside(village_names[village]) {
+    for parish in parish_names + [nowhere] {
+      @check_shown_once(village, parish, parish, stay_lines, lanes)
+      lanes.retain(lane => lane.label != lane_label(parish))
+    }
+
+    stays.clear()
+  } else {
+    expect stay_lines == stays.map(stay => "{stay.parish} | {stay.dates()} | {stay.reason()}")
+  }
+
   check_timeline(
-    text,
+    lanes,
     books,
     stays,
     stay => lane_label(stay.parish),
     year => @parishes_of(village, year),
   )
 
-  stay_lines = section(text, "parishes")
-  expect stay_lines == stays.map(stay => "{stay.parish} | {stay.dates()} | {stay.reason()}")
   for year in first_year..=last_year {
     expect named_in(stay_lines, year) == Set.of(@parishes_of(village, year))
   }
@@ -406,9 +485,10 @@ fn Model.check_village(self, books: [Book], village: Int, text: Str) {
 }
 
 fn Model.check_parish(self, books: [Book], parish: Text, text: Str) {
-  stays = @stays().filter(stay => stay.parish == parish)
+  stays = @stays().filter(stay => stay.parish == parish and not @has_merger_inside(stay.village))
+  lanes = scraping.lanes(text, first_year, last_year)
   check_timeline(
-    text,
+    lanes.filter(lane => not @has_merger_inside(lane.label)),
     books,
     stays,
     stay => stay.village,
@@ -417,9 +497,8 @@ fn Model.check_parish(self, books: [Book], parish: Text, text: Str) {
     },
   )
 
-  changes = @changes.filter(change => change.to == parish or change.from.has(parish))
   expect section(text, "history").filter(line => line != "No change is known.")
-    == changes.map(change => change.sentence())
+    == @changes_to(parish).map(change => change.sentence())
 
   var shelf = List<Text>()
   for at, book in books {
@@ -432,7 +511,12 @@ fn Model.check_parish(self, books: [Book], parish: Text, text: Str) {
   expect section(text, "volumes") == shelf
 
   stay_lines = section(text, "villages").filter(line => line != "No village is listed.")
-  expect stay_lines == stays.map(stay => "{stay.village} | {stay.dates()}")
+  expect stay_lines.filter(line => not @has_merger_inside(line.cut(' ').0))
+    == stays.map(stay => "{stay.village} | {stay.dates()}")
+  for village, name in village_names {
+    if @has_merger_inside(name) { @check_shown_once(village, parish, name, stay_lines, lanes) }
+  }
+
   for year in first_year..=last_year {
     named = named_in(stay_lines, year)
     for village, name in village_names {
@@ -623,6 +707,39 @@ test "busy histories match the model, and have every shape of change" {
   expect changes.count(change => change.ended().size > 1) >= 5
   expect changes.count(change => change.from.has(change.to)) >= 5
   expect models.count(model => model.turns.count(turn => turn.0 == "A") > 2) >= 5  // A is restored.
+}
+
+// Transfers with many doubtful years, and mergers and other changes with few.
+fn crowded_step(edit rng: random.Rng) -> Step {
+  step = random_step(edit rng)
+  match rng.below(6) {
+    0 | 1 => Step { ..step, verb: :transfer, timing: :later(1, 3) }
+    2 | 3 => Step { ..step, verb: :merge, timing: :later(1, rng.below(3)), others: [false; 6] }
+    4 => Step { ..step, verb: :merge, timing: :later(1, rng.below(3)) }
+    else => step
+  }
+}
+
+test "histories with mergers inside transfers match the model" {
+  set_time_limit(120s)
+  var shapes = Map<Text, Int>()
+  for seed in 0..200 {
+    var rng = random.new(seed)
+    model = play(List.filled_by(16, _ => crowded_step(edit rng)))
+    model.check_site(List.filled_by(4, _ => random_book(edit rng)), seed)
+    for stay in model.stays() {
+      for at, merger in model.mergers_inside(stay) {
+        (is_new, is_old) = (merger.is_inside(stay.joined), merger.is_inside(stay.left))
+        shapes.increment(
+          if is_new and is_old { "between two" } else if is_new { "new" } else { "old" }
+        )
+        if at > 0 { shapes.increment("second") }
+        if stay.left?.to == merger.to { shapes.increment("sides meet") }
+      }
+    }
+  }
+
+  expect shapes.size == 5 and shapes.all((_, count) => count >= 5)
 }
 
 test "any three changes of one date may come in any order" {
