@@ -1,14 +1,11 @@
 # Notes
 
 ## Open questions for the owner
-- **What if a parish ends or is renamed during a transfer's doubtful years?** A village moved from A to
-  B in 1700-1760, and B became C in 1750. That's refused, and no other date is true: with 1700-1750,
-  A's books are left out for 1751-1760. The alternative is to accept it and list A throughout, with B
-  and then C. A village would then no longer have one known series of parishes.
+None.
 
 ## Rules that must always hold
 1. For each village and kind of record, every year is either matched to a volume or shown as a gap.
-2. When a date is uncertain, both parishes are listed throughout the doubtful years.
+2. When a date is uncertain, both sides are listed throughout the doubtful years.
 3. I'm never sent to a book of the wrong parish, kind or year, and never told of a gap where a book of
    that year's parish survives.
 4. I'm sent to a duplicate copy only for the years whose original is lost.
@@ -30,7 +27,14 @@
 - Uncertain dates may overlap, so a year can list three parishes or more. But a change can't end before
   one that it has to follow: the village's previous move, the parish's foundation or, for the end or the
   restoration of a parish, any earlier change to it. One date never narrows another: the history is
-  refused, and both lines are named.
+  refused, and both lines are named. The one exception is a merger inside a transfer. So a merger inside
+  a split or another merger is refused, and so is restoring a transfer's parish inside its years.
+- For a village with a merger inside one of its transfers, the lists and timelines show stays that
+  overlap in one parish as one, with the reason for the first, in order of their first years. "Joined"
+  and "Left" give the years in which it may have come and gone, if it was ever there. A year is drawn as
+  certain if it has no other parish.
+- A parish's History lists just the changes that name it, so a transfer isn't repeated under the parish
+  that one of its sides merged into.
 - A `found` or a `split` can restore a parish that was merged away, and it keeps its page and volumes.
   A merger or a transfer into such a parish is refused, so an old name that comes back needs a `found` line.
 - A village that lies in two parishes at once needs a name for each part, such as "Newton (north)".

@@ -66,6 +66,20 @@ Names, references and notes may hold any number.
 | `1740` | 1740, since the change came partway through it |
 | `start of 1740` | no year |
 
+### A merger inside a transfer
+A merger may end either parish of a transfer, if it begins after the transfer's first year and ends
+before its last. The transfer names its parishes as they were at its beginning.
+
+    transfer | 1700-1760 | Ash -> Elm | Upton
+    merge    | 1750 | Elm -> Oak
+
+Each doubtful year lists where the village would be if it hadn't yet moved, and where it would be if it
+had, following each side through every such merger. So Upton's tables have Ash to 1760, Elm for
+1700-1750 and Oak from 1750. Afterwards only the new side goes on, and later changes find Upton in Oak.
+
+A merger that may be as late as the transfer's last year follows the transfer. With
+`merge | 1750-1760 | Ash -> Oak` instead, Upton has already left Ash, and is never listed in Oak.
+
 ## What's proved and what's tested
 The proofs begin with the file's lines once they've been read, and end with the tables before they
 become HTML.

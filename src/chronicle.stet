@@ -15,7 +15,7 @@ pub type Chronicle {
   archive_ids: Map<Text, ArchiveId> = Map(),
   parish_ids: Map<Text, ParishId> = Map(),
   village_ids: Map<Text, VillageId> = Map(),
-  members: Map<ParishId, Set<VillageId>> = Map(),  // It has just the parishes that exist now.
+  members: Map<ParishId, Set<VillageId>> = Map(),  // The villages that have ever been in each.
   // The changes that have been made, which only proofs can see.
   pub readonly played: ProofOnly<List<Change>> = proof_only([]),
 }
@@ -29,24 +29,9 @@ pub type Chronicle {
   claim every id: VillageId, village in @history.villages {
     @village_ids.get(village.name.key) == id
   }
-  // A parish's members are just the villages that are in it, and no village is in one that has
-  // ended.
-  claim every parish, ids in @members {
-    @history.has(parish) and every id in ids {
-      Int(id) < @history.villages.size and @history.villages[id].last_parish() == parish
-    }
-  }
-  claim every id: VillageId, village in @history.villages {
-    if village.last_parish() is some(parish) { @members.get(parish) is some(ids) and ids.has(id) }
-  }
-  claim every id: ParishId { @members.has(id) == (current_life(@history, id) is not none) }
+  // A merger only looks at its parishes' members, so no village may be missing from them.
+  claim every id: VillageId, village in @history.villages { is_enrolled(@members, id, village) }
   claim @history.has_stays_within_lives()
-  // A parish has an event for each time that a village left it, so it can't end before any of them.
-  claim every village in @history.villages {
-    every made, move in village.moves {
-      has_event_on(@history, village.parish_after(made), move.date)
-    }
-  }
 
 pub fn Chronicle.new(title: Str, period: Span) -> Chronicle {
   Chronicle { history: History { title, period } }
@@ -64,7 +49,7 @@ pub fn Chronicle.add_village(edit self, name: Name, parish: ParishId?) {
   @history.villages.push(Village(name, parish))
   id = VillageId.at(@history.villages, @history.villages.size - 1)
   @village_ids[name.key] = id
-  if parish is some(home) { @members[home].add(id) }
+  if parish is some(home) { @members.get_or_insert(home, Set()).add(id) }
 }
 
 // Adds a parish that's older than any change.
@@ -102,16 +87,16 @@ fn Chronicle.parish_id(self, name: Name) -> ParishId? { @parish_ids.get(name.key
 // Finds a parish that hasn't been merged away.
 fn Chronicle.current_id(self, name: Name) -> ParishId? {
   id = try @parish_id(name)
-  if @members.has(id) { id } else { none }
+  if @history.parishes[id].exists() { id } else { none }
 }
 
 fn Chronicle.check_can_open(self, name: Name, founded: Date?) {
   id = @parish_id(name) else return
-  if @members.has(id) {
+  if @history.parishes[id].exists() {
     fail Mistake { message: "there's already a parish called {name.text}" }
   }
 
-  if founded is some(date) { @check_follows_all(id, date) }
+  if founded is some(date) { @check_follows_all(id, :foundation, date) }
 }
 
 // Founds a parish, or restores one that was merged away.
@@ -132,7 +117,6 @@ fn Chronicle.open(edit self, name: Name, founded: Date?) -> ParishId {
 
   id = @parish_ids[name.key]
   @history.parishes[id].lives.push(Life { founded })
-  @members[id] = Set()
   id
 }
 
@@ -144,7 +128,6 @@ fn Chronicle.close(edit self, id: ParishId, date: Date) {
 
   edit lives = @history.parishes[id].lives
   lives[lives.size - 1].ended = date
-  _ = @members.swap_remove(id)
 }
 
 // Changes are played in order of their first years, so one that can't follow another ends first.
@@ -154,12 +137,11 @@ fn dates_clash(earlier: Event) -> Mistake {
   }
 }
 
-fn Chronicle.check_follows_all(self, id: ParishId, date: Date) {
-  claim if succeeds { is_settled_by(@history, id, date) }
-
+// A parish can only be ended or restored after all its other changes, or ended inside a transfer.
+fn Chronicle.check_follows_all(self, id: ParishId, cause: Cause, date: Date) {
   for event_id in @history.parishes[id].events {
     event = @history.events[event_id]
-    if not date.can_follow(event.date) { fail dates_clash(event) }
+    if not villages.can_follow(cause, date, event.move()) { fail dates_clash(event) }
   }
 }
 
@@ -173,7 +155,7 @@ fn Chronicle.existing(self, name: Name, date: Date) -> ParishId {
     else fail Mistake { message: "no parish called {name.text} has been founded by then" }
 
   parish = @history.parishes[id]
-  if not @members.has(id) {
+  if not parish.exists() {
     merger = @history.events[parish.events[parish.events.size - 1]]
     fail Mistake { message: "{name.text} has been merged away by then, on line {merger.line}" }
   }
@@ -224,34 +206,21 @@ fn Chronicle.villages_in(self, parish: ParishId?, listed: [Name]) -> Set<Village
   found
 }
 
-fn Chronicle.check_can_move(self, id: VillageId, date: Date) {
-  if @history.villages[id].moves.last() is some(latest) and not date.can_follow(latest.date) {
-    last_move = @history.events.last_where(event => event.villages.has(id))
-    fail dates_clash(last_move else panic("an event moved the village"))
-  }
+fn Chronicle.check_can_move(self, id: VillageId, cause: Cause, date: Date) {
+  move = @history.villages[id].clash(cause, date) else return
+  mover = @history.events.last_where(event => event.date == move.date and event.villages.has(id))
+  fail dates_clash(mover else panic("an event moved the village"))
 }
 
-fn Chronicle.move_village(edit self, id: VillageId, move: Move) {
-  proved require is_founded_by(@history, move.to, move.date)
-  proved require if Int(id) < @history.villages.size {
-    has_event_on(@history, @history.villages[id].last_parish(), move.date)
+fn Chronicle.move_village(edit self, id: VillageId, event: Event) {
+  edit village = @history.villages[id]
+  if event.cause is :merger {
+    village.follow_merger(event.move(), event.from)
+  } else if not village.add_move(event.move()) {
+    panic("the move's date was checked")
   }
 
-  claim @history.events == old @history.events
-  claim @history.parishes == old @history.parishes
-    and @history.villages.size == old @history.villages.size
-  claim every other: VillageId, was in old @history.villages {
-    if other == id {
-      @history.villages[other].has_made(move, was)
-    } else {
-      @history.villages[other] == was
-    }
-  }
-
-  left = @history.villages[id].last_parish()
-  if not @history.villages[id].add_move(move) { panic("the move's date was checked") }
-  if left is some(parish) { _ = @members[parish].swap_remove(id) }
-  @members[move.to].add(id)
+  @members.get_or_insert(event.to, Set()).add(id)
 }
 
 // Adds the event to the history of each parish that it names.
@@ -259,7 +228,6 @@ fn Chronicle.log(edit self, event: Event) {
   claim keeps_names(old @history, @history) and @history.villages == old @history.villages
   claim keeps_lives(old @history, @history)
   claim current_life(@history, event.to) == current_life(old @history, event.to)
-  claim every parish in event.from { has_event_on(@history, parish, event.date) }
 
   @history.events.push(event)
   id = EventId.at(@history.events, @history.events.size - 1)
@@ -277,7 +245,7 @@ fn Chronicle.record(edit self, event: Event) {
   for at, village in event.villages {
     invariant just_these_moved(old @history, @history, event.villages[..at], move)
 
-    @move_village(village, move)
+    @move_village(village, event)
   }
 }
 
@@ -349,13 +317,11 @@ fn Chronicle.plan_merger(self, old_names: [Name], new_name: Name, date: Date) ->
   }
 
   var moved = Set<VillageId>()
-  for at, parish in from {
-    // The villages so far are those of the parishes so far.
-    invariant every id: VillageId, village in @history.villages {
-      moved.has(id) == (village.last_parish() is some(home) and from[..at].has(home))
+  for parish in from {
+    ids = @members.get(parish) else continue
+    for id in ids {
+      if @history.villages[id].is_cut_short(from, date) { moved.add(id) }
     }
-
-    moved.add_all(@members[parish])
   }
 
   Plan { cause: :merger, from, villages: moved }
@@ -444,9 +410,9 @@ pub fn Chronicle.apply(edit self, line: Int, change: Change) {
 
   Change { date, action, note } = change
   Plan { cause, from, villages: moved } = @plan(action, date)
-  for village in moved { @check_can_move(village, date) }
+  for village in moved { @check_can_move(village, cause, date) }
   if cause is :merger {
-    for parish in from { @check_follows_all(parish, date) }
+    for parish in from { @check_follows_all(parish, cause, date) }
   }
 
   to = @current_id(action.destination()) else @open(action.destination(), date)

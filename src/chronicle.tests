@@ -72,8 +72,9 @@ test "a change that couldn't have happened is refused" {
 test "a change can't lie inside the doubtful years of one that it depends on" {
   (first, second) = each(
     ("transfer | 1700-1760 | A -> B | U", "transfer | 1750 | B -> A | U"),
-    ("transfer | 1700-1760 | A -> B | U", "merge | 1750 | A -> C"),
-    ("transfer | 1700-1760 | B -> A | W", "merge | 1750 | A; B -> A"),
+    ("transfer | 1700-1760 | A -> B | U", "split | 1750 | B -> C | U"),
+    ("split | 1700-1760 | B -> C | W", "merge | 1750 | C -> D"),
+    ("merge | 1700-1760 | B -> A", "merge | 1750 | A -> C"),
     ("split | 1700-1760 | B -> C | W", "merge | 1750 | A; B -> D"),
     ("found | 1700-1760 | C", "transfer | 1750 | A -> C | U"),
     ("merge | 1700-1760 | B -> A", "found | 1750 | B"),
@@ -85,4 +86,32 @@ test "a change can't lie inside the doubtful years of one that it depends on" {
 test "a change can lie inside the doubtful years of one that it doesn't depend on" {
   expect paths(["transfer | 1700-1760 | A -> B | U", "split | 1750 | A -> C | V"])
     == "U:AB V:AC W:B X:"
+}
+
+const doubtful_transfer = "transfer | 1700-1760 | A -> B | U"
+
+test "a merger inside a transfer allows no other clash with the transfer" {
+  (merger, clash) = each(
+    ("merge | 1720 | B -> C", "transfer | 1750 | C -> A | U"),
+    ("merge | 1720 | B -> C", "split | 1750 | C -> D | U"),
+    ("merge | 1720 | A -> C", "transfer | 1750 | B -> C | U"),
+    ("merge | 1720 | A -> C", "found | 1750 | A"),
+  )
+  expect mistake([doubtful_transfer, merger, clash])
+    .starts_with("this has to follow the change on line 1, which may be as late as 1760")
+}
+
+test "one side's mergers have to follow each other, but not the other side's" {
+  wide = "merge | 1720-1740 | A -> C"
+  expect paths([doubtful_transfer, wide, "merge | 1730 | B -> D"]) == "U:ACBD V:AC W:BD X:"
+  expect mistake([doubtful_transfer, wide, "merge | 1730 | C -> D"])
+    .starts_with("this has to follow the change on line 2, which may be as late as 1740")
+}
+
+test "after the transfer, changes find the village only on its new side" {
+  merger = "merge | 1750 | A -> C"
+  expect paths([doubtful_transfer, merger, "merge | 1770 | C -> D"]) == "U:ACB V:ACD W:B X:"
+  expect paths([doubtful_transfer, merger, "split | 1770 | B -> D | U"]) == "U:ACBD V:AC W:B X:"
+  expect mistake([doubtful_transfer, merger, "transfer | 1770 | C -> B | U"])
+    == "U is in B by then, not in C"
 }

@@ -12,10 +12,15 @@ spec fn is_founded_by(history: History, parish: ParishId, date: Date) -> Bool {
     and (life.founded is not some(founded) or founded.first_new <= date.first_new)
 }
 
-spec fn has_event_on(history: History, parish: ParishId?, date: Date) -> Bool {
-  id = parish else return true
-  history.has(id) and any event in history.parishes[id].events {
-    Int(event) < history.events.size and history.events[event].date == date
+spec fn is_enrolled(
+  members: Map<ParishId, Set<VillageId>>,
+  id: VillageId,
+  village: Village,
+) -> Bool {
+  every made in 0..=village.moves.size {
+    if village.parish_after(made) is some(parish) {
+      members.get(parish) is some(ids) and ids.has(id)
+    }
   }
 }
 

@@ -29,6 +29,9 @@ pub data Parish {
   volumes: List<Volume> = [],
 }
 
+// Whether the parish has been founded, and hasn't been merged away since.
+pub fn Parish.exists(self) -> Bool { @lives.last() is some(life) and life.ended is none }
+
 // A change that the editor listed on this line, with every village that it moved.
 pub data Event {
   line: Int,

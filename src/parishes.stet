@@ -1,6 +1,7 @@
 // What a parish's page says. It's drawn from the same stays and volumes as the village pages.
 import ./coverage { Row, is_right_row }
 import ./history { History, ParishId, is_within_a_life }
+import ./spells { Spell }
 import ./villages { Stay, Village, may_be_in }
 import ./volumes { Kind }
 
@@ -93,61 +94,65 @@ pub proof fn tables_agree(
   }
 }
 
-// One stay in a parish, by the village at this position in the history.
-pub data Member { village: Size, stay: Stay }
+// One spell in a parish, by the village at this position in the history.
+pub data Member { village: Size, spell: Spell }
 
-spec fn is_true(history: History, member: Member, parish: Int) -> Bool {
-  member.village < history.villages.size
-    and history.villages[member.village].had(member.stay)
-    and member.stay.parish is some(id)
-    and Int(id) == parish
-}
-
-spec fn is_listed(lists: [List<Member>], village: Int, stay: Stay) -> Bool {
-  id = stay.parish else return true
+spec fn is_listed(lists: [List<Member>], village: Int, spell: Spell) -> Bool {
+  id = spell.stay.parish else return true
   Int(id) < lists.size
-    and any member in lists[Int(id)] { member.village == village and member.stay == stay }
+    and any member in lists[Int(id)] { member.village == village and member.spell == spell }
 }
 
 // For each parish in order, the villages that have ever been in it.
 pub fn members(history: History) -> List<List<Member>> {
   claim result.size == history.parishes.size
 
-  // A parish lists no stay that the village doesn't have, and leaves none out.
+  // A parish lists no spell that the village doesn't have, and leaves none out.
   claim every parish, listed in result {
-    every member in listed { is_true(history, member, parish) }
+    every member in listed {
+      member.village < history.villages.size
+        and spells.of(history.villages[member.village]).has(member.spell)
+        and member.spell.stay.parish is some(id)
+        and Int(id) == parish
+    }
   }
 
   claim every at, village in history.villages {
-    every made in 0..=village.moves.size { is_listed(result, at, village.stay_after(made)) }
+    every spell in spells.of(village) { is_listed(result, at, spell) }
   }
 
   var lists = List.filled(history.parishes.size, List<Member>())
-  for at, village in history.villages { enroll(edit lists, at, village.stays()) }
+  for at, village in history.villages { enroll(edit lists, at, spells.of(village)) }
 
   lists
 }
 
-fn enroll(edit lists: List<List<Member>>, village: Size, stays: [Stay]) {
+fn enroll(edit lists: List<List<Member>>, village: Size, shown: [Spell]) {
   claim lists.size == (old lists).size
   claim every parish in 0..lists.size {
-    gains((old lists)[parish], lists[parish], parish, village, stays)
+    gains((old lists)[parish], lists[parish], parish, village, shown)
   }
 
-  claim every stay in stays { is_listed(lists, village, stay) }
+  claim every spell in shown { is_listed(lists, village, spell) }
 
-  for stay in stays {
-    if stay.parish is some(id) { lists[Int(id)].push(Member { village, stay }) }
+  for spell in shown {
+    if spell.stay.parish is some(id) { lists[Int(id)].push(Member { village, spell }) }
   }
 }
 
-// The parish's list has lost nothing, and gained only stays of this village in this parish.
-spec fn gains(before: [Member], after: [Member], parish: Int, village: Int, stays: [Stay]) -> Bool {
+// The parish's list has lost nothing, and gained only spells of this village in this parish.
+spec fn gains(
+  before: [Member],
+  after: [Member],
+  parish: Int,
+  village: Int,
+  shown: [Spell],
+) -> Bool {
   (every member in before { after.has(member) }) and every member in after {
     before.has(member)
       or (member.village == village
-        and stays.has(member.stay)
-        and member.stay.parish is some(id)
+        and shown.has(member.spell)
+        and member.spell.stay.parish is some(id)
         and Int(id) == parish)
   }
 }

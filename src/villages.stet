@@ -1,7 +1,7 @@
 // Follows a village from parish to parish.
 import ./history { ParishId }
 import ./names { Name }
-import ./years { Date, Span, Year }
+import ./years { Date, LastOldYear, Span, Year }
 
 // A time that a village spent in one parish, or in none. It has no date at an end that lies beyond
 // the known history.
@@ -14,9 +14,18 @@ pub fn Stay.covers(self, year: Int) -> Bool {
   true
 }
 
+pub fn Stay.first_year(self) -> Year { @began?.first_new else years.earliest }
+
+pub fn Stay.last_year(self) -> LastOldYear { @ended?.last_old else years.latest }
+
+// Whether the village may still be in the parish once this date is past.
+pub fn Stay.outlasts(self, date: Date) -> Bool {
+  @ended is not some(left) or date.last_old < left.last_old
+}
+
 // The years of the period that the stay covers.
 pub fn Stay.possible_years(self, period: Span) -> Span? {
-  period.clipped(@began?.first_new else period.first, @ended?.last_old else period.last)
+  period.clipped(@first_year(), @last_year())
 }
 
 // The same, without the doubtful years at its ends.
@@ -42,27 +51,81 @@ pub type Cause = foundation | split | merger | transfer
 
 pub data Move { date: Date, cause: Cause, to: ParishId, note: Text = "" }
 
+// Only a merger may lie inside another change's years, and only inside a transfer's.
+fn lies_inside(cause: Cause, date: Date, outer: Move) -> Bool {
+  cause is :merger and outer.cause is :transfer and date.is_inside(outer.date)
+}
+
+// Whether a change of this cause and date can be made after an earlier one.
+pub fn can_follow(cause: Cause, date: Date, earlier: Move) -> Bool {
+  date.can_follow(earlier.date) or lies_inside(cause, date, earlier)
+}
+
+// The moves are in order of their dates, apart from the mergers inside a transfer. Those of its old
+// side stand before it, and those of its new side after it. So in a doubtful year, one stay before
+// the transfer says where the village would be if it hadn't moved, and one after it says where if
+// it had.
 pub type Village {
   pub readonly name: Name,
   pub readonly first_parish: ParishId?,
   pub readonly moves: List<Move> = [],
 }
-  claim every later in 0..@moves.size {
-    every earlier in 0..later { @moves[later].date.can_follow(@moves[earlier].date) }
-  }
+  claim every at in 1..@moves.size { are_neighbors(@moves[at - 1], @moves[at]) }
+
+fn are_neighbors(earlier: Move, later: Move) -> Bool {
+  can_follow(later.cause, later.date, earlier) or lies_inside(earlier.cause, earlier.date, later)
+}
 
 pub fn Village.new(name: Name, first_parish: ParishId?) -> Village {
   Village { name, first_parish }
 }
 
-// Returns false if the move's date can't follow the date of the last one.
+pub fn Village.has_merger_inside(self) -> Bool {
+  any at in 1..@moves.size { not @moves[at].date.can_follow(@moves[at - 1].date) }
+}
+
+// The latest move that a new one would have to follow, and can't. A merger needn't follow those on
+// the other side of a transfer.
+pub fn Village.clash(self, cause: Cause, date: Date) -> Move? {
+  earlier = if cause is :merger { @moves.last_items(1) } else { @moves[..] }
+  earlier.last_where(move => not can_follow(cause, date, move))
+}
+
+// Returns false if the move clashes with an earlier one.
 pub fn Village.add_move(edit self, move: Move) -> Bool {
-  claim result == (old @moves).all(earlier => move.date.can_follow(earlier.date))
+  claim if move.cause != :merger {
+    result == (old @moves).all(earlier => move.date.can_follow(earlier.date))
+  }
+
   claim @moves == if result { old @moves + [move] } else { old @moves }
 
-  if @moves.last() is some(latest) and not move.date.can_follow(latest.date) { return false }
+  if @clash(move.cause, move.date) is not none { return false }
   @moves.push(move)
   true
+}
+
+// Whether a merger that ends these parishes on this date ends the stay.
+pub fn Stay.is_cut_short(self, ended: [ParishId], date: Date) -> Bool {
+  @parish is some(id) and ended.has(id) and @outlasts(date)
+}
+
+pub fn Village.is_cut_short(self, ended: [ParishId], date: Date) -> Bool {
+  any made in 0..=@moves.size { @stay_after(made).is_cut_short(ended, date) }
+}
+
+// Wherever the village may still be in one of the ended parishes, it goes on in the merger's.
+pub fn Village.follow_merger(edit self, merger: Move, ended: [ParishId]) {
+  for made in reverse 0..@moves.size + 1 {
+    if @stay_after(made).is_cut_short(ended, merger.date) { @insert_move(made, merger) }
+  }
+}
+
+fn Village.insert_move(edit self, at: Size, move: Move) {
+  require at <= @moves.size
+  require at == 0 or are_neighbors(@moves[at - 1], move)
+  require at == @moves.size or are_neighbors(move, @moves[at])
+
+  @moves.insert(at, move)
 }
 
 // The village is the one that it was, with this one move added.

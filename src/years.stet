@@ -2,17 +2,20 @@
 import unicode
 
 pub const earliest = 1000
+pub const latest = 9999
 
-pub type Year = Int where earliest <= it <= 9999
+pub type Year = Int where earliest <= it <= latest
 
 // A change at the start of the earliest year leaves the old state of things in the year before.
-pub type LastOldYear = Int where earliest - 1 <= it <= 9999
+pub type LastOldYear = Int where earliest - 1 <= it <= latest
 
 // A year that's too early to be anything but a slip or an abbreviation.
 pub data ShortYear { digits: Text }
 
 // A run of years that includes both of its ends.
 pub data Span { first: Year, last: Year } where first <= last
+
+pub const all_years = Span { first: earliest, last: latest }
 
 pub fn Span.has(self, year: Int) -> Bool { @first <= year <= @last }
 
@@ -22,6 +25,11 @@ pub fn Span.size(self) -> Int { @last - @first + 1 }
 pub fn Span.clipped(self, first: Int, last: Int) -> Span? {
   (low, high) = (max(first, @first), min(last, @last))
   if low <= high { Span { first: low, last: high } } else { none }
+}
+
+// The parts of the span that lie before the other and after it.
+pub fn Span.without(self, other: Span) -> List<Span> {
+  [@clipped(@first, other.first - 1), @clipped(other.last + 1, @last)].filter_map(part => part)
 }
 
 pub fn Span.label(self) -> Text {
@@ -38,6 +46,11 @@ pub fn Date.is_doubtful(self, year: Int) -> Bool { @first_new <= year <= @last_o
 // part of the other.
 pub fn Date.can_follow(self, earlier: Date) -> Bool {
   earlier.first_new <= @first_new and earlier.last_old <= @last_old
+}
+
+// Whether this date begins after the other's first year, and ends before its last.
+pub fn Date.is_inside(self, outer: Date) -> Bool {
+  outer.first_new < @first_new and @last_old < outer.last_old
 }
 
 // The date as it's said in a sentence.

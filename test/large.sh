@@ -13,7 +13,8 @@ awk -v count="$parishes" 'BEGIN {
     for (year = 1550; year < 1950; year += 25) {
       printf "register | P%d | baptisms, marriages, burials %d-%d | RO | P%d/%d\n", p, year, year + 22, p, year
     }
-    if (p % 2 == 1) printf "merge | 1920 | P%d -> P%d\n", p, p - 1
+    if (p % 4 == 3) printf "merge | 1650 | P%d -> P%d\n", p, p - 1
+    if (p % 4 == 1) printf "merge | 1920 | P%d -> P%d\n", p, p - 1
   }
 }' > history
 
@@ -23,3 +24,4 @@ test "$(ls site/villages | wc -l)" -eq $((parishes * 4))
 test "$(ls site/parishes | wc -l)" -eq "$parishes"
 grep -qF 'P7/1650' site/villages/b7.html
 grep -qF 'P8/1650' site/villages/b7.html
+grep -qF 'P6/1650' site/villages/b7.html

@@ -46,7 +46,7 @@ fn members_table(history: History, members: [Member]) -> Html {
   var lines = List<Html>()
   for member in members {
     link = parts.village_link(history.villages[member.village])
-    lines.push("<tr><td>{link}</td>{parts.stay_cells(member.stay)}</tr>\n")
+    lines.push("<tr><td>{link}</td>{parts.stay_cells(member.spell.stay)}</tr>\n")
   }
 
   parts.grid(["Village", "Joined", "Left"], lines)
@@ -95,7 +95,7 @@ fn volumes_table(history: History, shelf: [Volume]) -> Html {
 pub fn render(history: History, id: ParishId, members: [Member]) -> Html {
   sorted = members.sorted_by(member => history.villages[member.village].name.sort_key())
   var lanes =
-    sorted.map(member => Lane.stay(history.villages[member.village].name.text, member.stay))
+    sorted.map(member => Lane.stay(history.villages[member.village].name.text, member.spell))
   var records = List<Html>()
   for kind in Kind.all {
     rows = parishes.parish_rows(history, id, kind)

@@ -3,12 +3,12 @@
 import markup
 import /src/coverage { Row, Source }
 import /src/history { History }
-import /src/villages { Stay }
+import /src/spells { Spell }
 import /src/volumes { Kind }
 import /src/years { Span }
 import ./parts
 
-pub type Lane = stay(label: Text, Stay) | records(Kind, List<Row>)
+pub type Lane = stay(label: Text, Spell) | records(Kind, List<Row>)
 
 // These are in pixels. A lane has its label above its bar.
 const axis_height = 22
@@ -44,14 +44,15 @@ fn Bar.draw(self, period: Span) -> Html {
   "<rect class=\"{@class}\" x=\"{x}\" width=\"{width}\" y=\"{@top}\" height=\"{@height}\">{title}</rect>\n"
 }
 
-// The certain years are drawn over the possible ones, which show at either end.
-fn stay_bars(period: Span, label: Str, stay: Stay, top: Int) -> List<Bar> {
+// The certain years are drawn over the possible ones, which show around them.
+fn stay_bars(period: Span, label: Str, spell: Spell, top: Int) -> List<Bar> {
   var bars = List<Bar>()
-  if stay.possible_years(period) is some(years) {
+  if spell.stay.possible_years(period) is some(years) {
     bars.push(Bar { years, top, class: "possible", tooltip: "{label}, with the doubtful years" })
   }
 
-  if stay.certain_years(period) is some(years) {
+  for run in spell.certain {
+    years = period.clipped(run.first, run.last) else continue
     bars.push(Bar { years, top, class: "certain", tooltip: label })
   }
 
@@ -84,7 +85,7 @@ fn record_bars(history: History, rows: [Row], top: Int) -> List<Bar> {
 fn draw_lane(history: History, lane: Lane, top: Int) -> Html {
   bar_top = top + label_height
   (label, bars) = match lane {
-    :stay(name, stay) => (name[..], stay_bars(history.period, name, stay, bar_top))
+    :stay(name, spell) => (name[..], stay_bars(history.period, name, spell, bar_top))
     :records(kind, rows) => (kind.title, record_bars(history, rows, bar_top))
   }
 
@@ -94,7 +95,7 @@ fn draw_lane(history: History, lane: Lane, top: Int) -> Html {
 pub fn render(history: History, lanes: [Lane]) -> Html {
   var shapes = ticks(history.period).map(year => tick(history.period, year)), height = axis_height
   for lane in lanes {
-    if lane is :stay(_, stay) and stay.possible_years(history.period) is none { continue }
+    if lane is :stay(_, spell) and spell.stay.possible_years(history.period) is none { continue }
     shapes.push(draw_lane(history, lane, height))
     height += lane_height
   }

@@ -17,7 +17,7 @@ fn outline(bars: [Bar]) -> List<Text> {
 
 test "a stay is pale in its doubtful years, and isn't drawn outside the period" {
   known = reading.parse(century)
-  drawn = known.villages[0].stays().map(stay => outline(stay_bars(known.period, "", stay, 0)))
+  drawn = spells.of(known.villages[0]).map(spell => outline(stay_bars(known.period, "", spell, 0)))
   expect drawn[0] == ["1701–1750 possible 0+18", "1701–1740 certain 0+18"]
   expect drawn[1] == ["1741–1800 possible 0+18", "1751–1800 certain 0+18"]
   expect drawn[2].is_empty()

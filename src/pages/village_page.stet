@@ -2,6 +2,7 @@
 import markup
 import /src/coverage { Row }
 import /src/history { History }
+import /src/spells { Spell }
 import /src/villages { Cause, Village }
 import /src/volumes { Kind }
 import ./parts
@@ -14,10 +15,11 @@ table reason(cause: Cause) -> Str {
   :transfer   => "Village transferred"
 }
 
-fn stays_table(history: History, village: Village) -> Html {
+fn stays_table(history: History, village: Village, shown: [Spell]) -> Html {
   var lines = List<Html>()
-  for at, stay in village.stays() {
-    why: Html = if village.moves.get(at - 1) is some(move) {
+  for spell in shown {
+    stay = spell.stay
+    why: Html = if village.moves.get(spell.moves_made - 1) is some(move) {
       "{reason(move.cause)}{parts.note(move.note)}"
     } else {
       "Earliest known"
@@ -53,7 +55,8 @@ fn records_table(history: History, rows: [Row]) -> Html {
 }
 
 pub fn render(history: History, village: Village) -> Html {
-  var lanes = village.stays().map(stay => Lane.stay(history.parish_name(stay.parish), stay))
+  shown = spells.of(village)
+  var lanes = shown.map(spell => Lane.stay(history.parish_name(spell.stay.parish), spell))
   var records = List<Html>()
   for kind in Kind.all {
     rows = coverage.village_rows(history, village, kind)
@@ -64,7 +67,7 @@ pub fn render(history: History, village: Village) -> Html {
   content: Html = """
     {timeline.render(history, lanes)}
     <h2 id="parishes">Parishes</h2>
-    {stays_table(history, village)}
+    {stays_table(history, village, shown)}
     {records}
     """
   parts.place_page(history, "village", village.name.text, content)

@@ -86,3 +86,34 @@ test "a merger that may be as late as a transfer's last year follows the transfe
   expect upton_rows(["{each("1750-1760", "1760", "1750-1770")} | Ash -> Oak"])
     == "1650–1699 Ash 1700–1760 Ash Elm 1761–1800 Elm"
 }
+
+test "a merger at the start of a transfer's second or last year is inside it" {
+  expect upton_rows(["start of 1701 | Elm -> Fir", "start of 1760 | Ash -> Oak"])
+    == "1650–1699 Ash 1700 Ash Elm 1701–1759 Ash Fir 1760 Oak Fir 1761–1800 Fir"
+}
+
+test "the list of parishes says when the village may have come and gone" {
+  expect section(upton_page(three_mergers), "parishes") == [
+    "Ash | — | between 1700 and 1725 | Earliest known",
+    "Elm | between 1700 and 1730 | in 1730 | Village transferred",
+    "Oak | between 1720 and 1725 | between 1720 and 1739 | Parishes merged",
+    "Fir | between 1730 and 1760 | — | Parishes merged",
+    "Yew | at the start of 1740 | between 1740 and 1760 | Parishes merged",
+  ]
+}
+
+test "a parish where both sides meet is listed once" {
+  expect section(upton_page(["1750 | Ash; Elm -> Oak"]), "parishes") == [
+    "Ash | — | between 1700 and 1750 | Earliest known",
+    "Elm | between 1700 and 1750 | in 1750 | Village transferred",
+    "Oak | in 1750 | — | Parishes merged",
+  ]
+  expect section(upton_page(["1750 | Ash -> Elm"]), "parishes") == [
+    "Ash | — | between 1700 and 1750 | Earliest known",
+    "Elm | between 1700 and 1750 | — | Village transferred",
+  ]
+  expect section(upton_page(["1750 | Elm -> Ash"]), "parishes") == [
+    "Ash | — | — | Earliest known",
+    "Elm | between 1700 and 1750 | in 1750 | Village transferred",
+  ]
+}

@@ -1,0 +1,110 @@
+// A village's stays as the lists and timelines show them. They differ from the stays themselves
+// only if a merger lies inside one of its transfers: the two sides may then meet in one parish, and
+// a move's own date may not say when the village came or went.
+import ./history { ParishId }
+import ./villages { Stay, Village, may_be_in }
+import ./years { Date, Span, all_years }
+
+// It begins with the stay that follows this many moves. The village can't have been anywhere else
+// in the certain years.
+pub data Spell { stay: Stay, moves_made: Size, certain: List<Span> = [] }
+
+pub fn of(village: Village) -> List<Spell> {
+  if not village.has_merger_inside() {
+    return List.filled_by(village.moves.size + 1, made => plain(village, made))
+  }
+
+  wide = List.filled_by(village.moves.size + 1, made => widened(village, made))
+  whole = joined(wide.sorted_by(spell => spell.stay.first_year()))
+  whole.map(spell => narrowed(spell, years_alone(spell, whole)))
+}
+
+fn plain(village: Village, moves_made: Size) -> Spell {
+  stay = village.stay_after(moves_made)
+  certain: List<Span> = if stay.certain_years(all_years) is some(run) { [run] } else { [] }
+  Spell { stay, moves_made, certain }
+}
+
+// Within the stay's years, the village may have come as late as any earlier move, and gone as soon
+// as any later one.
+fn widened(village: Village, moves_made: Size) -> Spell {
+  var stay = village.stay_after(moves_made)
+  for move in village.moves[..moves_made] {
+    began = stay.began else break
+    stay.began = Date {
+      ..began,
+      last_old: min(max(began.last_old, move.date.last_old), stay.last_year()),
+    }
+  }
+
+  for move in village.moves[moves_made..] {
+    ended = stay.ended else break
+    stay.ended = Date {
+      ..ended,
+      first_new: max(min(ended.first_new, move.date.first_new), stay.first_year()),
+    }
+  }
+
+  Spell { stay, moves_made }
+}
+
+// Makes one spell of those that overlap in one parish. They have to be in order of their first
+// years.
+fn joined(spells: [Spell]) -> List<Spell> {
+  var done = List<Spell>()
+  for spell in spells {
+    if done.find_where(earlier => runs_into(earlier.stay, spell.stay)) is some(at) {
+      done[at].stay = together(done[at].stay, spell.stay)
+    } else {
+      done.push(spell)
+    }
+  }
+
+  done
+}
+
+fn runs_into(earlier: Stay, later: Stay) -> Bool {
+  earlier.parish == later.parish and earlier.covers(later.first_year())
+}
+
+fn together(earlier: Stay, later: Stay) -> Stay {
+  Stay {
+    parish: earlier.parish,
+    began: either(earlier.began, later.began),
+    ended: either(earlier.ended, later.ended),
+  }
+}
+
+// A date that takes in both, unless one lies beyond the known history.
+fn either(one: Date?, other: Date?) -> Date? {
+  (a, b) = (try one, try other)
+  Date { first_new: min(a.first_new, b.first_new), last_old: max(a.last_old, b.last_old) }
+}
+
+// The spell's years that none of the village's other spells has.
+fn years_alone(spell: Spell, spells: [Spell]) -> List<Span> {
+  possible = spell.stay.possible_years(all_years) else return []
+  var runs: List<Span> = [possible]
+  for other in spells {
+    if other.moves_made != spell.moves_made
+        and other.stay.possible_years(possible) is some(shared) {
+      runs = runs.flat_map(run => run.without(shared))
+    }
+  }
+
+  runs
+}
+
+// The village had come by its first certain year, and didn't go until after its last.
+fn narrowed(spell: Spell, take certain: List<Span>) -> Spell {
+  var stay = spell.stay
+  if stay.began is some(began) and certain.first() is some(run) {
+    stay.began = Date { ..began, last_old: run.first - 1 }
+  }
+
+  if stay.ended is some(ended) and certain.last() is some(run) {
+    stay.ended = Date { ..ended, first_new: run.last + 1 }
+  }
+
+  Spell { stay, moves_made: spell.moves_made, certain }
+}
