@@ -87,21 +87,24 @@ become HTML.
 Proved of the changes, in any history that's accepted:
 - Each change that was read is made exactly once, and no other is.
 - A foundation, split or transfer moves just the villages that it lists, and each was where the line
-  says. A merger moves just the villages of the parishes that it ends, and leaves none behind. Every
-  such move has the change's date, parish and note.
+  says. A merger cuts short just the stays in the parishes that it ends that would outlast it, on either
+  side of a transfer, and leaves none behind. The rest of each is in the merger's parish. Every such
+  move has the change's date, parish and note.
 - A change founds or ends just the parishes that it should, on its own date.
 - No village is in a parish before that parish's foundation or after its end.
 
 Proved of the tables:
 - For each village and kind of record, every year of the site is in exactly one row, which has volumes
   or a gap.
-- Both parishes are listed throughout the doubtful years of a move, and just the village's one parish
-  in other years.
+- Both sides of a move are listed throughout its doubtful years, and just the village's one parish in
+  other years. Each side is the move's own parish, unless a merger inside the move ends that. No row
+  lists a parish twice.
 - A row cites every original of its parish that has that kind of record for its years. If there's none
   it cites every such copy, and it shows a gap only if there's neither. It cites nothing else.
 - Wherever a village's table names a parish for a year, that parish's table has the same volumes or the
   same gap, and never says "Not a parish in these years".
-- A parish lists just the villages that list it, with the same dates.
+- A parish lists just the villages that list it, with the same dates. Those lists put a village in
+  just the parishes and years that its tables do.
 
 It's also proved that nothing is written unless the history was accepted, and that an old site is
 never deleted whole: each file is removed by a name that was first checked against that site's list.
@@ -115,6 +118,8 @@ The rest is only tested:
   the other contradictions are refused. Those rules refuse some histories that could have happened, where
   one date lies inside another. Any three simple changes of one date in a small district are tried in
   every order, apart from the exception above.
+- For a village with a merger inside a transfer, that the lists and timelines have no parish twice in a
+  year, and which of their years are shown as doubtful.
 - Turning the tables into HTML. The finished pages of generated histories are compared with a plain
   model: their tables and timelines year by year, their History lists and the index. Every link between
   pages has to lead to the place or the volume that it names. No test draws a page in a browser.

@@ -121,8 +121,8 @@ fn Chronicle.open(edit self, name: Name, founded: Date?) -> ParishId {
 }
 
 fn Chronicle.close(edit self, id: ParishId, date: Date) {
-  proved require every village in @history.villages { village.last_parish() != id }
-  proved require is_settled_by(@history, id, date)
+  proved require are_vacated(@history.villages, [id], date)
+  claim @history.events == old @history.events
   claim keeps_names(old @history, @history) and @history.villages == old @history.villages
   claim just_these_ended(old @history, @history, [id], date)
 
@@ -213,6 +213,20 @@ fn Chronicle.check_can_move(self, id: VillageId, cause: Cause, date: Date) {
 }
 
 fn Chronicle.move_village(edit self, id: VillageId, event: Event) {
+  require Int(id) < @history.villages.size
+  proved require is_founded_by(@history, event.to, event.date)
+  claim @history.events == old @history.events
+  claim @history.parishes == old @history.parishes
+    and @history.villages.size == old @history.villages.size
+  claim every other: VillageId, was in old @history.villages {
+    if other == id {
+      meaning.took_part(was, @history.villages[other], event)
+    } else {
+      @history.villages[other] == was
+    }
+  }
+
+  spec before = @history.villages[id]
   edit village = @history.villages[id]
   if event.cause is :merger {
     village.follow_merger(event.move(), event.from)
@@ -220,6 +234,8 @@ fn Chronicle.move_village(edit self, id: VillageId, event: Event) {
     panic("the move's date was checked")
   }
 
+  prove meaning.took_part(before, @history.villages[id], event)
+  proof stays_only_shrink(before, @history.villages[id], event)
   @members.get_or_insert(event.to, Set()).add(id)
 }
 
@@ -227,6 +243,7 @@ fn Chronicle.move_village(edit self, id: VillageId, event: Event) {
 fn Chronicle.log(edit self, event: Event) {
   claim keeps_names(old @history, @history) and @history.villages == old @history.villages
   claim keeps_lives(old @history, @history)
+  claim @history.events.last() == event
   claim current_life(@history, event.to) == current_life(old @history, event.to)
 
   @history.events.push(event)
@@ -237,13 +254,13 @@ fn Chronicle.log(edit self, event: Event) {
 fn Chronicle.record(edit self, event: Event) {
   proved require fits(@history, event)
   claim keeps_names(old @history, @history)
-  claim just_these_moved(old @history, @history, event.villages, event.move())
+  claim @history.events.last() == event
+  claim just_these_moved(old @history, @history, event.villages, event)
   claim keeps_lives(old @history, @history)
 
   @log(event)
-  move = event.move()
   for at, village in event.villages {
-    invariant just_these_moved(old @history, @history, event.villages[..at], move)
+    invariant just_these_moved(old @history, @history, event.villages[..at], event)
 
     @move_village(village, event)
   }
@@ -252,19 +269,17 @@ fn Chronicle.record(edit self, event: Event) {
 fn Chronicle.carry_out(edit self, event: Event) {
   proved require fits(@history, event)
   proved require if event.cause == :merger {
-    every parish in event.from { is_settled_by(@history, parish, event.date) }
-  }
-
-  proved require if event.cause == :merger {
     not event.from.has(event.to) and every id: VillageId, village in @history.villages {
-      if village.last_parish() is some(parish) and event.from.has(parish) { event.villages.has(id) }
+      if village.is_cut_short(event.from, event.date) { event.villages.has(id) }
     }
   }
 
   claim keeps_names(old @history, @history)
-  claim just_these_moved(old @history, @history, event.villages, event.move())
+  claim @history.events.last() == event
+  claim just_these_moved(old @history, @history, event.villages, event)
   claim if event.cause == :merger {
     just_these_ended(old @history, @history, event.from, event.date)
+      and are_vacated(@history.villages, event.from, event.date)
   } else {
     keeps_lives(old @history, @history)
   }
@@ -272,13 +287,10 @@ fn Chronicle.carry_out(edit self, event: Event) {
   @record(event)
   if event.cause is :merger {
     spec moved = @history.villages
-    prove every id: VillageId, village in old @history.villages {
-      moved[Int(id)].last_parish()
-        == if event.villages.has(id) { some(event.to) } else { village.last_parish() }
-    }
-
-    prove every village in moved {
-      every parish in event.from { village.last_parish() != parish }
+    prove every id: VillageId, village in @history.villages {
+      not village.is_cut_short(event.from, event.date)
+    } by {
+      merger_vacates((old @history.villages)[Int(id)], village, event)
     }
 
     for at, parish in event.from {
@@ -305,7 +317,7 @@ fn Chronicle.plan_merger(self, old_names: [Name], new_name: Name, date: Date) ->
 
   claim if succeeds {
     every id: VillageId, village in @history.villages {
-      result.villages.has(id) == (village.last_parish() is some(parish) and result.from.has(parish))
+      result.villages.has(id) == village.is_cut_short(result.from, date)
     }
   }
 
@@ -316,28 +328,40 @@ fn Chronicle.plan_merger(self, old_names: [Name], new_name: Name, date: Date) ->
     fail Mistake { message: "{new_name.text} can't merge with itself" }
   }
 
-  var moved = Set<VillageId>()
-  for parish in from {
-    ids = @members.get(parish) else continue
-    for id in ids {
-      if @history.villages[id].is_cut_short(from, date) { moved.add(id) }
-    }
+  Plan { cause: :merger, from, villages: @villages_still_in(from, date) }
+}
+
+// The villages that are in these parishes, or may not have left them by this date.
+fn Chronicle.villages_still_in(self, ended: [ParishId], date: Date) -> Set<VillageId> {
+  claim every id: VillageId, village in @history.villages {
+    result.has(id) == village.is_cut_short(ended, date)
   }
 
-  Plan { cause: :merger, from, villages: moved }
+  var found = Set<VillageId>()
+  for at, parish in ended {
+    invariant every done in ended[..at] {
+      if @members.get(done) is some(ids) {
+        every id in ids { found.has(id) }
+      }
+    }
+
+    if @members.get(parish) is some(ids) { found.add_all(ids) }
+  }
+
+  found.retain(id => @history.villages[id].is_cut_short(ended, date))
+  found
 }
 
 // Looks up the places in a change.
 fn Chronicle.plan(self, action: Action, date: Date) -> Plan {
   claim if succeeds { meaning.finds_its_villages(@history, action) }
-  claim if succeeds { come_from(@history, result.villages.keys(), result.from) }
   claim if succeeds and @current_id(action.destination()) is some(to) {
     is_founded_by(@history, to, date)
   }
 
   claim if succeeds {
     every id: VillageId, village in @history.villages {
-      result.villages.has(id) == meaning.moves(@history, action, village)
+      result.villages.has(id) == meaning.moves(@history, action, date, village)
     }
   }
 
@@ -381,25 +405,25 @@ pub fn Chronicle.apply(edit self, line: Int, change: Change) {
   // A change is refused if a village isn't where it says.
   claim if succeeds { meaning.finds_its_villages(old @history, change.action) }
 
-  // A change moves just its own villages, once each, on its date and to its parish.
+  // A change moves just its own villages, on its date and to its parish.
   claim @history.villages.size == old @history.villages.size
   claim if succeeds {
-    every at, was in old @history.villages {
-      now = @history.villages[at]
-      if meaning.moves(old @history, change.action, was) {
-        now.moves.last() is some(move)
-          and now.has_made(move, was)
-          and meaning.is_move_of(@history, change, move)
-      } else {
-        now == was
+    @history.events.last() is some(event)
+      and meaning.is_event_of(@history, change, event)
+      and every at, was in old @history.villages {
+        now = @history.villages[at]
+        if meaning.moves(old @history, change.action, change.date, was) {
+          meaning.took_part(was, now, event)
+        } else {
+          now == was
+        }
       }
-    }
   }
 
-  // A merger leaves no village behind.
-  claim if succeeds {
+  // A merger leaves no village behind, on either side of a transfer.
+  claim if succeeds and change.action is :merge(_, _) {
     every village in @history.villages {
-      not meaning.ends(@history, change.action, village.last_parish())
+      not meaning.moves(@history, change.action, change.date, village)
     }
   }
 
@@ -420,7 +444,7 @@ pub fn Chronicle.apply(edit self, line: Int, change: Change) {
   prove meaning.leads_to(@history, action, cause, to)
   event = Event { line, date, cause, from, to, villages: moved.keys(), note }
   prove every id: VillageId, village in @history.villages {
-    event.villages.has(id) == meaning.moves(old @history, action, village)
+    event.villages.has(id) == meaning.moves(old @history, action, date, village)
   }
 
   prove not meaning.ends(old @history, action, to)

@@ -18,19 +18,15 @@ spec fn is_enrolled(
   village: Village,
 ) -> Bool {
   every made in 0..=village.moves.size {
-    if village.parish_after(made) is some(parish) {
+    if village.stay_after(made).parish is some(parish) {
       members.get(parish) is some(ids) and ids.has(id)
     }
   }
 }
 
-// No village left the parish later than this date.
-spec fn is_settled_by(history: History, parish: ParishId, date: Date) -> Bool {
-  every village in history.villages {
-    every made, move in village.moves {
-      if village.parish_after(made) == parish { move.date.last_old <= date.last_old }
-    }
-  }
+// No village is in these parishes later than this date.
+spec fn are_vacated(all: [Village], ended: [ParishId], date: Date) -> Bool {
+  every village in all { not village.is_cut_short(ended, date) }
 }
 
 spec fn keeps_names(was: History, now: History) -> Bool {
@@ -52,10 +48,10 @@ spec fn just_these_ended(was: History, now: History, ended: [ParishId], date: Da
   }
 }
 
-spec fn just_these_moved(was: History, now: History, moved: [VillageId], move: Move) -> Bool {
+spec fn just_these_moved(was: History, now: History, moved: [VillageId], event: Event) -> Bool {
   now.villages.size == was.villages.size and every id: VillageId, village in was.villages {
     if moved.has(id) {
-      now.villages[id].has_made(move, village)
+      meaning.took_part(village, now.villages[id], event)
     } else {
       now.villages[id] == village
     }
@@ -68,15 +64,33 @@ spec fn are_distinct(ids: [VillageId]) -> Bool {
   }
 }
 
-// Each of these villages is in one of these parishes, or in none.
-spec fn come_from(history: History, moved: [VillageId], from: [ParishId]) -> Bool {
-  every id: VillageId, village in history.villages {
-    if moved.has(id) and village.last_parish() is some(parish) { from.has(parish) }
+spec fn fits(history: History, event: Event) -> Bool {
+  are_distinct(event.villages) and is_founded_by(history, event.to, event.date)
+}
+
+// After an event, each of a village's stays is one that the event began, or no more than an old
+// one.
+proof fn stays_only_shrink(was: Village, now: Village, event: Event) {
+  require meaning.took_part(was, now, event)
+
+  claim now.name == was.name
+  claim every at in 0..=now.moves.size {
+    stay = now.stay_after(at)
+    (stay.parish == event.to and stay.began == event.date) or any made in 0..=was.moves.size {
+      whole = was.stay_after(made)
+      stay.parish == whole.parish
+        and stay.began == whole.began
+        and (whole.ended is not some(left) or not stay.outlasts(left))
+    }
+  } by {
+    prove if event.cause != :merger and at <= was.moves.size {
+      now.stay_after(at).parish == was.stay_after(at).parish
+    }
   }
 }
 
-spec fn fits(history: History, event: Event) -> Bool {
-  are_distinct(event.villages)
-    and come_from(history, event.villages, event.from)
-    and is_founded_by(history, event.to, event.date)
+proof fn merger_vacates(was: Village, now: Village, event: Event) {
+  require event.cause == :merger, not event.from.has(event.to)
+
+  claim if meaning.took_part(was, now, event) { not now.is_cut_short(event.from, event.date) }
 }

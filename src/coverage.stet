@@ -144,6 +144,34 @@ proof fn tiles_have(rows: [Row], first: Int, last: Int, year: Int) {
   }
 }
 
+proof fn a_certain_year_has_one_source(
+  history: History,
+  village: Village,
+  kind: Kind,
+  table: [Row],
+  made: Size,
+  year: Int,
+) {
+  require every row in table { is_right_row(history, village.stays(), kind, row) }
+  require every row in table { not row.sources.is_empty() }
+  require village.is_certain_after(made, year)
+
+  claim lists_only(table, village.parish_after(made), year)
+
+  prove every row in table {
+    if row.years.has(year) {
+      row.sources is [source] and source.parish == village.parish_after(made)
+    }
+  } by {
+    prove is_right(history, village.stays(), kind, year, row.sources)
+    prove every source in row.sources { source.parish == village.parish_after(made) } by {
+      villages.a_certain_year_is_in_one_parish(village, made, year, source.parish)
+    }
+
+    prove row.sources.size < 2 or row.sources[0].parish == row.sources[1].parish
+  }
+}
+
 // The table on a village's page for one kind of record.
 pub fn village_rows(history: History, village: Village, kind: Kind) -> List<Row> {
   claim every row in result { is_right_row(history, village.stays(), kind, row) }
@@ -159,10 +187,22 @@ pub fn village_rows(history: History, village: Village, kind: Kind) -> List<Row>
     villages.every_year_has_a_stay(village, row.years.first)
   }
 
-  // Both parishes are listed throughout the doubtful years of a move.
+  // Both sides of a move are listed throughout its doubtful years.
   claim every at, move in village.moves {
     every year in move.date.first_new..=move.date.last_old {
-      lists(result, village.parish_after(at), year) and lists(result, move.to, year)
+      lists_a_stay(result, village, 0, at, year)
+        and lists_a_stay(result, village, at + 1, village.moves.size, year)
+    }
+  } by {
+    villages.stays_leave_no_gap(village, 0, at, year)
+    villages.stays_leave_no_gap(village, at + 1, village.moves.size, year)
+  }
+
+  // Each side is the move's own parish, unless a merger ends that inside the move's years.
+  claim every at, move in village.moves {
+    every year in move.date.first_new..=move.date.last_old {
+      (village.has_inside(at, at - 1) or lists(result, village.parish_after(at), year))
+        and (village.has_inside(at, at + 1) or lists(result, move.to, year))
     }
   } by {
     villages.a_doubtful_year_is_in_both_parishes(village, at, year)
@@ -176,11 +216,7 @@ pub fn village_rows(history: History, village: Village, kind: Kind) -> List<Row>
       }
     }
   } by {
-    prove every parish: ParishId? {
-      may_be_in(village.stays(), parish, year) == (parish == village.parish_after(made))
-    } by {
-      villages.a_certain_year_is_in_one_parish(village, made, year, parish)
-    }
+    a_certain_year_has_one_source(history, village, kind, result, made, year)
   }
 
   rows(history, village.stays(), kind)
@@ -191,6 +227,14 @@ spec fn lists(rows: [Row], parish: ParishId?, year: Int) -> Bool {
     if row.years.has(year) {
       any source in row.sources { source.parish == parish }
     }
+  }
+}
+
+// One of the village's stays from `first` to `last` covers the year, and its parish is listed.
+spec fn lists_a_stay(rows: [Row], village: Village, first: Int, last: Int, year: Int) -> Bool {
+  any made in 0..=village.moves.size {
+    stay = village.stay_after(made)
+    first <= made <= last and stay.covers(year) and lists(rows, stay.parish, year)
   }
 }
 

@@ -1,6 +1,6 @@
 // What a change means, in the editor's terms of names and dates. Only claims use this, and it
 // shares no code with the chronicle, which is proved to follow it.
-import ./history { History, Life, ParishId }
+import ./history { Event, History, Life, ParishId }
 import ./names { Name }
 import ./statements { Action, Change }
 import ./villages { Cause, Move, Village }
@@ -16,11 +16,15 @@ pub spec fn ends(history: History, action: Action, parish: ParishId?) -> Bool {
     and any name in from { name.key != to.key and is_called(history, parish, name) }
 }
 
-// A merger moves the villages of the parishes that it ends, and any other change those that it
-// lists.
-pub spec fn moves(history: History, action: Action, village: Village) -> Bool {
+// A merger moves the villages that may still be in a parish that it ends, and any other change
+// those that it lists.
+pub spec fn moves(history: History, action: Action, date: Date, village: Village) -> Bool {
   match action {
-    :merge(_, _) => ends(history, action, village.last_parish())
+    :merge(_, _) => any made in 0..=village.moves.size {
+      stay = village.stay_after(made)
+      ends(history, action, stay.parish)
+        and (stay.ended is not some(left) or date.last_old < left.last_old)
+    }
     :found(_, listed) | :split(_, _, listed) | :transfer(_, _, listed) => any name in listed {
       name.key == village.name.key
     }
@@ -57,6 +61,22 @@ pub spec fn is_move_of(history: History, change: Change, move: Move) -> Bool {
   move.date == change.date
     and move.note == change.note
     and leads_to(history, change.action, move.cause, move.to)
+}
+
+// The event has the change's move, and ends just the parishes that the change does.
+pub spec fn is_event_of(history: History, change: Change, event: Event) -> Bool {
+  is_move_of(history, change, event.move()) and every id: ParishId {
+    (event.cause == :merger and event.from.has(id)) == ends(history, change.action, id)
+  }
+}
+
+pub spec fn took_part(was: Village, now: Village, event: Event) -> Bool {
+  opaque
+  if event.cause == :merger {
+    now.has_followed(event.move(), event.from, was)
+  } else {
+    now.has_made(event.move(), was)
+  }
 }
 
 // A parish that's yet to be named has no lives.

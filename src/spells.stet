@@ -3,13 +3,24 @@
 // a move's own date may not say when the village came or went.
 import ./history { ParishId }
 import ./villages { Stay, Village, may_be_in }
-import ./years { Date, Span, all_years }
+import ./years { Date, Span, Year, all_years }
 
 // It begins with the stay that follows this many moves. The village can't have been anywhere else
 // in the certain years.
 pub data Spell { stay: Stay, moves_made: Size, certain: List<Span> = [] }
 
+pub spec fn shows(spells: [Spell], parish: ParishId?, year: Int) -> Bool {
+  any spell in spells { spell.stay.parish == parish and spell.stay.covers(year) }
+}
+
 pub fn of(village: Village) -> List<Spell> {
+  // The spells put the village in just the parishes and years that its tables do.
+  claim every parish: ParishId?, year: Year {
+    shows(result, parish, year) == may_be_in(village.stays(), parish, year)
+  }
+
+  claim village.has_merger_inside() or result.map(spell => spell.stay) == village.stays()
+
   if not village.has_merger_inside() {
     return List.filled_by(village.moves.size + 1, made => plain(village, made))
   }
@@ -28,6 +39,9 @@ fn plain(village: Village, moves_made: Size) -> Spell {
 // Within the stay's years, the village may have come as late as any earlier move, and gone as soon
 // as any later one.
 fn widened(village: Village, moves_made: Size) -> Spell {
+  require moves_made <= village.moves.size
+  claim are_alike(result.stay, village.stay_after(moves_made))
+
   var stay = village.stay_after(moves_made)
   for move in village.moves[..moves_made] {
     began = stay.began else break
@@ -51,8 +65,12 @@ fn widened(village: Village, moves_made: Size) -> Spell {
 // Makes one spell of those that overlap in one parish. They have to be in order of their first
 // years.
 fn joined(spells: [Spell]) -> List<Spell> {
+  claim show_the_same(result, spells)
+
   var done = List<Spell>()
-  for spell in spells {
+  for count, spell in spells {
+    invariant show_the_same(done, spells[..count])
+
     if done.find_where(earlier => runs_into(earlier.stay, spell.stay)) is some(at) {
       done[at].stay = together(done[at].stay, spell.stay)
     } else {
@@ -68,6 +86,13 @@ fn runs_into(earlier: Stay, later: Stay) -> Bool {
 }
 
 fn together(earlier: Stay, later: Stay) -> Stay {
+  claim result.parish == earlier.parish
+  claim if runs_into(earlier, later) {
+    every year: Year {
+      result.covers(year) == (earlier.covers(year) or later.covers(year))
+    }
+  }
+
   Stay {
     parish: earlier.parish,
     began: either(earlier.began, later.began),
@@ -97,6 +122,8 @@ fn years_alone(spell: Spell, spells: [Spell]) -> List<Span> {
 
 // The village had come by its first certain year, and didn't go until after its last.
 fn narrowed(spell: Spell, take certain: List<Span>) -> Spell {
+  claim are_alike(result.stay, spell.stay)
+
   var stay = spell.stay
   if stay.began is some(began) and certain.first() is some(run) {
     stay.began = Date { ..began, last_old: run.first - 1 }
@@ -107,4 +134,15 @@ fn narrowed(spell: Spell, take certain: List<Span>) -> Spell {
   }
 
   Spell { stay, moves_made: spell.moves_made, certain }
+}
+
+// The stays have one parish, and the same years.
+spec fn are_alike(one: Stay, other: Stay) -> Bool {
+  one.parish == other.parish
+    and one.began?.first_new == other.began?.first_new
+    and one.ended?.last_old == other.ended?.last_old
+}
+
+spec fn show_the_same(one: [Spell], other: [Spell]) -> Bool {
+  every parish: ParishId?, year: Year { shows(one, parish, year) == shows(other, parish, year) }
 }

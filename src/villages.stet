@@ -113,17 +113,100 @@ pub fn Village.is_cut_short(self, ended: [ParishId], date: Date) -> Bool {
   any made in 0..=@moves.size { @stay_after(made).is_cut_short(ended, date) }
 }
 
+// The two parts of a stay that a merger cuts short.
+spec fn Stay.before(self, merger: Move) -> Stay {
+  Stay { parish: @parish, began: @began, ended: merger.date }
+}
+
+spec fn Stay.after(self, merger: Move) -> Stay {
+  Stay { parish: merger.to, began: merger.date, ended: @ended }
+}
+
+// The piece is a stay that the merger leaves alone, or a part of one that it cuts short.
+spec fn Village.leaves(self, piece: Stay, merger: Move, ended: [ParishId]) -> Bool {
+  any made in 0..=@moves.size {
+    stay = @stay_after(made)
+    if stay.is_cut_short(ended, merger.date) {
+      piece == stay.before(merger) or piece == stay.after(merger)
+    } else {
+      piece == stay
+    }
+  }
+}
+
+// From this many moves on, the village has the stay, or both its parts if it's cut short.
+spec fn Village.keeps(self, first: Int, stay: Stay, merger: Move, ended: [ParishId]) -> Bool {
+  if stay.is_cut_short(ended, merger.date) {
+    @had_from(first, stay.before(merger)) and @had_from(first, stay.after(merger))
+  } else {
+    @had_from(first, stay)
+  }
+}
+
+// The village is the one that it was, with this move added wherever it cuts a stay short.
+pub spec fn Village.has_followed(self, merger: Move, ended: [ParishId], was: Village) -> Bool {
+  is_last_cut = was.stay_after(was.moves.size).is_cut_short(ended, merger.date)
+  @name == was.name
+    and @first_parish == was.first_parish
+    and (every made in 0..=was.moves.size { @keeps(0, was.stay_after(made), merger, ended) })
+    and (every made in 0..=@moves.size { was.leaves(@stay_after(made), merger, ended) })
+    and @last_parish() == (if is_last_cut { some(merger.to) } else { was.last_parish() })
+    and @moves.filter(move => move != merger) == was.moves.filter(move => move != merger)
+    and @moves.size == was.moves.size + was.cuts_from(0, ended, merger.date)
+}
+
+spec fn Village.cuts_from(self, first: Int, ended: [ParishId], date: Date) -> Int {
+  decreases @moves.size + 1 - first
+
+  if not 0 <= first <= @moves.size { return 0 }
+  @cuts_from(first + 1, ended, date)
+    + if @stay_after(first).is_cut_short(ended, date) { 1 } else { 0 }
+}
+
 // Wherever the village may still be in one of the ended parishes, it goes on in the merger's.
 pub fn Village.follow_merger(edit self, merger: Move, ended: [ParishId]) {
+  claim @has_followed(merger, ended, old self)
+
+  spec was = self
   for made in reverse 0..@moves.size + 1 {
+    invariant @name == was.name and @first_parish == was.first_parish
+    invariant @moves.size == was.moves.size + was.cuts_from(made, ended, merger.date)
+    invariant was.moves.size <= @moves.size
+    invariant @moves.filter(move => move != merger) == was.moves.filter(move => move != merger)
+    invariant @last_parish()
+      == if made <= was.moves.size
+          and was.stay_after(was.moves.size).is_cut_short(ended, merger.date) {
+            some(merger.to)
+          } else {
+            was.last_parish()
+          }
+
+    invariant every at in 0..made { @stay_after(at) == was.stay_after(at) }
+    invariant every at in made..=was.moves.size { @keeps(made, was.stay_after(at), merger, ended) }
+    invariant every at in made..=@moves.size { was.leaves(@stay_after(at), merger, ended) }
+
     if @stay_after(made).is_cut_short(ended, merger.date) { @insert_move(made, merger) }
   }
 }
 
+spec fn Village.had_from(self, first: Int, stay: Stay) -> Bool {
+  any made in 0..=@moves.size { first <= made and @stay_after(made) == stay }
+}
+
+// Cuts a stay in two.
 fn Village.insert_move(edit self, at: Size, move: Move) {
   require at <= @moves.size
   require at == 0 or are_neighbors(@moves[at - 1], move)
   require at == @moves.size or are_neighbors(move, @moves[at])
+  claim @moves == (old @moves)[..at] + [move] + (old @moves)[at..]
+  claim @moves.filter(other => other != move) == (old @moves).filter(other => other != move)
+  claim @stay_after(at) == (old self).stay_after(at).before(move)
+  claim @stay_after(at + 1) == (old self).stay_after(at).after(move)
+  claim every made in 0..at { @stay_after(made) == (old self).stay_after(made) }
+  claim every made in at + 2..=@moves.size { @stay_after(made) == (old self).stay_after(made - 1) }
+  claim every made in at + 1..@moves.size { @had_from(at, (old self).stay_after(made)) } by {
+    prove @stay_after(made + 1) == (old self).stay_after(made)
+  }
 
   @moves.insert(at, move)
 }
@@ -164,10 +247,6 @@ pub fn Village.stays(self) -> List<Stay> {
   List.filled_by(@moves.size + 1, at => @stay_after(at))
 }
 
-pub spec fn Village.had(self, stay: Stay) -> Bool {
-  any made in 0..=@moves.size { @stay_after(made) == stay }
-}
-
 pub spec fn may_be_in(stays: [Stay], parish: ParishId?, year: Int) -> Bool {
   any stay in stays { stay.parish == parish and stay.covers(year) }
 }
@@ -179,18 +258,51 @@ pub proof fn every_year_has_a_stay(village: Village, year: Int) {
   prove village.stays()[at].covers(year)
 }
 
+// Whether the move at `at` is a merger inside the one at `outer`.
+pub spec fn Village.has_inside(self, outer: Int, at: Int) -> Bool {
+  @moves.get(at) is some(merger)
+    and @moves.get(outer) is some(move)
+    and lies_inside(merger.cause, merger.date, move)
+}
+
 pub proof fn a_doubtful_year_is_in_both_parishes(village: Village, at: Size, year: Int) {
   require at < village.moves.size, village.moves[at].date.is_doubtful(year)
 
-  claim may_be_in(village.stays(), village.parish_after(at), year)
-  claim may_be_in(village.stays(), village.moves[at].to, year)
+  claim village.has_inside(at, at - 1) or may_be_in(village.stays(), village.parish_after(at), year)
+  claim village.has_inside(at, at + 1) or may_be_in(village.stays(), village.moves[at].to, year)
 }
 
-// The year comes after this many moves, and is clear of the doubtful years on either side.
+// The stays from `first` to `last` leave out no year between their ends.
+pub proof fn stays_leave_no_gap(village: Village, first: Size, last: Size, year: Int) {
+  require first <= last <= village.moves.size
+  require first == 0 or village.moves[first - 1].date.first_new <= year
+  require last == village.moves.size or year <= village.moves[last].date.last_old
+  decreases last - first
+
+  claim any made in first..=last { village.stay_after(made).covers(year) }
+
+  if not village.stay_after(first).covers(year) {
+    stays_leave_no_gap(village, first + 1, last, year)
+  }
+}
+
+// The year comes after this many moves, and isn't a doubtful year of any.
 pub spec fn Village.is_certain_after(self, moves_made: Int, year: Int) -> Bool {
   0 <= moves_made <= @moves.size
     and (moves_made == 0 or @moves[moves_made - 1].date.last_old < year)
     and (moves_made == @moves.size or year < @moves[moves_made].date.first_new)
+    and every move in @moves { not move.date.is_doubtful(year) }
+}
+
+// In a year that's not in doubt, the moves that have been made come before those that haven't.
+proof fn made_moves_come_first(village: Village, earlier: Size, later: Size, year: Int) {
+  require earlier <= later < village.moves.size
+  require every move in village.moves { not move.date.is_doubtful(year) }
+  decreases later
+
+  claim if village.moves[later].date.last_old < year { village.moves[earlier].date.last_old < year }
+
+  if earlier < later { made_moves_come_first(village, earlier, later - 1, year) }
 }
 
 pub proof fn a_certain_year_is_in_one_parish(
@@ -202,4 +314,12 @@ pub proof fn a_certain_year_is_in_one_parish(
   require village.is_certain_after(moves_made, year)
 
   claim may_be_in(village.stays(), parish, year) == (parish == village.parish_after(moves_made))
+
+  prove every at in 0..moves_made { village.moves[at].date.last_old < year } by {
+    made_moves_come_first(village, at, moves_made - 1, year)
+  }
+
+  prove every at in moves_made..village.moves.size { year < village.moves[at].date.first_new } by {
+    made_moves_come_first(village, moves_made, at, year)
+  }
 }
