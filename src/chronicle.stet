@@ -259,11 +259,7 @@ fn Chronicle.record(edit self, event: Event) {
   claim keeps_lives(old @history, @history)
 
   @log(event)
-  for at, village in event.villages {
-    invariant just_these_moved(old @history, @history, event.villages[..at], event)
-
-    @move_village(village, event)
-  }
+  for village in event.villages { @move_village(village, event) }
 }
 
 fn Chronicle.carry_out(edit self, event: Event) {

@@ -163,12 +163,9 @@ proof fn a_certain_year_has_one_source(
       row.sources is [source] and source.parish == village.parish_after(made)
     }
   } by {
-    prove is_right(history, village.stays(), kind, year, row.sources)
     prove every source in row.sources { source.parish == village.parish_after(made) } by {
       villages.a_certain_year_is_in_one_parish(village, made, year, source.parish)
     }
-
-    prove row.sources.size < 2 or row.sources[0].parish == row.sources[1].parish
   }
 }
 

@@ -204,9 +204,7 @@ fn Village.insert_move(edit self, at: Size, move: Move) {
   claim @stay_after(at + 1) == (old self).stay_after(at).after(move)
   claim every made in 0..at { @stay_after(made) == (old self).stay_after(made) }
   claim every made in at + 2..=@moves.size { @stay_after(made) == (old self).stay_after(made - 1) }
-  claim every made in at + 1..@moves.size { @had_from(at, (old self).stay_after(made)) } by {
-    prove @stay_after(made + 1) == (old self).stay_after(made)
-  }
+  claim every made in at + 1..@moves.size { @had_from(at, (old self).stay_after(made)) }
 
   @moves.insert(at, move)
 }
@@ -319,7 +317,5 @@ pub proof fn a_certain_year_is_in_one_parish(
     made_moves_come_first(village, at, moves_made - 1, year)
   }
 
-  prove every at in moves_made..village.moves.size { year < village.moves[at].date.first_new } by {
-    made_moves_come_first(village, moves_made, at, year)
-  }
+  prove every at in moves_made..village.moves.size { year < village.moves[at].date.first_new }
 }
