@@ -1,7 +1,12 @@
 # Notes
 
 ## Open questions for the owner
-None.
+- **Is a file that's saved over one of a build's own still the build's?** It's known by its name, so
+  your own style.css counts as an edit by hand, and is lost. The alternative is to record each page's
+  contents, and refuse to replace a site in which any has changed.
+- **May the limits allow reading any file?** They do, though the program reads only the history and
+  what's in the folder above the site's. With the right to edit that folder, the narrower `may read $1`
+  refuses a history that's reached by a symbolic link there.
 
 ## Rules that must always hold
 1. For each village and kind of record, every year is either matched to a volume or shown as a gap.
@@ -36,7 +41,8 @@ None.
 - A parish's History lists just the changes that name it, so a transfer isn't repeated under the parish
   that one of its sides merged into.
 - A `found` or a `split` can restore a parish that was merged away, and it keeps its page and volumes.
-  A merger or a transfer into such a parish is refused, so an old name that comes back needs a `found` line.
+  A merger or a transfer into such a parish is refused, so an old name that comes back needs a `found`
+  line.
 - A village that lies in two parishes at once needs a name for each part, such as "Newton (north)".
 - Changes and volumes outside the site's years are accepted and listed, but get no rows.
 - A village's years in no parish are a gap. A parish's years before its foundation or after its end

@@ -107,7 +107,8 @@ Proved of the tables:
   just the parishes and years that its tables do.
 
 It's also proved that nothing is written unless the history was accepted, and that an old site is
-never deleted whole: each file is removed by a name that was first checked against that site's list.
+never deleted whole: each file is removed by a name that was first checked against a list of pages.
+Writing and reading that list is only tested.
 
 The rest is only tested:
 - Reading the lines and telling names apart, and giving each village its first parish and each volume
@@ -127,5 +128,5 @@ The rest is only tested:
 - That a crash, a power cut or a second build leaves the old site or the new one and never a mixture,
   and that a file of yours survives, whichever step of a build it arrives at and however that build ends.
 
-A history of 11,000 parishes, 44,000 villages and 187,000 volumes takes about 8 seconds and 150 MB of
-memory.
+A history of 11,000 parishes, 44,000 villages and 187,000 volumes takes about 150 MB of memory, and 8 to
+30 seconds, depending on the disk.
