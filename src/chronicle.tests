@@ -108,6 +108,20 @@ test "one side's mergers have to follow each other, but not the other side's" {
     .starts_with("this has to follow the change on line 2, which may be as late as 1740")
 }
 
+test "a merger on the new side needn't follow the move that brought the village to the old side" {
+  expect paths([
+    "split | 1690-1740 | A -> C | U",
+    "transfer | 1700-1760 | C -> B | U",
+    "merge | 1720 | B -> D",
+  ]) == "U:ACBD V:A W:BD X:"
+  expect paths([
+    "found | 1600 | C",
+    "merge | 1601-1602 | A -> C",
+    "transfer | 1601-1602 | C -> B | U",
+    "merge | start of 1602 | B -> C",
+  ]) == "U:ACBC V:AC W:BC X:"
+}
+
 test "after the transfer, changes find the village only on its new side" {
   merger = "merge | 1750 | A -> C"
   expect paths([doubtful_transfer, merger, "merge | 1770 | C -> D"]) == "U:ACB V:ACD W:B X:"

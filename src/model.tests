@@ -166,7 +166,7 @@ fn Model.allows(self, change: Change) -> Bool {
   Change { from, to, last, .. } = change
   if change.villages.any(village => @homes[village] != from[0]) { return false }
   for village, moves in @moves {
-    if @would_move(change, village) and moves.any(move => change.clashes_with(move)) {
+    if @would_move(change, village) and moves.last() is some(move) and change.clashes_with(move) {
       return false
     }
   }
