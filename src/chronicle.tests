@@ -104,6 +104,8 @@ test "a merger inside a transfer allows no other clash with the transfer" {
 test "one side's mergers have to follow each other, but not the other side's" {
   wide = "merge | 1720-1740 | A -> C"
   expect paths([doubtful_transfer, wide, "merge | 1730 | B -> D"]) == "U:ACBD V:AC W:BD X:"
+  expect paths([doubtful_transfer, "merge | 1720-1740 | B -> D", "merge | 1730 | A -> C"])
+    == "U:ACBD V:AC W:BD X:"
   expect mistake([doubtful_transfer, wide, "merge | 1730 | C -> D"])
     .starts_with("this has to follow the change on line 2, which may be as late as 1740")
 }

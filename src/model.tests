@@ -742,6 +742,32 @@ test "histories with mergers inside transfers match the model" {
   expect shapes.size == 5 and shapes.all((_, count) => count >= 5)
 }
 
+test "any two simple mergers during a transfer match the model, however their dates lie" {
+  transfer = Change {
+    verb: :transfer,
+    first: 1605,
+    last: 1609,
+    from: ["A"],
+    to: "B",
+    villages: [0],
+    note: "Deed",
+  }
+
+  var model = Model {}, first = 1606, last = 0
+  model.apply(transfer)
+  for _ in 0..2 {
+    begins = each(first..=1608)
+    last = each((if begins == first { max(last, begins - 1) } else { begins - 1 })..=1609)
+    first = begins
+    (from, to) = each(("A", "B"), ("A", "C"), ("B", "A"), ("B", "C"), ("B", "D"), ("C", "D"))
+    merger = Change { verb: :merge, first, last, from: [from], to, villages: [], note: "Deed" }
+    if not model.allows(merger) { return model.check_refused(merger) }
+    model.apply(merger)
+  }
+
+  model.check_site([], 0)
+}
+
 test "any three changes of one date may come in any order" {
   var steps = List<Step>()
   for verb in Verb.all {
