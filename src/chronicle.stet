@@ -206,8 +206,13 @@ fn Chronicle.villages_in(self, parish: ParishId?, listed: [Name]) -> Set<Village
   found
 }
 
-fn Chronicle.check_can_move(self, id: VillageId, cause: Cause, date: Date) {
-  move = @history.villages[id].clash(cause, date) else return
+fn Chronicle.check_can_move(self, id: VillageId, cause: Cause, from: [ParishId], date: Date) {
+  village = @history.villages[id]
+
+  // A merger on the old side of a transfer needn't follow the moves on its new side.
+  if cause is :merger and not from.any(parish => parish == village.last_parish()) { return }
+
+  move = village.clash(cause, date) else return
   mover = @history.events.last_where(event => event.date == move.date and event.villages.has(id))
   fail dates_clash(mover else panic("an event moved the village"))
 }
@@ -430,7 +435,7 @@ pub fn Chronicle.apply(edit self, line: Int, change: Change) {
 
   Change { date, action, note } = change
   Plan { cause, from, villages: moved } = @plan(action, date)
-  for village in moved { @check_can_move(village, cause, date) }
+  for village in moved { @check_can_move(village, cause, from, date) }
   if cause is :merger {
     for parish in from { @check_follows_all(parish, cause, date) }
   }
