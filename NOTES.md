@@ -1,25 +1,24 @@
 # Notes
 
 ## Open questions for the owner
-- **Is a file that's saved over one of a build's own still the build's?** It's known by its name, so
-  your own style.css counts as an edit by hand, and is lost. The alternative is to record each page's
-  contents, and refuse to replace a site in which any has changed.
-- **May the limits allow reading any file?** They do, though the program reads only the history and
-  what's in the folder above the site's. With the right to edit that folder, the narrower `may read $1`
-  refuses a history that's reached by a symbolic link there.
+- **Should the message for an unknown keyword always offer `chapel`?** A history without chapel lines
+  has to get the same messages as before, so it's offered only if the history has such a line. An editor
+  who misspells it on every line isn't shown it.
 
 ## Rules that must always hold
 1. For each village and kind of record, every year is either matched to a volume or shown as a gap.
 2. When a date is uncertain, both sides are listed throughout the doubtful years.
-3. I'm never sent to a book of the wrong parish, kind or year, and never told of a gap where a book of
-   that year's parish survives.
-4. I'm sent to a duplicate copy only for the years whose original is lost.
-5. Village pages and parish pages always agree, even after a build that failed halfway.
+3. I'm never sent to a book of the wrong parish, chapel, kind or year, and never told of a gap in a
+   parish or a chapel whose book for that year survives.
+4. I'm sent to a duplicate copy only for the years whose original, of that parish or chapel, is lost.
+5. Village, chapel and parish pages always agree, even after a build that failed halfway.
 6. A history that contradicts itself is refused, and changes no page.
 7. A build never deletes or alters a file that no build wrote, whenever that file arrives, and even if
    a build is killed. Above the site's folder it changes only the site and its own working folders.
 8. A change moves just its own villages, on its date and to its parish. A merger leaves none behind.
 9. A village is never in a parish before that parish's foundation or after its end.
+10. A village is sent to a chapel for just the kinds and years that it served there, and a chapel never
+    removes or changes what's listed for a parish.
 
 ## Other rules
 - Years are taken as written. Nothing is converted from Old Style dates.
@@ -46,19 +45,30 @@
 - A village that lies in two parishes at once needs a name for each part, such as "Newton (north)".
 - Changes and volumes outside the site's years are accepted and listed, but get no rows.
 - A village's years in no parish are a gap. A parish's years before its foundation or after its end
-  are marked as such, and aren't a gap.
-- A parish with no volumes, or a volume with years when its parish didn't exist, gets a warning, and
-  the site is still written. A book that served two parishes is listed once under each.
-- A chapel's books from before it became a parish get just that warning. No village is sent to them for
-  those years, even where the mother parish has a gap.
+  aren't a gap. They say "Not a parish in these years", unless it has a chapel line.
+- A parish or a chapel with no volumes gets a warning, and the site is still written. So does a volume
+  with a kind and year that its place neither was a parish for nor recorded as a chapel. No village is
+  sent to it for those, even where the mother parish has a gap.
+- A book that served two parishes is listed once under each.
+- A chapel's years outside the site's count like any others. They're refused if it's certainly a parish
+  then, and they're in a chapel's list of villages and a parish's list of chapels, but get no rows.
+- A chapel's page lists a village just if it served it in some year. That includes a year for which the
+  village's table lists it as a parish instead.
+- A parish that's also a chapel isn't in its own list of chapels, and is spelled as the parish is.
+- A note that's on several of a chapel's lines is shown once.
+- A village's timeline draws its chapels' volumes and gaps as thin bars above its parishes'. A chapel's
+  timeline draws its volumes and gaps, but not the villages that it served.
 - Lines end in LF or CR LF. A line or a comment with any other line break inside it, or any control
   character but a tab, is malformed.
 - All malformed lines are reported together. Of the contradictions among the changes, only those of
   the earliest date are, along with any change of that date that fails because of them. A merger that's
-  still waiting for one of them isn't checked until that is mended.
+  still waiting for one of them isn't checked until that is mended. Chapel lines are checked once the
+  changes are right, and volumes after that.
 - A page's file is named after its place, so its address lasts as long as the name does. A name
   or an archive's code is refused if it takes over 250 bytes in that form.
-- An edit by hand to a file that a build wrote, such as style.css, is lost at the next build.
+- An edit by hand to a file that a build wrote, such as style.css, is lost at the next build. Saving
+  a file of your own over one of those counts as such an edit.
+- The program may read only the history and what it may edit, which is the site and the folder above.
 - The folder above the site's has to exist, and the site's own can't be a symbolic link or `.`.
 - A second build of a site that's being built stops as busy (exit 2). Another user's site is refused.
 - A build that's killed may leave a folder .parish-pages-of-SITE or .partial-tree-of-SITE beside the
