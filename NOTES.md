@@ -69,6 +69,9 @@
 - An edit by hand to a file that a build wrote, such as style.css, is lost at the next build. Saving
   a file of your own over one of those counts as such an edit.
 - The program may read only the history and what it may edit, which is the site and the folder above.
+- A site's first build can't look in the folder above if either path has a symbolic link or an inner
+  `..`. It prints a line that begins "Limits: denied", writes the site and exits 0. Clearing up after a
+  killed build, and warning of kept files, wait for the next build.
 - The folder above the site's has to exist, and the site's own can't be a symbolic link or `.`.
 - A second build of a site that's being built stops as busy (exit 2). Another user's site is refused.
 - A build that's killed may leave a folder .parish-pages-of-SITE or .partial-tree-of-SITE beside the

@@ -16,6 +16,10 @@ check is kept beside the site, in a new folder such as site.kept-1. Each build t
 path, until you move it away. A build works in the folder above the site's, and changes nothing else
 there.
 
+The program may read only the history, the site and the folder above the site's. So once the site
+exists, a history is refused (exit 2) if it's reached by a symbolic link that's inside that folder and
+leads out of it. Give the history's real path instead.
+
 The exit code is 0 if the site was written, 1 if the history has mistakes, which are listed by line,
 and 2 for a wrong command line or a file that can't be read or saved. If the site was written but the
 messages after it can't be printed, it may be 101, or 141 for a closed pipe.

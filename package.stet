@@ -2,7 +2,5 @@ stet 55 sha384:26ddffcae810c9e652173bd82c143449b901fbec22662ef3d37be99e9c436ea6b
 
 // All that this program may access. If its code needs more, stet check says what to add.
 limits src/main.stet
-  // It reads only $1 and what it edits. But `$1` would refuse a history that's a symbolic link, or
-  // behind one, in the folder above the site's.
-  may read anything
+  may read $1
   may edit $2, $2/..

@@ -80,8 +80,13 @@ pub fn publish(folder: Setting, history: History, warn: fn(Str)) {
   is_new = create("{folder}", history)
   place = Place(folder)
   if not is_new {
-    place.with_work_folder(warn, work => replace_site(place, work, history))
-  } else if place.has_work_folder() {
+    return place.with_work_folder(warn, work => replace_site(place, work, history))
+  }
+
+  // If a path led through a link, the limits were fixed before the site existed, and leave out the
+  // folder above. The site is in place, so the next build can see to whatever is beside it.
+  has_work_folder = place.has_work_folder() catch io.Error { reason: :denied, .. } { return }
+  if has_work_folder {
     // A killed build may have left an old site to clear. A build that's running will see to that.
     place.with_work_folder(warn, _ => {}) catch io.Error { reason: :busy, .. } {}
   } else {

@@ -64,16 +64,37 @@ ln -sf ../history empty/style.css
 expect_exit 2 "$PROGRAM" history empty
 test -L empty/style.css
 
-# The limits let a build work in the folder above the site's, and still read through a link there.
-mkdir www
-ln -s ../history www/history
+# The limits let a build work in the folder above the site's, and read through a link within it.
+mkdir -p www/data
+cp history www/data
+ln -s data/history www/history
 for site in www/site "$PWD/www/$(printf '%0255d' 0)"; do
   expect_exit 0 "$PROGRAM" www/history "$site"
   chmod 750 "$site"
   expect_exit 0 "$PROGRAM" www/history "$site"
   test -n "$(find "$site" -prune -perm 750)"
 done
-test "$(ls -A www | wc -l)" -eq 3
+test "$(ls -A www | wc -l)" -eq 4
+
+# They refuse a history behind a link that leads out of that folder.
+ln -s ../history www/linked-file
+ln -s .. www/linked-folder
+echo edited > www/site/index.html
+for linked in www/linked-file www/linked-folder/history; do
+  expect_exit 2 "$PROGRAM" "$linked" www/site
+  expect_text err "$linked: access is denied"
+  expect_text www/site/index.html edited
+done
+
+# A link elsewhere is followed, on a first build too. A file saved over the build's own is lost.
+ln -s history linked-history
+ln -s www linked-www
+for operands in 'linked-history www/one' 'history linked-www/two'; do
+  expect_exit 0 "$PROGRAM" $operands
+  echo edited > "${operands#* }/style.css"
+  expect_exit 0 "$PROGRAM" $operands
+  cmp site/style.css "${operands#* }/style.css"
+done
 
 # This is what's left if a file arrives just before the swap, and the build is killed just after it.
 mkdir -m 700 www/.parish-pages-of-site
