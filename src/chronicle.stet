@@ -2,12 +2,15 @@
 // happened.
 part chronicle_specs
 
-import ./history { Archive, ArchiveId, Event, EventId, History, Life, Parish, ParishId, VillageId }
+import ./history {
+  Archive, ArchiveId, Chapel, Duty, Event, EventId, History, Life, Parish, ParishId, VillageId,
+}
 import ./meaning { has_ended, is_called, lives_of }
 import ./names { Name }
-import ./statements { Action, Change, Listing, Mistake }
+import ./parishes
+import ./statements { Action, Change, ChapelLine, Listing, Mistake }
 import ./villages { Cause, Move, Village }
-import ./volumes { Volume }
+import ./volumes { Section, Volume }
 import ./years { Date, Span }
 
 pub type Chronicle {
@@ -68,7 +71,40 @@ pub fn Chronicle.add_archive(edit self, code: Name, archive: Archive) {
   @archive_ids[code.key] = ArchiveId.at(@history.archives, @history.archives.size - 1)
 }
 
-// Volumes come after the changes, which may found their parishes.
+// Chapels come after the changes, which so go on just as if there were none.
+pub fn Chronicle.add_chapel(edit self, line: ChapelLine) {
+  home = @village_id(line.villages[0])
+  id = @enlist(line.name)
+
+  // The first line says where the chapel stands, even if it has some other mistake.
+  if @history.parishes[id].chapel is none { @history.parishes[id].chapel = Chapel { home } }
+
+  named = line.villages.map(name => @village_id(name))
+  @check_chapel(id, home, line.sections)
+  edit chapel = @history.parishes[id].chapel else panic("it has just been made one")
+  chapel.duties.push(Duty { villages: named, sections: line.sections, note: line.note })
+}
+
+fn Chronicle.check_chapel(self, id: ParishId, home: VillageId, sections: [Section]) {
+  name = @history.parish_name(id)
+  if @history.parishes[id].chapel is some(chapel) and chapel.home != home {
+    first = @history.villages[chapel.home].name.text
+    fail Mistake {
+      message: "{name} stands in {first}, as its first line says, so {first} has to come first here too",
+    }
+  }
+
+  for life in parishes.lifetimes(@history, id) {
+    for section in sections {
+      clash = life.certain_years(section.years) else continue
+      fail Mistake {
+        message: "{name} is a parish in {clash.label()}, so it can't be a chapel then",
+      }
+    }
+  }
+}
+
+// Volumes come after the changes and the chapels, which may name their places.
 pub fn Chronicle.add_volume(edit self, listing: Listing) {
   claim @history.villages == old @history.villages
 
@@ -83,6 +119,21 @@ pub fn Chronicle.add_volume(edit self, listing: Listing) {
 
 // Finds a parish that has existed at any time so far.
 fn Chronicle.parish_id(self, name: Name) -> ParishId? { @parish_ids.get(name.key) }
+
+fn Chronicle.village_id(self, name: Name) -> VillageId {
+  @village_ids.get(name.key)
+    else fail Mistake { message: "no parish or village line lists a village called {name.text}" }
+}
+
+// Finds the parish or chapel of this name, and adds it if it's new.
+fn Chronicle.enlist(edit self, name: Name) -> ParishId {
+  if not @parish_ids.has(name.key) {
+    @history.parishes.push(Parish { name })
+    @parish_ids[name.key] = ParishId.at(@history.parishes, @history.parishes.size - 1)
+  }
+
+  @parish_ids[name.key]
+}
 
 // Finds a parish that hasn't been merged away.
 fn Chronicle.current_id(self, name: Name) -> ParishId? {
@@ -110,12 +161,7 @@ fn Chronicle.open(edit self, name: Name, founded: Date?) -> ParishId {
     lives_of(@history, id) == if id == result { before + [Life { founded }] } else { before }
   }
 
-  if not @parish_ids.has(name.key) {
-    @history.parishes.push(Parish { name })
-    @parish_ids[name.key] = ParishId.at(@history.parishes, @history.parishes.size - 1)
-  }
-
-  id = @parish_ids[name.key]
+  id = @enlist(name)
   @history.parishes[id].lives.push(Life { founded })
   id
 }
@@ -186,9 +232,7 @@ fn Chronicle.villages_in(self, parish: ParishId?, listed: [Name]) -> Set<Village
 
   var found = Set<VillageId>()
   for name in listed {
-    id = @village_ids.get(name.key)
-      else fail Mistake { message: "no parish or village line lists a village called {name.text}" }
-
+    id = @village_id(name)
     actual = @history.villages[id].last_parish()
     if actual != parish {
       advice = if parish is none {

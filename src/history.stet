@@ -1,7 +1,7 @@
-// What's known of a district: its parishes, their books, and its villages.
+// What's known of a district: its parishes and chapels, their books, and its villages.
 import ./names { Name }
 import ./villages { Cause, Move, Stay, Village }
-import ./volumes { Volume }
+import ./volumes { Section, Volume }
 import ./years { Date, Span }
 
 pub type ArchiveId = index of History.archives
@@ -22,12 +22,22 @@ pub spec fn Life.contains(self, stay: Stay) -> Bool {
       or (stay.ended is some(left) and left.last_old <= ended.last_old))
 }
 
+// The kinds and years that a chapel recorded for these villages, as one of its lines gives them.
+pub data Duty { villages: List<VillageId>, sections: List<Section>, note: Text }
+
+// A chapel stands in its home village, which is the first of each of its lines.
+pub data Chapel { home: VillageId, duties: List<Duty> = [] }
+
+// A parish, a chapel, or a place that was each in turn, with one page and one shelf of volumes.
 pub data Parish {
   name: Name,
   lives: List<Life> = [],
   events: List<EventId> = [],
   volumes: List<Volume> = [],
+  chapel: Chapel? = none,
 }
+
+pub fn Parish.is_only_a_chapel(self) -> Bool { @lives.is_empty() }
 
 // Whether the parish has been founded, and hasn't been merged away since.
 pub fn Parish.exists(self) -> Bool { @lives.last() is some(life) and life.ended is none }

@@ -3,6 +3,7 @@ import cli
 import error
 import io
 import system
+import ./history { History }
 import ./publishing
 import ./reading { Problem }
 import ./warnings
@@ -25,6 +26,14 @@ fn report(message: Str) -> u8 {
   io.report(file_trouble, "parish-pages: {system.unquoted_line(message)}")
 }
 
+fn counts(known: History) -> Text {
+  chapels = known.parishes.count(parish => parish.is_only_a_chapel())
+  villages = known.villages.size.with_noun("village", "villages")
+  parishes = (known.parishes.size - chapels).with_noun("parish", "parishes")
+  if chapels == 0 { return "{villages} and {parishes}" }
+  "{villages}, {parishes} and {chapels.with_noun("chapel", "chapels")}"
+}
+
 // A history that's refused changes no page.
 claim before publishing.publish(_, _) { reading.parse returned _ }
 claim never uses files except [io.read, publishing.publish]
@@ -42,9 +51,7 @@ fn build(options: Options) {
     io.print_error("{options.history.text()}: warning: {warning}")
   }
 
-  villages = history.villages.size.with_noun("village", "villages")
-  parishes = history.parishes.size.with_noun("parish", "parishes")
-  Console.print("Wrote pages for {villages} and {parishes} to {options.site.text()}")
+  Console.print("Wrote pages for {counts(history)} to {options.site.text()}")
 }
 
 fn main() -> u8 {

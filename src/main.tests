@@ -3,6 +3,7 @@ import server/scenarios {
   CommandResult, check_all_or_nothing, check_concurrent, read_file, run_command, write_file,
 }
 import sim
+import ./samples
 
 const first_edition = "site | Dale | 1600-1700\nparish | Ash | Upton\n"
 const second_edition = "site | Dale | 1600-1700\nparish | Ash | Newton\n"
@@ -263,5 +264,52 @@ test "a file that's saved in the old folder as it's taken apart survives" with s
     expect result.exit_code == 0 and result.stderr.contains("is kept as site.kept-2/notes.txt\n")
     expect read_file("site.kept-2/notes.txt") == "mine"
     expect read_file("site.kept-1/notes.txt") == "earlier"
+  })
+}
+
+fn build_from(text: Str) -> CommandResult {
+  write_file("history.txt", text)
+  run_command("history.txt site")
+}
+
+test "just the chapels that are never parishes are counted as chapels" with scenarios {
+  (text, counted) = each(
+    (samples.chapel_then_parish, "4 villages and 3 parishes"),
+    (samples.chapel_of_ease, "2 villages, 2 parishes and 1 chapel"),
+    (samples.three_chapels, "4 villages, 2 parishes and 2 chapels"),
+  )
+  with_site(() => {
+    expect build_from(text).stdout == "Wrote pages for {counted} to site\n"
+  })
+}
+
+test "a mistake about a chapel is refused by its line" with scenarios {
+  (lines, message) = each(
+    (
+      "Brook\nsplit | 1850 | Ash -> St Anne | Brook\nchapel | St Anne | Brook | baptisms 1720-1851",
+      "5: St Anne is a parish in 1851, so it can't be a chapel then",
+    ),
+    (
+      "Brook\nchapel | St Anne | Brook; Mill | baptisms 1720-1850",
+      "4: no parish or village line lists a village called Mill",
+    ),
+    (
+      "Brook; Mill\nchapel | St Anne | Brook | baptisms 1720-1799\nchapel | St Anne | Mill; Brook | baptisms 1800-1850",
+      "5: St Anne stands in Brook, as its first line says, so Brook has to come first here too",
+    ),
+    (
+      "Brook; Mill\nchapel | St Anne | Brook | baptisms 1720-1850\ntransfer | 1800 | Ash -> St Anne | Mill",
+      "5: no parish called St Anne has been founded by then",
+    ),
+  )
+  with_site(() => {
+    expect build_from("""
+      site | Dale | 1700-1900
+      archive | RO | Record Office
+      parish | Ash | Ash; {lines}
+      register | Ash | baptisms, marriages, burials 1700-1900 | RO | Ash/1
+      register | St Anne | baptisms 1720-1850 | RO | Anne/1
+      """)
+      == CommandResult { exit_code: 1, stderr: "history.txt:{message}\n" }
   })
 }

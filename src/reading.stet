@@ -17,17 +17,19 @@ fn refusal(line: Int?, message: Str) -> Refusal {
   Refusal { problems: [Problem { line, message }] }
 }
 
-fn parse_line(bytes: [u8]) -> Statement? {
+fn parse_line(bytes: [u8], has_chapels: Bool) -> Statement? {
   text = bytes.utf8() else fail statements.Mistake { message: "this isn't UTF-8 text" }
-  statements.parse(text)
+  statements.parse(text, has_chapels)
 }
 
 fn parse_lines(file: [u8]) -> List<Numbered> {
   var parsed = List<Numbered>(), problems = List<Problem>()
   without_mark = file.strip_prefix("\u{feff}") else file
-  for at, bytes in without_mark.split('\n').list() {
+  lines = without_mark.split('\n').list()
+  has_chapels = lines.any(bytes => statements.is_chapel_line(bytes.utf8_lossy()))
+  for at, bytes in lines {
     line = at + 1
-    found = parse_line(bytes) catch mistake {
+    found = parse_line(bytes, has_chapels) catch mistake {
       problems.push(Problem { line, message: mistake.message })
       continue
     }
@@ -161,10 +163,14 @@ fn chronicle_of(parsed: [Numbered]) -> Chronicle {
     :archive(code, name, website) => story.add_archive(code, Archive { name, website })
     :parish(name, villages) => story.add_ancient_parish(name, villages)
     :village(name) => story.add_village(name, none)
-    :site(_, _) | :change(_) | :volume(_) => {}
+    :site(_, _) | :change(_) | :chapel(_) | :volume(_) => {}
   })
 
   play_changes(edit story, parsed)
+  for_each_statement(parsed, statement => {
+    if statement is :chapel(line) { story.add_chapel(line) }
+  })
+
   for_each_statement(parsed, statement => {
     if statement is :volume(listing) { story.add_volume(listing) }
   })

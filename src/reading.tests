@@ -186,3 +186,52 @@ test "a volume needs a known parish and a known archive" {
     "{site}parish | A\nregister | B | burials 1700 | R | 1\nduplicate | A | burials 1700 | R | 1"
   ) == [(3, "there's no parish called B"), (4, "there's no archive with the code R")]
 }
+
+test "a chapel is offered for an unknown keyword just if the history has one" {
+  start = "expected one of site, archive, parish, village, found, split, merge, transfer"
+  expect problems("{site}hamlet | U") == [(2, "{start}, register, duplicate, but found \"hamlet\"")]
+  expect problems("{site}hamlet | U\n Chapel | C | U | burials 1700")
+    == [(2, "{start}, chapel, register, duplicate, but found \"hamlet\"")]
+}
+
+test "each chapel line with an unknown village or another first village is reported" {
+  expect problems(
+    two_parishes + """
+      chapel | C | U; W | burials 1700
+      chapel | c | V; U | burials 1710
+      chapel | C | U; V | burials 1720
+      chapel | D | X | burials 1720
+      """
+  )
+    == [
+      (4, "no parish or village line lists a village called W"),
+      (5, "C stands in U, as its first line says, so U has to come first here too"),
+      (7, "no parish or village line lists a village called X"),
+    ]
+}
+
+test "a chapel line is refused for just the years in which it's certainly a parish" {
+  year = each(1000, 1700, 1705, 1706, 1749, 1750, 1751, 1799, 1800, 9999)
+  found = problems(
+    two_parishes + """
+      chapel | C | U | burials {year}
+      split | 1700-1705 | A -> C | U
+      merge | 1750 | C -> A
+      found | start of 1800 | C
+      """
+  )
+  if 1706 <= year <= 1749 or year >= 1800 {
+    expect found == [(4, "C is a parish in {year}, so it can't be a chapel then")]
+  } else {
+    expect found.is_empty()
+  }
+}
+
+test "a change treats a chapel just as if it had no chapel line" {
+  chapel = "chapel | C | U | burials 1600-1750"
+  expect path([chapel, each("split | 1750 | A -> C | U", "merge | 1750 | A -> C")]) == "AC"
+  expect path([chapel, "found | 1750 | C", "transfer | 1760 | A -> C | U"]) == "AC"
+  expect problems(
+    "{two_parishes}{chapel}\n{each("transfer | 1700 | A -> C | U", "merge | 1700 | C -> A")}"
+  ) == [(5, "no parish called C has been founded by then")]
+}

@@ -35,3 +35,19 @@ test "a damaged history is refused or built, and never crashes" (position: u16, 
 
   expect files(damaged).size == 2 + damaged.villages.size + damaged.parishes.size
 }
+
+test "just the chapels that are never parishes are headed and listed as chapels" {
+  made = files(reading.parse("""
+    site | Dale | 1700-1900
+    parish | Ash | Brook
+    chapel | St Mary | Brook | burials 1720-1850
+    chapel | St John | Brook | burials 1720-1850
+    chapel | St Anne | Brook | burials 1720-1850
+    split | 1850 | Ash -> St John | Brook
+    """))
+  scraping.check_links(made)
+  expect section(made[0].contents, "parishes") == ["Ash", "St John"]
+  expect section(made[0].contents, "chapels") == ["St Anne", "St Mary"]
+  expect made.filter(file => file.contents.contains("<small>chapel</small>")).map(file => file.path)
+    == ["parishes/st-mary.html", "parishes/st-anne.html"]
+}

@@ -31,12 +31,16 @@ pub data Listing {
   note: Text,
 }
 
+pub data ChapelLine { name: Name, villages: List<Name>, sections: List<Section>, note: Text }
+  where not villages.is_empty()
+
 pub type Statement =
   | site(title: Text, period: Span)
   | archive(code: Name, name: Text, website: Text?)
   | parish(name: Name, villages: List<Name>)
   | village(name: Name)
   | change(Change)
+  | chapel(ChapelLine)
   | volume(Listing)
 
 // A line has from `least` to `most` fields after its keyword.
@@ -49,6 +53,7 @@ table Keyword | least: Size | most: Size | fields: Str {
   split       | 3           | 4          | "DATE | PARISH -> NEW PARISH | VILLAGES [| NOTE]"
   merge       | 2           | 3          | "DATE | PARISHES -> PARISH [| NOTE]"
   transfer    | 3           | 4          | "DATE | PARISH -> PARISH | VILLAGES [| NOTE]"
+  chapel      | 3           | 4          | "CHAPEL | VILLAGES | CONTENTS [| NOTE]"
   register    | 4           | 5          | "PARISH | CONTENTS | ARCHIVE | REFERENCE [| NOTE]"
   duplicate   | 4           | 5          | "PARISH | CONTENTS | ARCHIVE | REFERENCE [| NOTE]"
 }
@@ -167,6 +172,12 @@ fn parse_fields(keyword: Keyword, fields: [Str]) -> Statement {
       action = Action.transfer(old_parish, parse_name(to), parse_names(fields[2]))
       parse_change(fields[0], action, fields[3])
     }
+    :chapel => :chapel(ChapelLine {
+      name: parse_name(fields[0]),
+      villages: parse_names(fields[1]),
+      sections: parse_sections(fields[2]),
+      note: fields[3],
+    })
     :register => parse_listing(:original, fields)
     :duplicate => parse_listing(:duplicate, fields)
   }
@@ -185,16 +196,27 @@ fn check_is_one_line(text: Str) {
   }
 }
 
+fn keyword_of(line: Str) -> Keyword? {
+  Keyword.from_name(unicode.trim(line.cut('|').0).lower_ascii())
+}
+
+pub fn is_chapel_line(line: Str) -> Bool { keyword_of(line) == :chapel }
+
+// A history without chapel lines keeps the message that it got before there were any.
+fn unknown_keyword(word: Str, has_chapels: Bool) -> Mistake {
+  offered = Keyword.all.filter(known => has_chapels or known != :chapel)
+  expected("one of {offered.map(known => known.name).join(", ")}", word)
+}
+
 // Returns none for a blank line or a comment.
-pub fn parse(line: Str) -> Statement? {
+pub fn parse(line: Str, has_chapels: Bool = false) -> Statement? {
   text = unicode.trim(line)
   check_is_one_line(text)
   if text.is_empty() or text.starts_with("#") { return none }
 
   var fields = text.split('|').map(field => unicode.trim(field))
   word = fields.remove(0)
-  keyword = Keyword.from_name(word.lower_ascii())
-    else fail expected("one of {Keyword.all.map(known => known.name).join(", ")}", word)
+  keyword = keyword_of(word) else fail unknown_keyword(word, has_chapels)
 
   if not keyword.least <= fields.size <= keyword.most or fields[..keyword.least].has("") {
     fail Mistake { message: "expected {keyword.name} | {keyword.fields}" }

@@ -72,6 +72,7 @@ const lines_with_a_year: List<Text> = [
   "split | DATE | A -> B | V",
   "merge | DATE | A -> B",
   "transfer | DATE | A -> B | V",
+  "chapel | A | V | burials YEARS",
   "register | A | burials YEARS | RO | 1",
   "duplicate | A | baptisms 1600; burials 1700-1742, YEARS | RO | 1",
 ]
@@ -101,4 +102,19 @@ test "wherever a year stands, it's refused just if it's below 1000" (number: Num
 
 test "the same holds at each length of a year" {
   check_year_everywhere(each(0, 1, 45, 999, 1000, 9999))
+}
+
+test "a chapel's line" {
+  sections = parse_sections("burials 1700")
+  expect parse("Chapel | C | U; V | burials 1700 | Of ease") == :chapel(ChapelLine {
+    name: name("C"),
+    villages: [name("U"), name("V")],
+    sections,
+    note: "Of ease",
+  })
+
+  expect mistake(
+    each("chapel | C | U", "chapel | C | | burials 1700", "chapel | C | U | burials 1700 | a | b")
+  ) == "expected chapel | CHAPEL | VILLAGES | CONTENTS [| NOTE]"
+  expect mistake("chapel | C | U; u | burials 1700") == "u is listed twice"
 }

@@ -1,4 +1,4 @@
-// The front page, which lists every village and parish.
+// The front page, which lists every village, parish and chapel.
 import markup
 import /src/history { History }
 import /src/names { Name }
@@ -14,6 +14,16 @@ fn links(folder: Str, places: [Name]) -> Html {
 }
 
 pub fn render(history: History) -> Html {
+  parishes =
+    history.parishes.filter_map(place => if place.is_only_a_chapel() { none } else { place.name })
+  chapels =
+    history.parishes.filter_map(place => if place.is_only_a_chapel() { place.name } else { none })
+  chapel_list: Html = if chapels.is_empty() {
+    ""
+  } else {
+    "\n<h2 id=\"chapels\">Chapels</h2>\n{links("parishes", chapels)}"
+  }
+
   body: Html = """
     <main>
     <h1>{history.title} <small>{history.period.label()}</small></h1>
@@ -22,7 +32,7 @@ pub fn render(history: History) -> Html {
     <h2 id="villages">Villages</h2>
     {links("villages", history.villages.map(village => village.name))}
     <h2 id="parishes">Parishes</h2>
-    {links("parishes", history.parishes.map(parish => parish.name))}
+    {links("parishes", parishes)}{chapel_list}
     </main>
     """
   parts.document(history.title, `<link rel="stylesheet" href="style.css">`, body)

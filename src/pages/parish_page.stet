@@ -113,5 +113,6 @@ pub fn render(history: History, id: ParishId, members: [Member]) -> Html {
     <h2 id="volumes">Surviving volumes</h2>
     {volumes_table(history, history.shelf(id))}
     """
-  parts.place_page(history, "parish", history.parish_name(id), content)
+  sort = if history.parishes[id].is_only_a_chapel() { "chapel" } else { "parish" }
+  parts.place_page(history, sort, history.parish_name(id), content)
 }
