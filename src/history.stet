@@ -72,6 +72,11 @@ pub fn History.shelf(self, parish: ParishId?) -> [Volume] {
   @parishes[id].volumes
 }
 
+// A parish that was never a chapel has none.
+pub fn History.duties(self, place: ParishId) -> [Duty] {
+  if @parishes[place].chapel is some(chapel) { chapel.duties } else { [] }
+}
+
 pub fn History.parish_name(self, parish: ParishId?) -> Str {
   id = parish else return "no known parish"
   @parishes[id].name.text

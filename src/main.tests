@@ -279,7 +279,8 @@ test "just the chapels that are never parishes are counted as chapels" with scen
     (samples.three_chapels, "4 villages, 2 parishes and 2 chapels"),
   )
   with_site(() => {
-    expect build_from(text).stdout == "Wrote pages for {counted} to site\n"
+    expect build_from(text)
+      == CommandResult { stdout: "Wrote pages for {counted} to site\n", stderr: "" }
   })
 }
 
@@ -311,5 +312,24 @@ test "a mistake about a chapel is refused by its line" with scenarios {
       register | St Anne | baptisms 1720-1850 | RO | Anne/1
       """)
       == CommandResult { exit_code: 1, stderr: "history.txt:{message}\n" }
+  })
+}
+
+test "a volume may run on from a chapel's years into its parish's" with scenarios {
+  with_site(() => {
+    result = build_from("""
+      site | Dale | 1700-1900
+      archive | RO | Record Office
+      parish | Ash | Ash; Brook
+      chapel | St Anne | Brook | baptisms 1720-1849
+      merge | start of 1850 | Ash -> St Anne
+      register | Ash | baptisms, marriages, burials 1700-1849 | RO | Ash/1
+      register | St Anne | baptisms 1720-1900 | RO | Anne/1
+      register | St Anne | burials 1840-1900 | RO | Anne/2
+      """)
+    expect result == CommandResult {
+      stdout: "Wrote pages for 2 villages and 2 parishes to site\n",
+      stderr: "history.txt: warning: Anne/2 has years, such as 1840, when St Anne neither recorded burials as a chapel nor was a parish, so no village is sent to it for those\n",
+    }
   })
 }

@@ -1,4 +1,6 @@
-// What a parish's page says. It's drawn from the same stays and volumes as the village pages.
+// What a parish's or a chapel's page says. It's drawn from the same stays and volumes as the
+// village pages.
+import ./chapels
 import ./coverage { Row, is_right_row }
 import ./history { History, ParishId, is_within_a_life }
 import ./spells { Spell }
@@ -14,14 +16,22 @@ pub fn lifetimes(history: History, parish: ParishId) -> List<Stay> {
   })
 }
 
-// The table on a parish's page for one kind of record. A row has no sources if the parish didn't
-// exist in its years.
+// The times when the place kept this kind of record, as a parish or as a chapel.
+pub fn keeping(history: History, place: ParishId, kind: Kind) -> List<Stay> {
+  lifetimes(history, place) + chapels.recording(history, place, kind)
+}
+
+// The table on a parish's or a chapel's page for one kind of record. A row has no sources if that
+// wasn't kept there in its years.
 pub fn parish_rows(history: History, parish: ParishId, kind: Kind) -> List<Row> {
   claim coverage.tiles(result, history.period.first, history.period.last)
-  claim every row in result { is_right_row(history, lifetimes(history, parish), kind, row) }
+  claim every row in result {
+    is_right_row(history, keeping(history, parish, kind), kind, row)
+  }
+
   claim every row in result { row.sources.size <= 1 }
 
-  coverage.rows(history, lifetimes(history, parish), kind)
+  coverage.rows(history, keeping(history, parish, kind), kind)
 }
 
 // Where two rows speak of the same parish and year, they name the same volumes.

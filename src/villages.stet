@@ -7,6 +7,15 @@ import ./years { Date, LastOldYear, Span, Year }
 // the known history.
 pub data Stay { parish: ParishId?, began: Date? = none, ended: Date? = none }
 
+// A stay that covers just these years.
+pub fn Stay.throughout(place: ParishId, span: Span) -> Stay {
+  Stay {
+    parish: place,
+    began: Date { first_new: span.first, last_old: span.first - 1 },
+    ended: Date { first_new: span.last, last_old: span.last },
+  }
+}
+
 // Whether the stay may have taken in any part of the year.
 pub fn Stay.covers(self, year: Int) -> Bool {
   if @began is some(date) and year < date.first_new { return false }

@@ -2,13 +2,13 @@
 import ./history { History, ParishId }
 import ./parishes
 import ./villages { Stay }
-import ./volumes { Volume }
+import ./volumes { Kind, Volume }
 
-// A year of the volume in which its parish didn't exist.
-fn stray_year(volume: Volume, lifetimes: [Stay]) -> Int? {
+// A kind and year of the volume that its place didn't keep. `kept` has the times for each kind.
+fn stray_year(volume: Volume, kept: [List<Stay>]) -> (Kind, Int)? {
   for section in volume.sections {
     for year in section.years.first..=section.years.last {
-      if not lifetimes.any(life => life.covers(year)) { return year }
+      if not kept[Int(section.kind)].any(time => time.covers(year)) { return (section.kind, year) }
     }
   }
 
@@ -21,11 +21,17 @@ pub fn find(history: History) -> List<Text> {
     // A misspelled name after a merger's arrow founds a parish like this.
     if parish.volumes.is_empty() { found.push("no volume is listed for {parish.name.text}") }
 
-    lifetimes = parishes.lifetimes(history, id)
+    kept = Kind.all.map(kind => parishes.keeping(history, id, kind))
     for volume in parish.volumes {
-      year = stray_year(volume, lifetimes) else continue
+      (kind, year) = stray_year(volume, kept) else continue
+      why = if parish.chapel is none {
+        "wasn't a parish"
+      } else {
+        "neither recorded {kind.name} as a chapel nor was a parish"
+      }
+
       found.push(
-        "{volume.reference} has years, such as {year}, when {parish.name.text} wasn't a parish, so no village is sent to it for those"
+        "{volume.reference} has years, such as {year}, when {parish.name.text} {why}, so no village is sent to it for those"
       )
     }
   }

@@ -1,7 +1,8 @@
-// A parish's page: its history, its villages, where to look for each year, and all of its volumes.
+// The page of a parish or a chapel: its history, its villages, where to look for each year, and all
+// of its volumes.
 import markup
 import /src/coverage { Row }
-import /src/history { Event, History, ParishId }
+import /src/history { Chapel, Event, History, ParishId }
 import /src/parishes { Member }
 import /src/volumes { Kind, Volume }
 import ./parts
@@ -52,11 +53,17 @@ fn members_table(history: History, members: [Member]) -> Html {
   parts.grid(["Village", "Joined", "Left"], lines)
 }
 
-fn records_table(history: History, rows: [Row]) -> Html {
+fn not_kept(history: History, id: ParishId) -> Html {
+  chapel = history.parishes[id].chapel else return parts.note("Not a parish in these years")
+  home = parts.village_link(history.villages[chapel.home])
+  "<span class=\"note\">Not kept here. See {home}</span>"
+}
+
+fn records_table(history: History, id: ParishId, rows: [Row]) -> Html {
   var lines = List<Html>()
   for row in rows {
     cell: Html = match row.sources {
-      [] => "<td>{parts.note("Not a parish in these years")}</td>"
+      [] => "<td>{not_kept(history, id)}</td>"
       [source] => parts.source_cell(history, source)
       else => panic("a parish's own table names no other parish")
     }
@@ -92,6 +99,12 @@ fn volumes_table(history: History, shelf: [Volume]) -> Html {
   parts.grid(["Volume", "Contents"], lines)
 }
 
+fn chapel_sections(history: History, chapel: Chapel) -> Html {
+  home = parts.village_link(history.villages[chapel.home])
+  notes = Set.of(chapel.duties.map(duty => duty.note)).keys().map(note => parts.note(note))
+  "<h2 id=\"chapel\">The chapel</h2>\n<p>It stood in {home}.{notes}</p>\n"
+}
+
 pub fn render(history: History, id: ParishId, members: [Member]) -> Html {
   sorted = members.sorted_by(member => history.villages[member.village].name.sort_key())
   var lanes =
@@ -99,20 +112,25 @@ pub fn render(history: History, id: ParishId, members: [Member]) -> Html {
   var records = List<Html>()
   for kind in Kind.all {
     rows = parishes.parish_rows(history, id, kind)
-    records.push("<h2 id=\"{kind.name}\">{kind.title}</h2>\n{records_table(history, rows)}")
+    records.push("<h2 id=\"{kind.name}\">{kind.title}</h2>\n{records_table(history, id, rows)}")
     lanes.push(:records(kind, rows))
   }
 
+  place = history.parishes[id]
+  var about: Html = ""
+  if not place.is_only_a_chapel() {
+    about.add("<h2 id=\"history\">History</h2>\n{events_list(history, id)}\n")
+    about.add("<h2 id=\"villages\">Villages</h2>\n{members_table(history, sorted)}\n")
+  }
+
+  if place.chapel is some(chapel) { about.add(chapel_sections(history, chapel)) }
+
   content: Html = """
     {timeline.render(history, lanes)}
-    <h2 id="history">History</h2>
-    {events_list(history, id)}
-    <h2 id="villages">Villages</h2>
-    {members_table(history, sorted)}
-    {records}
+    {about}{records}
     <h2 id="volumes">Surviving volumes</h2>
     {volumes_table(history, history.shelf(id))}
     """
-  sort = if history.parishes[id].is_only_a_chapel() { "chapel" } else { "parish" }
+  sort = if place.is_only_a_chapel() { "chapel" } else { "parish" }
   parts.place_page(history, sort, history.parish_name(id), content)
 }

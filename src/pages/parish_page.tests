@@ -1,7 +1,9 @@
+import /src/reading
 import /src/samples { section, wendale }
 
-fn page_of(name: Str) -> Text {
-  known = wendale()
+fn page_of(name: Str) -> Text { page_in(wendale(), name) }
+
+fn page_in(known: History, name: Str) -> Text {
   at = known.parishes.find_where(parish => parish.name.text == name) else panic("it's there")
   render(known, ParishId.at(known.parishes, at), parishes.members(known)[at]).into_text()
 }
@@ -36,4 +38,36 @@ test "a parish that was founded late" {
     "Original Wendale Record Office, P5/1 | Baptisms 1842–1900; Marriages 1846–1900; Burials 1842–1900",
   ]
   expect page.contains(`<a href="https://archives.example/wendale">`)
+}
+
+test "a chapel has volumes or gaps for what it recorded, and no gap for the rest" {
+  page = page_in(reading.parse(samples.chapel_of_ease), "St Anne")
+  expect section(page, "chapel") == ["It stood in Brook. A chapel of ease"]
+  expect section(page, "baptisms") == [
+    "1700–1719 | Not kept here. See Brook",
+    "1720–1749 | Copy Record Office, BT/Anne",
+    "1750–1759 | Gap No register or copy is known",
+    "1760–1900 | Original Record Office, Anne/1",
+  ]
+  expect section(page, "marriages") == ["1700–1900 | Not kept here. See Brook"]
+  expect page.contains(`See <a href="../villages/brook.html">`)
+    and not page.contains(`id="history"`)
+}
+
+test "a chapel that became a parish has one page" {
+  page = page_in(reading.parse(samples.chapel_then_parish), "St Anne")
+  expect section(page, "villages") == ["Brook | in 1850 | —"]
+  expect section(page, "marriages") == [
+    "1700–1719 | Not kept here. See Brook",
+    "1720–1753 | Original Record Office, Anne/1",
+    "1754–1836 | Not kept here. See Brook",
+    "1837–1849 | Original Record Office, Anne/1",
+    "1850–1900 | Original Record Office, Anne/2",
+  ]
+}
+
+test "each of a chapel's notes is shown once" {
+  lines = ["Old", "", "<b>", "Old"].map(note => "chapel | C | U | burials 1700 | {note}")
+  page = page_in(reading.parse("site | Dale | 1700\nvillage | U\n{lines.join("\n")}"), "C")
+  expect section(page, "chapel") == ["It stood in U. Old &lt;b&gt;"]
 }
