@@ -4,11 +4,13 @@ import ./villages { Stay, Village, may_be_in }
 import ./volumes { Kind, is_worth_searching }
 import ./years { Span, Year }
 
-// One parish to search, with the positions of the volumes on its shelf. No volumes means a gap.
+// One parish or chapel to search, with the positions of the volumes on its shelf. No volumes means
+// a gap.
 pub data Source { parish: ParishId?, volumes: List<Int> }
 
-// A run of years with the same advice. It has several sources while the parish is in doubt.
-pub data Row { years: Span, sources: List<Source> }
+// A run of years with the same advice. It has several sources while the parish is in doubt. In a
+// village's table, the chapels that served it are kept apart from those.
+pub data Row { years: Span, sources: List<Source>, chapels: List<Source> = [] }
 
 pub spec fn has_right_volumes(history: History, source: Source, kind: Kind, year: Int) -> Bool {
   history.has(source.parish) and every at: Int {
@@ -88,15 +90,18 @@ pub spec fn is_right_row(history: History, stays: [Stay], kind: Kind, row: Row) 
   }
 }
 
-fn row_from(history: History, stays: [Stay], kind: Kind, first: Year) -> Row {
+fn row_from(history: History, stays: [Stay], kind: Kind, services: [Stay], first: Year) -> Row {
   require first <= history.period.last
   claim result.years.first == first and result.years.last <= history.period.last
   claim is_right_row(history, stays, kind, result)
 
-  last = steady_until(history, stays, kind, first)
+  last =
+    min(steady_until(history, stays, kind, first), steady_until(history, services, kind, first))
   sources = sources_in(history, stays, kind, first)
+  chapels = sources_in(history, services, kind, first)
+    .filter(chapel => not sources.any(source => source.parish == chapel.parish))
 
-  Row { years: Span { first, last }, sources }
+  Row { years: Span { first, last }, sources, chapels }
 }
 
 // The rows run from `first` to `last` with no year left out or repeated.
@@ -107,8 +112,9 @@ pub spec fn tiles(rows: [Row], first: Int, last: Int) -> Bool {
     and every at in 1..rows.size { rows[at].years.first == rows[at - 1].years.last + 1 }
 }
 
-// Where to look for one kind of record in each year of the period.
-pub fn rows(history: History, stays: [Stay], kind: Kind) -> List<Row> {
+// Where to look for one kind of record in each year of the period. The services are the times when
+// chapels served a village with that kind.
+pub fn rows(history: History, stays: [Stay], kind: Kind, services: [Stay] = []) -> List<Row> {
   claim tiles(result, history.period.first, history.period.last)
   claim every row in result { is_right_row(history, stays, kind, row) }
 
@@ -118,11 +124,13 @@ pub fn rows(history: History, stays: [Stay], kind: Kind) -> List<Row> {
     invariant tiles(done, history.period.first, next - 1)
     invariant every row in done { is_right_row(history, stays, kind, row) }
 
-    var row = row_from(history, stays, kind, next)
+    var row = row_from(history, stays, kind, services, next)
     next = row.years.last + 1
 
     // The advice doesn't change where, say, a copy ends while the original goes on.
-    if done.last() is some(previous) and previous.sources == row.sources {
+    if done.last() is some(previous)
+        and previous.sources == row.sources
+        and previous.chapels == row.chapels {
       row.years = Span { first: previous.years.first, last: row.years.last }
       _ = done.pop()
     }
@@ -169,8 +177,13 @@ proof fn a_certain_year_has_one_source(
   }
 }
 
-// The table on a village's page for one kind of record.
-pub fn village_rows(history: History, village: Village, kind: Kind) -> List<Row> {
+// A village's rows for one kind of record. Their sources don't depend on the services.
+pub fn village_rows(
+  history: History,
+  village: Village,
+  kind: Kind,
+  services: [Stay] = [],
+) -> List<Row> {
   claim every row in result { is_right_row(history, village.stays(), kind, row) }
 
   // Every year is in one row, and that row shows a volume or a gap.
@@ -216,7 +229,7 @@ pub fn village_rows(history: History, village: Village, kind: Kind) -> List<Row>
     a_certain_year_has_one_source(history, village, kind, result, made, year)
   }
 
-  rows(history, village.stays(), kind)
+  rows(history, village.stays(), kind, services)
 }
 
 spec fn lists(rows: [Row], parish: ParishId?, year: Int) -> Bool {

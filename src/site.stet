@@ -1,5 +1,6 @@
 // All the files of a site.
-import ./history { History, ParishId }
+import ./chapels
+import ./history { History, ParishId, VillageId }
 import ./pages/index_page
 import ./pages/parish_page
 import ./pages/village_page
@@ -17,8 +18,9 @@ pub fn each_file<E>(history: History, write: fn(File) fails E) {
 
   write(File { path: "index.html", contents: index_page.render(history).into_text() })
   write(File { path: "style.css", contents: stylesheet })
-  for village in history.villages {
-    page = village_page.render(history, village)
+  named = chapels.by_village(history)
+  for id: VillageId, village in history.villages {
+    page = village_page.render(history, id, named[Int(id)])
     write(File { path: "villages/{village.name.key}.html", contents: page.into_text() })
   }
 

@@ -36,6 +36,25 @@ pub fn Span.label(self) -> Text {
   if @first == @last { "{@first}" } else { "{@first}–{@last}" }
 }
 
+// The same years in order, as runs that neither overlap nor touch.
+pub fn joined(spans: [Span]) -> List<Span> {
+  var runs = List<Span>()
+  for span in spans.sorted_by(span => span.first) {
+    if runs.last() is some(run) and span.first <= run.last + 1 {
+      runs[runs.size - 1] = Span { first: run.first, last: max(run.last, span.last) }
+    } else {
+      runs.push(span)
+    }
+  }
+
+  runs
+}
+
+// The years that are in both lists.
+pub fn shared(one: [Span], other: [Span]) -> List<Span> {
+  one.flat_map(span => other.filter_map(part => span.clipped(part.first, part.last)))
+}
+
 // When a change took effect. The new state of things may hold as early as `first_new`, and the old
 // one as late as `last_old`. Only a change at the very start of a year leaves no year to both.
 pub data Date { first_new: Year, last_old: LastOldYear } where first_new <= last_old + 1

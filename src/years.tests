@@ -29,3 +29,13 @@ test "dates may overlap or tie, but one can't lie inside another" {
 expect date("start of 1740").phrase() == "at the start of 1740"
 expect date("1740").phrase() == "in 1740"
 expect date("1740-1745").phrase() == "between 1740 and 1745"
+
+test "joined spans are in order, with a year or more between them" (spans: List<Span>) {
+  runs = joined(spans)
+  expect every at in 1..runs.size { runs[at - 1].last + 1 < runs[at].first }
+}
+
+test "spans are joined if they overlap or touch" {
+  spans = ["1722", "1700-1710", "1702-1703", "1711-1720"].filter_map(text => parse_span(text))
+  expect joined(spans).map(run => run.label()) == ["1700–1720", "1722"]
+}

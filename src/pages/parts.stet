@@ -5,6 +5,9 @@ import /src/history { Archive, History, ParishId }
 import /src/villages { Stay, Village }
 import /src/volumes { Form }
 
+// This follows a chapel's name where it stands among parishes.
+pub const chapel_mark: Str = " (chapel)"
+
 pub fn document(title: Str, stylesheet: Html, body: Html) -> Html {
   """
     <!doctype html>

@@ -15,6 +15,7 @@ const axis_height = 22
 const label_height = 18
 const bar_height = 18
 const lane_height = 42
+const chapel_height = 9
 
 const max_ticks = 8
 const tick_steps = [1, 2, 5, 10, 25, 50, 100, 250, 500, 1000, 2500]
@@ -59,19 +60,31 @@ fn stay_bars(period: Span, label: Str, spell: Spell, top: Int) -> List<Bar> {
   bars
 }
 
-fn source_bar(history: History, source: Source, years: Span, top: Int, height: Int) -> Bar {
+fn source_bar(
+  history: History,
+  source: Source,
+  years: Span,
+  top: Int,
+  height: Int,
+  mark: Str = "",
+) -> Bar {
   shelf = history.shelf(source.parish)
-  parish = history.parish_name(source.parish)
+  place = "{history.parish_name(source.parish)}{mark}"
   first = source.volumes.first()
-    else return Bar { years, top, height, class: "gap", tooltip: "{parish}, gap" }
+    else return Bar { years, top, height, class: "gap", tooltip: "{place}, gap" }
   references = source.volumes.map(at => shelf[at].reference).join(", ")
-  Bar { years, top, height, class: shelf[first].form.name, tooltip: "{parish}, {references}" }
+  Bar { years, top, height, class: shelf[first].form.name, tooltip: "{place}, {references}" }
 }
 
-// The parishes of a doubtful row share the bar's height.
+// The parishes of a doubtful row share the bar's height. Its chapels are stacked above that.
 fn record_bars(history: History, rows: [Row], top: Int) -> List<Bar> {
   var bars = List<Bar>()
   for row in rows {
+    for at, chapel in row.chapels {
+      above = top - chapel_height * (row.chapels.size - at)
+      bars.push(source_bar(history, chapel, row.years, above, chapel_height, parts.chapel_mark))
+    }
+
     for at, source in row.sources {
       (above, below) =
         (bar_height * at / row.sources.size, bar_height * (at + 1) / row.sources.size)
@@ -82,14 +95,20 @@ fn record_bars(history: History, rows: [Row], top: Int) -> List<Bar> {
   bars
 }
 
+// The room that a lane needs for chapels, between its label and its bar.
+fn Lane.headroom(self) -> Int {
+  :records(_, rows) = self else return 0
+  chapel_height * (rows.map(row => row.chapels.size).max() else 0)
+}
+
 fn draw_lane(history: History, lane: Lane, top: Int) -> Html {
-  bar_top = top + label_height
+  bar_top = top + label_height + lane.headroom()
   (label, bars) = match lane {
     :stay(name, spell) => (name[..], stay_bars(history.period, name, spell, bar_top))
     :records(kind, rows) => (kind.title, record_bars(history, rows, bar_top))
   }
 
-  "<text x=\"0\" y=\"{bar_top - 4}\">{label}</text>\n{bars.map(bar => bar.draw(history.period))}"
+  "<text x=\"0\" y=\"{top + label_height - 4}\">{label}</text>\n{bars.map(bar => bar.draw(history.period))}"
 }
 
 pub fn render(history: History, lanes: [Lane]) -> Html {
@@ -97,7 +116,7 @@ pub fn render(history: History, lanes: [Lane]) -> Html {
   for lane in lanes {
     if lane is :stay(_, spell) and spell.stay.possible_years(history.period) is none { continue }
     shapes.push(draw_lane(history, lane, height))
-    height += lane_height
+    height += lane_height + lane.headroom()
   }
 
   """

@@ -1,3 +1,5 @@
+import /src/chapels
+import /src/history { VillageId }
 import /src/reading
 
 const century = """
@@ -37,4 +39,23 @@ test "a bar is divided between the parishes of its doubtful years" {
 
 test "any period has a few ticks" (period: Span) {
   expect 1 <= ticks(period).size <= max_ticks and ticks(period).all(year => period.has(year))
+}
+
+test "chapels are drawn above the parishes, whose bars stay as they were" {
+  known = reading.parse(
+    "{century}\nchapel | D | U | burials 1741-1760\nchapel | C | U | burials 1751-1760"
+  )
+  village = VillageId.at(known.villages, 0)
+  rows = chapels.village_table(known, village, chapels.by_village(known)[0], :burials)
+  expect Lane.records(:burials, rows).headroom() == 18
+  expect record_bars(known, rows, 18).map(bar => "{outline([bar])[0]} {bar.tooltip}") == [
+    "1701–1740 original 18+18 A, A/1",
+    "1741–1750 gap 9+9 D (chapel), gap",
+    "1741–1750 original 18+9 A, A/1",
+    "1741–1750 gap 27+9 B, gap",
+    "1751–1760 gap 0+9 C (chapel), gap",
+    "1751–1760 gap 9+9 D (chapel), gap",
+    "1751–1760 duplicate 18+18 B, B/1",
+    "1761–1800 duplicate 18+18 B, B/1",
+  ]
 }

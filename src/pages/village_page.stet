@@ -1,7 +1,8 @@
 // A village's page: the parishes that it was in, and where to look for each year.
 import markup
+import /src/chapels
 import /src/coverage { Row }
-import /src/history { History }
+import /src/history { History, ParishId, VillageId }
 import /src/spells { Spell }
 import /src/villages { Cause, Village }
 import /src/volumes { Kind }
@@ -33,33 +34,40 @@ fn stays_table(history: History, village: Village, shown: [Spell]) -> Html {
   parts.grid(["Parish", "Joined", "Left", "How it joined"], lines)
 }
 
+// Only a second parish puts a row in doubt, and a chapel doesn't.
 fn years_cell(row: Row) -> Html {
-  count = row.sources.size
-  if count == 1 { return "<th scope=\"row\">{row.years.label()}</th>" }
+  (count, height) = (row.sources.size, row.chapels.size + row.sources.size)
+  if height == 1 { return "<th scope=\"row\">{row.years.label()}</th>" }
+  if count == 1 {
+    return "<th scope=\"row\" rowspan=\"{height}\">{row.years.label()}</th>"
+  }
 
   doubt = parts.note(if count == 2 { "Could be in either" } else { "Could be in any" })
-  "<th scope=\"row\" class=\"doubtful\" rowspan=\"{count}\">{row.years.label()}{doubt}</th>"
+  "<th scope=\"row\" class=\"doubtful\" rowspan=\"{height}\">{row.years.label()}{doubt}</th>"
 }
 
 fn records_table(history: History, rows: [Row]) -> Html {
   var lines = List<Html>()
   for row in rows {
-    for at, source in row.sources {
+    for at, source in row.chapels + row.sources {
       years: Html = if at == 0 { years_cell(row) } else { "" }
-      parish = parts.parish_link(history, source.parish)
-      lines.push("<tr>{years}<td>{parish}</td>{parts.source_cell(history, source)}</tr>\n")
+      place = parts.parish_link(history, source.parish)
+      mark = if at < row.chapels.size { parts.chapel_mark } else { "" }
+      lines.push("<tr>{years}<td>{place}{mark}</td>{parts.source_cell(history, source)}</tr>\n")
     }
   }
 
   parts.grid(["Years", "Parish", "Where to look"], lines)
 }
 
-pub fn render(history: History, village: Village) -> Html {
+// `named` has the chapels whose lines name the village.
+pub fn render(history: History, id: VillageId, named: [ParishId]) -> Html {
+  village = history.villages[id]
   shown = spells.of(village)
   var lanes = shown.map(spell => Lane.stay(history.parish_name(spell.stay.parish), spell))
   var records = List<Html>()
   for kind in Kind.all {
-    rows = coverage.village_rows(history, village, kind)
+    rows = chapels.village_table(history, id, named, kind)
     records.push("<h2 id=\"{kind.name}\">{kind.title}</h2>\n{records_table(history, rows)}")
     lanes.push(:records(kind, rows))
   }

@@ -1,11 +1,11 @@
 import /src/reading
 import /src/samples { section, wendale }
 
-fn page_of(name: Str) -> Text {
-  known = wendale()
-  village =
-    known.villages.first_where(village => village.name.text == name) else panic("it's there")
-  render(known, village).into_text()
+fn page_of(name: Str) -> Text { page_in(wendale(), name) }
+
+fn page_in(known: History, name: Str) -> Text {
+  at = known.villages.find_where(village => village.name.text == name) else panic("it's there")
+  render(known, VillageId.at(known.villages, at), chapels.by_village(known)[at]).into_text()
 }
 
 test "a village with an uncertain transfer" {
@@ -49,7 +49,7 @@ fn upton_page(mergers: [Str]) -> Text {
     {mergers.map(merger => "merge | {merger}").join("\n")}
     transfer | 1700-1760 | Ash -> Elm | Upton
     """)
-  render(known, known.villages[0]).into_text()
+  page_in(known, "Upton")
 }
 
 // Each row of Upton's burials, as its years and parishes.
@@ -115,5 +115,62 @@ test "a parish where both sides meet is listed once" {
   expect section(upton_page(["1750 | Elm -> Ash"]), "parishes") == [
     "Ash | — | — | Earliest known",
     "Elm | between 1700 and 1750 | in 1750 | Village transferred",
+  ]
+}
+
+test "a chapel comes before the parishes, and is listed once where it may be a parish" {
+  page = page_in(reading.parse(samples.chapel_then_parish), "Brook")
+  expect section(page, "marriages") == [
+    "1700–1719 | Ash | Original Record Office, Ash/1",
+    "1720–1753 | St Anne (chapel) | Original Record Office, Anne/1",
+    "Ash | Original Record Office, Ash/1",
+    "1754–1836 | Ash | Original Record Office, Ash/1",
+    "1837–1849 | St Anne (chapel) | Original Record Office, Anne/1",
+    "Ash | Original Record Office, Ash/1",
+    "1850 Could be in either | Ash | Original Record Office, Ash/1",
+    "St Anne | Original Record Office, Anne/2",
+    "1851–1900 | St Anne | Original Record Office, Anne/2",
+  ]
+  expect page.contains(`<th scope="row" rowspan="2">1720–1753</th>`)
+}
+
+test "a chapel serves a village while that may share a parish with its first" {
+  page = page_in(reading.parse(samples.chapel_then_parish), "Mill")
+  expect section(page, "baptisms") == [
+    "1700–1719 | Ash | Original Record Office, Ash/1",
+    "1720–1799 | St Anne (chapel) | Original Record Office, Anne/1",
+    "Ash | Original Record Office, Ash/1",
+    "1800–1805 Could be in either | St Anne (chapel) | Original Record Office, Anne/1",
+    "Ash | Original Record Office, Ash/1",
+    "Elm | Original Record Office, Elm/1",
+    "1806–1900 | Elm | Original Record Office, Elm/1",
+  ]
+  expect page.contains(`class="doubtful" rowspan="3">1800–1805`)
+}
+
+test "the mother church's original hides neither a chapel's copy nor its gap" {
+  expect section(page_in(reading.parse(samples.chapel_of_ease), "Brook"), "baptisms")[1..5] == [
+    "1720–1749 | St Anne (chapel) | Copy Record Office, BT/Anne",
+    "Ash | Original Record Office, Ash/1",
+    "1750–1759 | St Anne (chapel) | Gap No register or copy is known",
+    "Ash | Original Record Office, Ash/1",
+  ]
+}
+
+test "each line serves just its own villages, and chapels are in order of name" {
+  known = reading.parse(samples.three_chapels)
+  expect section(page_in(known, "Elm"), "baptisms") == [
+    "1700–1749 | Elm | Original Record Office, Elm/1",
+    "1750–1755 Could be in either | Elm | Original Record Office, Elm/1",
+    "Ash | Original Record Office, Ash/1",
+    "1756–1799 | Elm (chapel) | Original Record Office, Elm/1",
+    "Ash | Original Record Office, Ash/1",
+    "1800–1900 | Elm (chapel) | Original Record Office, Elm/1",
+    "St Anne (chapel) | Original Record Office, Anne/1",
+    "Ash | Original Record Office, Ash/1",
+  ]
+  expect section(page_in(known, "Moor"), "baptisms")[1..] == [
+    "1820–1900 | Moor Chapel (chapel) | Original Record Office, Moor/1",
+    "No known parish | Gap Try the neighbouring parishes",
   ]
 }
