@@ -19,12 +19,15 @@ found    | 1842 | Forest Church | Wendale Forest
 transfer | start of 1858 | -> Denton | Fox Moor | Extra-parochial until then
 merge    | 1880 | Denton; Eastwick -> Denton with Eastwick
 
+chapel | Mill Green Chapel | Mill Green; Brook End | baptisms 1680-1850; marriages 1680-1753 | A chapel of ease
+
 register  | Aldbury, St Peter | baptisms, marriages, burials 1558-1642, 1660-1699 | WRO | P1/1
 register  | Aldbury, St Peter | baptisms, burials 1700-1812; marriages 1700-1753 | WRO | P1/2
 register  | Aldbury, St Peter | baptisms, marriages, burials 1813-1900 | WRO | P1/4
 duplicate | Aldbury, St Peter | baptisms, marriages, burials 1604-1645, 1662-1837 | DIO | BT/ALD | Bishop's transcripts
 
 register  | Brook End, St Mary | baptisms, marriages, burials 1720-1900 | WRO | P2/1
+register  | Mill Green Chapel | baptisms 1702-1850; marriages 1702-1753 | WRO | P2/C1
 
 register  | Denton | baptisms, marriages, burials 1743-1880 | WRO | P3/1 | Earlier books burnt in 1742
 duplicate | Denton | baptisms, marriages, burials 1610-1640, 1662-1741 | DIO | BT/DEN | Bishop's transcripts

@@ -73,3 +73,47 @@ pub fn village_table(
 
   coverage.village_rows(history, history.villages[village], kind, services)
 }
+
+// A village on a chapel's page, with the kinds and years for which it was served.
+pub data Served { village: VillageId, sections: List<Section> }
+
+fn sections_served(history: History, chapel: ParishId, village: VillageId) -> List<Section> {
+  Kind.all.flat_map(kind => years_served(history, chapel, village, kind)
+    .map(span => Section { kind, years: span }))
+}
+
+pub fn served(history: History, chapel: ParishId) -> List<Served> {
+  var found = List<Served>()
+  for village in Set.of(history.duties(chapel).flat_map(duty => duty.villages)) {
+    sections = sections_served(history, chapel, village)
+    if not sections.is_empty() { found.push(Served { village, sections }) }
+  }
+
+  found
+}
+
+// A chapel on a parish's page, with the years in which it may have stood there while recording.
+pub data Standing { chapel: ParishId, years: List<Span> }
+
+fn years_in(history: History, chapel: ParishId, parish: ParishId) -> List<Span> {
+  home = history.parishes[chapel].chapel?.home else return []
+  recorded = history.duties(chapel).flat_map(duty => duty.sections.map(section => section.years))
+  there = years_together(history.villages[home].stays(), [Stay { parish }])
+  years.joined(years.shared(recorded, there))
+}
+
+// For each parish in order, the chapels that stood in it, apart from itself.
+pub fn by_parish(history: History) -> List<List<Standing>> {
+  var lists = List.filled(history.parishes.size, List<Standing>())
+  for chapel: ParishId, place in history.parishes {
+    home = place.chapel?.home else continue
+    for parish in Set.of(history.villages[home].stays().filter_map(stay => stay.parish)) {
+      spans = years_in(history, chapel, parish)
+      if parish != chapel and not spans.is_empty() {
+        lists[Int(parish)].push(Standing { chapel, years: spans })
+      }
+    }
+  }
+
+  lists
+}

@@ -25,8 +25,9 @@ pub fn each_file<E>(history: History, write: fn(File) fails E) {
   }
 
   members = parishes.members(history)
+  standing = chapels.by_parish(history)
   for id: ParishId, parish in history.parishes {
-    page = parish_page.render(history, id, members[Int(id)])
+    page = parish_page.render(history, id, members[Int(id)], standing[Int(id)])
     write(File { path: "parishes/{parish.name.key}.html", contents: page.into_text() })
   }
 }

@@ -8,6 +8,7 @@ const awkward = """
   parish | <script> & Co | Zell; Évry; ../index; Ash
   transfer | 1650 | <script> & Co -> Łódź | Zell | <script>
   parish | Łódź
+  chapel | <script> Chapel | Zell; ../index | burials 1600-1660 | <script>
   register | Łódź | burials 1600-1700 | RO | <script> | <script>
   """
 

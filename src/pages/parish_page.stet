@@ -1,10 +1,11 @@
 // The page of a parish or a chapel: its history, its villages, where to look for each year, and all
 // of its volumes.
 import markup
+import /src/chapels { Standing }
 import /src/coverage { Row }
 import /src/history { Chapel, Event, History, ParishId }
 import /src/parishes { Member }
-import /src/volumes { Kind, Volume }
+import /src/volumes { Kind, Section, Volume }
 import ./parts
 import ./timeline { Lane }
 
@@ -74,11 +75,10 @@ fn records_table(history: History, id: ParishId, rows: [Row]) -> Html {
   parts.grid(["Years", "Where to look"], lines)
 }
 
-fn contents(volume: Volume) -> Text {
+fn contents(sections: [Section]) -> Text {
   var kinds = List<Text>()
   for kind in Kind.all {
-    spans =
-      volume.sections.filter(section => section.kind == kind).map(section => section.years.label())
+    spans = sections.filter(section => section.kind == kind).map(section => section.years.label())
     if not spans.is_empty() { kinds.push("{kind.title} {spans.join(", ")}") }
   }
 
@@ -93,19 +93,47 @@ fn volumes_table(history: History, shelf: [Volume]) -> Html {
     archive = parts.archive_link(history.archives[volume.archive])
     citation: Html =
       "{parts.form_tag(volume.form)} {archive}, {volume.reference}{parts.note(volume.note)}"
-    lines.push("<tr id=\"volume-{at + 1}\"><td>{citation}</td><td>{contents(volume)}</td></tr>\n")
+    lines.push(
+      "<tr id=\"volume-{at + 1}\"><td>{citation}</td><td>{contents(volume.sections)}</td></tr>\n"
+    )
   }
 
   parts.grid(["Volume", "Contents"], lines)
 }
 
-fn chapel_sections(history: History, chapel: Chapel) -> Html {
-  home = parts.village_link(history.villages[chapel.home])
-  notes = Set.of(chapel.duties.map(duty => duty.note)).keys().map(note => parts.note(note))
-  "<h2 id=\"chapel\">The chapel</h2>\n<p>It stood in {home}.{notes}</p>\n"
+fn chapels_table(history: History, standing: [Standing]) -> Html {
+  var lines = List<Html>()
+  for entry in standing.sorted_by(entry => history.parishes[entry.chapel].name.sort_key()) {
+    years = entry.years.map(span => span.label()).join(", ")
+    lines.push("<tr><td>{parts.parish_link(history, entry.chapel)}</td><td>{years}</td></tr>\n")
+  }
+
+  parts.grid(["Chapel", "Years"], lines)
 }
 
-pub fn render(history: History, id: ParishId, members: [Member]) -> Html {
+fn served_table(history: History, id: ParishId) -> Html {
+  var lines = List<Html>()
+  for entry in chapels.served(history, id)
+      .sorted_by(entry => history.villages[entry.village].name.sort_key()) {
+    link = parts.village_link(history.villages[entry.village])
+    lines.push("<tr><td>{link}</td><td>{contents(entry.sections)}</td></tr>\n")
+  }
+
+  parts.grid(["Village", "Records"], lines)
+}
+
+fn chapel_sections(history: History, id: ParishId, chapel: Chapel) -> Html {
+  home = parts.village_link(history.villages[chapel.home])
+  notes = Set.of(chapel.duties.map(duty => duty.note)).keys().map(note => parts.note(note))
+  """
+    <h2 id="chapel">The chapel</h2>
+    <p>It stood in {home}.{notes}</p>
+    <h2 id="served">Villages that the chapel served</h2>
+    {served_table(history, id)}
+    """
+}
+
+pub fn render(history: History, id: ParishId, members: [Member], standing: [Standing]) -> Html {
   sorted = members.sorted_by(member => history.villages[member.village].name.sort_key())
   var lanes =
     sorted.map(member => Lane.stay(history.villages[member.village].name.text, member.spell))
@@ -123,7 +151,11 @@ pub fn render(history: History, id: ParishId, members: [Member]) -> Html {
     about.add("<h2 id=\"villages\">Villages</h2>\n{members_table(history, sorted)}\n")
   }
 
-  if place.chapel is some(chapel) { about.add(chapel_sections(history, chapel)) }
+  if not standing.is_empty() {
+    about.add("<h2 id=\"chapels\">Chapels</h2>\n{chapels_table(history, standing)}")
+  }
+
+  if place.chapel is some(chapel) { about.add(chapel_sections(history, id, chapel)) }
 
   content: Html = """
     {timeline.render(history, lanes)}

@@ -5,7 +5,8 @@ fn page_of(name: Str) -> Text { page_in(wendale(), name) }
 
 fn page_in(known: History, name: Str) -> Text {
   at = known.parishes.find_where(parish => parish.name.text == name) else panic("it's there")
-  render(known, ParishId.at(known.parishes, at), parishes.members(known)[at]).into_text()
+  id = ParishId.at(known.parishes, at)
+  render(known, id, parishes.members(known)[at], chapels.by_parish(known)[at]).into_text()
 }
 
 test "a parish that gained and lost villages" {
@@ -70,4 +71,35 @@ test "each of a chapel's notes is shown once" {
   lines = ["Old", "", "<b>", "Old"].map(note => "chapel | C | U | burials 1700 | {note}")
   page = page_in(reading.parse("site | Dale | 1700\nvillage | U\n{lines.join("\n")}"), "C")
   expect section(page, "chapel") == ["It stood in U. Old &lt;b&gt;"]
+}
+
+test "a chapel lists each village that it served, with kinds and years" {
+  expect section(page_in(reading.parse(samples.chapel_then_parish), "St Anne"), "served") == [
+    "Brook | Baptisms 1720–1850; Marriages 1720–1753, 1837–1850",
+    "Mill | Baptisms 1720–1805; Marriages 1720–1753",
+  ]
+  expect section(page_in(reading.parse(samples.three_chapels), "St Anne"), "served")
+    == ["Brook | Baptisms 1720–1900", "Elm | Baptisms 1800–1900"]
+}
+
+test "a parish lists the chapels that may have stood in it while recording" {
+  known = reading.parse(samples.three_chapels)
+  expect section(page_in(known, "Ash"), "chapels") == ["Elm | 1750–1900", "St Anne | 1720–1900"]
+  expect not page_in(known, "Elm").contains(`id="chapels"`)
+
+  merged = reading.parse(samples.chapel_of_ease)
+  expect section(page_in(merged, "Ash"), "chapels") == ["St Anne | 1720–1780"]
+  expect section(page_in(merged, "Oak"), "chapels") == ["St Anne | 1780–1900"]
+}
+
+test "the lists have years outside the site's, but no village that was never served" {
+  known = reading.parse("""
+    site | Dale | 1700-1800
+    parish | A | U
+    village | V
+    chapel | C | U; V | burials 1000-1600, 9999
+    """)
+  expect section(page_in(known, "C"), "served") == ["U | Burials 1000–1600, 9999"]
+  expect section(page_in(known, "C"), "burials") == ["1700–1800 | Not kept here. See U"]
+  expect section(page_in(known, "A"), "chapels") == ["C | 1000–1600, 9999"]
 }
