@@ -6,12 +6,14 @@ import ./reading
 import ./samples { section }
 import ./scraping { Lane }
 import ./site { File }
+import ./warnings
 
 const first_year = 1602
 const last_year = 1620
 const parish_names: List<Text> = ["A", "B", "C", "D", "E"]
 const village_names: List<Text> = ["U", "V", "W", "X", "Y", "Z"]
 const kinds: List<Text> = ["baptisms", "marriages", "burials"]
+const titles: List<Text> = ["Baptisms", "Marriages", "Burials"]
 const doubtful_years = [0, 1, 4, 9]
 const nowhere = "No known parish"
 const first_homes: List<Text> = ["A", "A", "B", nowhere, "A", nowhere]
@@ -55,6 +57,15 @@ data Step {
 
 data Run { kind: KindPick, start: Offset, length: Offset }
 data Book { parish: ParishPick, is_copy: Bool, runs: [Run; 2] }
+
+// A chapel's line. A careful one begins with the same village as that chapel's first line.
+data Duty {
+  chapel: ParishPick,
+  first: VillagePick,
+  others: [Bool; 6],
+  runs: [Run; 2],
+  is_careful: Bool,
+}
 
 // A line of the history. Its doubtful years run from `first` to `last`.
 data Change {
@@ -126,6 +137,9 @@ type Model {
   turns: List<(Text, Int, Bool)> = [("A", 0, true), ("B", 0, true)],
   // The last doubtful year of a parish's foundation.
   founded_by: Map<Text, Int> = Map(),
+  // The changes that founded or ended each parish.
+  milestones: List<(Text, Change)> = [],
+  duties: List<Duty> = [],
 }
 
 fn Model.change_for(self, step: Step, first: Int, last: Int) -> Change {
@@ -203,11 +217,13 @@ fn Model.apply(edit self, change: Change) {
   if @open.add(change.to) {
     @turns.push((change.to, change.first, true))
     @founded_by[change.to] = change.last
+    @milestones.push((change.to, change))
   }
 
   for parish in change.ended() {
     _ = @open.swap_remove(parish)
     @turns.push((parish, change.last + 1, false))
+    @milestones.push((parish, change))
   }
 }
 
@@ -291,11 +307,106 @@ fn Model.exists(self, parish: Str, year: Int) -> Bool {
   @turns.last_where(turn => turn.0 == parish and turn.1 <= year) is some(turn) and turn.2
 }
 
+// Every year that a run can have, some of which lie outside the site's.
+const run_years: List<Int> = List.filled_by(45, at => 1600 + at)
+
+fn Duty.name(self) -> Text { parish_names[@chapel] }
+
+fn Duty.note(self) -> Text { "Licence {@runs[0].start}" }
+
+fn Duty.records(self, kind: Int, year: Int) -> Bool { @runs.any(run => run.has(kind, year)) }
+
+fn Duty.line(self) -> Text {
+  var listed: List<Text> = [village_names[@first]]
+  for at, name in village_names {
+    if @others[at] { _ = listed.push_unique(name) }
+  }
+
+  "chapel | {@name()} | {listed.join("; ")} | {runs_text(@runs)} | {@note()}"
+}
+
+fn Model.home_of(self, chapel: Str) -> Int? {
+  @duties.first_where(duty => duty.name() == chapel)?.first
+}
+
+fn Model.has_page(self, place: Str) -> Bool { @knows(place) or @home_of(place) is not none }
+
+fn Model.records(self, chapel: Str, kind: Int, year: Int) -> Bool {
+  @duties.any(duty => duty.name() == chapel and duty.records(kind, year))
+}
+
+fn Model.keeps(self, place: Str, kind: Int, year: Int) -> Bool {
+  @exists(place, year) or @records(place, kind, year)
+}
+
+fn Model.serves(self, chapel: Str, village: Int, kind: Int, year: Int) -> Bool {
+  @duties.any(
+    duty => duty.name() == chapel
+      and (duty.first == village or duty.others[village])
+      and duty.records(kind, year)
+      and @parishes_of(village, year).any(parish => @parishes_of(duty.first, year).has(parish))
+  )
+}
+
+// The chapels that a village's row lists as such, in order of name.
+fn Model.chapels_of(self, village: Int, kind: Int, year: Int) -> List<Text> {
+  parish_names.filter(
+    name => @serves(name, village, kind, year) and not @parishes_of(village, year).has(name)
+  )
+}
+
+fn Model.is_certainly_a_parish(self, place: Str, year: Int) -> Bool {
+  @exists(place, year)
+    and not @milestones.any(
+      ((name, change)) => name == place and change.first <= year <= change.last
+    )
+}
+
+// Adds the lines that are possible, and checks that each of the others is refused by its line.
+fn Model.with_chapels(take self, drawn: [Duty]) -> Model {
+  var model = self
+  for given in drawn {
+    home = model.home_of(given.name()) else given.first
+    duty = if given.is_careful { Duty { ..given, first: home } } else { given }
+    clashes = run_years.any(
+      year => duty.runs.any(run => run.has(run.kind, year))
+        and model.is_certainly_a_parish(duty.name(), year)
+    )
+    if duty.first == home and not clashes {
+      model.duties.push(duty)
+      continue
+    }
+
+    text =
+      ([history_text(model.changes)] + (model.duties + [duty]).map(each => each.line())).join("\n")
+    _ = reading.parse(text) catch refusal {
+      expect refusal.problems.map(problem => problem.line) == [text.lines().size]
+      continue
+    }
+
+    panic("the line is refused")
+  }
+
+  model
+}
+
+// The years that pass the test, as in "1601–1603, 1610".
+fn years_where(passes: fn(Int) -> Bool) -> Text {
+  runs = run_years.split_where(year => not passes(year)).filter(run => not run.is_empty())
+  runs
+    .map(run => if run.size == 1 { "{run[0]}" } else { "{run[0]}–{run[run.size - 1]}" })
+    .join(", ")
+}
+
+fn Run.has(self, kind: Int, year: Int) -> Bool {
+  @kind == kind and 0 <= year - 1600 - @start <= @length
+}
+
 // The positions of the books to search: the originals, or else the copies.
 fn cited(books: [Book], parish: Str, kind: Int, year: Int) -> List<Int> {
   var originals = List<Int>(), copies = List<Int>()
   for at, book in books {
-    has_year = book.runs.any(run => run.kind == kind and 0 <= year - 1600 - run.start <= run.length)
+    has_year = book.runs.any(run => run.has(kind, year))
     if parish_names[book.parish] != parish or not has_year { continue }
     if book.is_copy { copies.push(at) } else { originals.push(at) }
   }
@@ -313,7 +424,6 @@ fn Run.label(self) -> Text {
 
 // The book's years, as its parish's list of volumes gives them.
 fn Book.contents(self) -> Text {
-  titles = ["Baptisms", "Marriages", "Burials"]
   runs = @runs.sorted_by(run => run.kind)
   runs
     .chunks_by(run => run.kind)
@@ -329,24 +439,26 @@ fn advice(books: [Book], parish: Str, kind: Int, year: Int) -> Text {
 }
 
 // The same advice as a bar's class and tooltip.
-fn advice_bar(books: [Book], parish: Str, kind: Int, year: Int) -> Text {
+fn advice_bar(books: [Book], parish: Str, kind: Int, year: Int, mark: Str = "") -> Text {
   found = cited(books, parish, kind, year)
-  if found.is_empty() { return "gap {lane_label(parish)}, gap" }
+  if found.is_empty() { return "gap {lane_label(parish)}{mark}, gap" }
   class = if books[found[0]].is_copy { "duplicate" } else { "original" }
-  "{class} {parish}, {found.map(at => "R{at}").join(", ")}"
+  "{class} {parish}{mark}, {found.map(at => "R{at}").join(", ")}"
 }
 
 fn lane_label(parish: Str) -> Text {
   if parish == nowhere { "no known parish" } else { parish }
 }
 
+fn runs_text(runs: [Run]) -> Text {
+  runs.map(run => "{kinds[run.kind]} {1600 + run.start}-{1600 + run.start + run.length}").join("; ")
+}
+
 fn book_lines(books: [Book]) -> List<Text> {
   var lines = List<Text>()
   for at, book in books {
     keyword = if book.is_copy { "duplicate" } else { "register" }
-    runs =
-      book.runs.map(run => "{kinds[run.kind]} {1600 + run.start}-{1600 + run.start + run.length}")
-    lines.push("{keyword} | {parish_names[book.parish]} | {runs.join("; ")} | RO | R{at}")
+    lines.push("{keyword} | {parish_names[book.parish]} | {runs_text(book.runs)} | RO | R{at}")
   }
 
   lines
@@ -418,10 +530,9 @@ fn Model.check_shown_once(
 // record.
 fn check_timeline(
   lanes: [Lane],
-  books: [Book],
   stays: [Stay],
   label: fn(Stay) -> Text,
-  parishes_in: fn(Int) -> List<Text>,
+  bars_for: fn(Int, Int) -> List<Text>,
 ) {
   drawn = stays.filter(stay => stay.is_drawn())
   expect lanes.size == drawn.size + kinds.size
@@ -435,12 +546,11 @@ fn check_timeline(
   for kind, lane in lanes[drawn.size..] {
     expect lane.label.lower_ascii() == kinds[kind]
     for year in first_year..=last_year {
-      expected = parishes_in(year).map(parish => advice_bar(books, parish, kind, year))
-      expect drawn_in(lane, year).sorted() == expected.sorted()
+      expect drawn_in(lane, year).sorted() == bars_for(kind, year).sorted()
 
       // No parish's bar hides another's.
       bars = lane.bars_in(year)
-      expect bars.all(bar => bar.height > 0)
+      expect bars.all(bar => bar.top > 0 and bar.height > 0)
       for at in 1..bars.size {
         expect bars[at].top == bars[at - 1].top + bars[at - 1].height
       }
@@ -464,10 +574,11 @@ fn Model.check_village(self, books: [Book], village: Int, text: Str) {
 
   check_timeline(
     lanes,
-    books,
     stays,
     stay => lane_label(stay.parish),
-    year => @parishes_of(village, year),
+    (kind, year) => @parishes_of(village, year).map(parish => advice_bar(books, parish, kind, year))
+      + @chapels_of(village, kind, year)
+        .map(chapel => advice_bar(books, chapel, kind, year, " (chapel)")),
   )
 
   for year in first_year..=last_year {
@@ -478,9 +589,49 @@ fn Model.check_village(self, books: [Book], village: Int, text: Str) {
     said = by_year(text, kind_name)
     expect said.size == last_year - first_year + 1
     for year in first_year..=last_year {
-      expect said[year].sorted() == @parishes_of(village, year)
+      chapels = @chapels_of(village, kind, year)
+      expect said[year].first_items(chapels.size)
+        == chapels.map(chapel => "{chapel} (chapel) | {advice(books, chapel, kind, year)}")
+      expect said[year][chapels.size..].sorted() == @parishes_of(village, year)
         .map(parish => "{parish} | {advice(books, parish, kind, year)}")
     }
+
+    for line in section(text, kind_name) {
+      year = line.first_bytes(4).to_int() else continue
+      expect line.contains("Could be in") == (@parishes_of(village, year).size > 1)
+    }
+  }
+}
+
+// What a reader sees under a heading that only some pages have.
+fn section_if_any(text: Str, id: Str) -> List<Text> {
+  if text.contains("<h2 id=\"{id}\">") { section(text, id) } else { [] }
+}
+
+fn Model.check_chapel_lists(self, place: Text, text: Str) {
+  var served = List<Text>(), standing = List<Text>()
+  for village, name in village_names {
+    var parts = List<Text>()
+    for kind, title in titles {
+      years = years_where(year => @serves(place, village, kind, year))
+      if years != "" { parts.push("{title} {years}") }
+    }
+
+    if not parts.is_empty() { served.push("{name} | {parts.join("; ")}") }
+  }
+
+  for chapel in parish_names {
+    home = @home_of(chapel) else continue
+    years = years_where(
+      year => (any kind in 0..kinds.size { @records(chapel, kind, year) })
+        and @parishes_of(home, year).has(place)
+    )
+    if years != "" and chapel != place { standing.push("{chapel} | {years}") }
+  }
+
+  expect section_if_any(text, "served") == served and section_if_any(text, "chapels") == standing
+  for duty in @duties {
+    if duty.name() == place { expect text.contains(">{duty.note()}<") }
   }
 }
 
@@ -489,16 +640,18 @@ fn Model.check_parish(self, books: [Book], parish: Text, text: Str) {
   lanes = scraping.lanes(text, first_year, last_year)
   check_timeline(
     lanes.filter(lane => not @has_merger_inside(lane.label)),
-    books,
     stays,
     stay => stay.village,
-    year => {
-      if @exists(parish, year) { [parish] } else { [] }
+    (kind, year) => {
+      if @keeps(parish, kind, year) { [advice_bar(books, parish, kind, year)] } else { [] }
     },
   )
 
-  expect section(text, "history").filter(line => line != "No change is known.")
-    == @changes_to(parish).map(change => change.sentence())
+  expect text.contains(if @knows(parish) { "<small>parish<" } else { "<small>chapel<" })
+  @check_chapel_lists(parish, text)
+  expect (if @knows(parish) { section(text, "history") } else { [] }).filter(
+    line => line != "No change is known."
+  ) == @changes_to(parish).map(change => change.sentence())
 
   var shelf = List<Text>()
   for at, book in books {
@@ -510,7 +663,9 @@ fn Model.check_parish(self, books: [Book], parish: Text, text: Str) {
   if shelf.is_empty() { shelf.push("No register or copy is known.") }
   expect section(text, "volumes") == shelf
 
-  stay_lines = section(text, "villages").filter(line => line != "No village is listed.")
+  stay_lines = (if @knows(parish) { section(text, "villages") } else { [] }).filter(
+    line => line != "No village is listed."
+  )
   expect stay_lines.filter(line => not @has_merger_inside(line.cut(' ').0))
     == stays.map(stay => "{stay.village} | {stay.dates()}")
   for village, name in village_names {
@@ -530,8 +685,10 @@ fn Model.check_parish(self, books: [Book], parish: Text, text: Str) {
     said = by_year(text, kind_name)
     expect said.size == last_year - first_year + 1
     for year in first_year..=last_year {
-      expected = if @exists(parish, year) {
+      expected = if @keeps(parish, kind, year) {
         advice(books, parish, kind, year)
+      } else if @home_of(parish) is some(home) {
+        "Not kept here. See {village_names[home]}"
       } else {
         "Not a parish in these years"
       }
@@ -621,7 +778,7 @@ fn Model.shuffled_text(self, books: [Book], seed: Int) -> Text {
   dates = @changes.chunks_by(change => (change.first, change.last))
   var piles = dates.map(changes => changes.map(change => change.line()))
   piles.push(book_lines(books))
-  for line in opening { piles.push([line]) }
+  for line in opening + @duties.map(duty => duty.line()) { piles.push([line]) }
 
   var draws = List<Int>(), rng = random.new(seed)
   for at, pile in piles { draws.grow_by(pile.size, at) }
@@ -629,27 +786,50 @@ fn Model.shuffled_text(self, books: [Book], seed: Int) -> Text {
   draws.map(at => piles[at].remove(0)).join("\n")
 }
 
+fn Model.check_warnings(self, books: [Book], given: [Text]) {
+  var expected = List<Text>()
+  for pick, place in parish_names {
+    if @has_page(place) and not books.any(book => book.parish == pick) {
+      expected.push("no volume is listed for {place}")
+    }
+  }
+
+  for at, book in books {
+    place = parish_names[book.parish]
+    is_stray = book.runs.any(
+      run => run_years.any(year => run.has(run.kind, year) and not @keeps(place, run.kind, year))
+    )
+    if is_stray { expected.push("R{at}") }
+  }
+
+  expect given.map(warning => "{warning.cut_text(" has years").0}").sorted() == expected.sorted()
+}
+
 fn Model.check_site(self, listed: [Book], seed: Int) {
   var mixed = copy @changes, rng = random.new(seed)
   rng.shuffle(edit mixed)
   @check_reordered(mixed)
 
-  books = listed.filter(book => @knows(parish_names[book.parish]))
+  books = listed.filter(book => @has_page(parish_names[book.parish]))
   if books != listed {
     expect reading.parse(@shuffled_text(listed, seed)) fails reading.Refusal { .. }
   }
 
-  files = samples.files(reading.parse(@shuffled_text(books, seed)))
+  known = reading.parse(@shuffled_text(books, seed))
+  @check_warnings(books, warnings.find(known))
+  files = samples.files(known)
   scraping.check_links(files)
   expect section(files[0].contents, "villages") == village_names
   expect section(files[0].contents, "parishes") == parish_names.filter(parish => @knows(parish))
+  expect section_if_any(files[0].contents, "chapels")
+    == parish_names.filter(name => @has_page(name) and not @knows(name))
   for village, name in village_names {
     @check_village(books, village, page(files, "villages", name) else panic("it has a page"))
   }
 
   for parish in parish_names {
     found = page(files, "parishes", parish)
-    expect (found is not none) == @knows(parish)
+    expect (found is not none) == @has_page(parish)
     if found is some(text) { @check_parish(books, parish, text) }
   }
 }
@@ -657,9 +837,10 @@ fn Model.check_site(self, listed: [Book], seed: Int) {
 test "the pages match the model, and just the impossible changes are refused" (
   steps: List<Step>,
   books: List<Book>,
+  duties: List<Duty>,
   seed: Int,
 ) {
-  play(steps).check_site(books, seed)
+  play(steps).with_chapels(duties).check_site(books, seed)
 }
 
 fn random_step(edit rng: random.Rng) -> Step {
@@ -740,6 +921,47 @@ test "histories with mergers inside transfers match the model" {
   }
 
   expect shapes.size == 5 and shapes.all((_, count) => count >= 5)
+}
+
+fn random_duty(edit rng: random.Rng) -> Duty {
+  Step { parish, village, others, is_careful, .. } = random_step(edit rng)
+  runs = [random_run(edit rng), random_run(edit rng)]
+  Duty { chapel: parish, first: village, others, runs, is_careful }
+}
+
+// Counts the harder cases that a village's row has.
+fn Model.count_shapes(self, village: Int, kind: Int, year: Int, edit shapes: Map<Text, Int>) {
+  (chapels, parishes) = (@chapels_of(village, kind, year), @parishes_of(village, year))
+  if parishes.any(parish => @serves(parish, village, kind, year)) { shapes.increment("both ways") }
+  if chapels.size > 1 { shapes.increment("several") }
+  for chapel in chapels {
+    if @home_of(chapel) == village { continue }
+    if parishes.size > 1 { shapes.increment("doubtful") }
+    if parishes == [nowhere] { shapes.increment("no parish") }
+    if @exists(chapel, year) { shapes.increment("may be another's parish") }
+    if @has_merger_inside(village_names[village]) { shapes.increment("merger inside") }
+  }
+}
+
+test "histories with chapels match the model" {
+  set_time_limit(120s)
+  var shapes = Map<Text, Int>()
+  for seed in 0..100 {
+    var rng = random.new(seed)
+    steps = List.filled_by(16, _ => if seed % 2 == 0 {
+      crowded_step(edit rng)
+    } else {
+      random_step(edit rng)
+    })
+
+    model = play(steps).with_chapels(List.filled_by(12, _ => random_duty(edit rng)))
+    model.check_site(List.filled_by(12, _ => random_book(edit rng)), seed)
+    for village in 0..village_names.size {
+      for year in first_year..=last_year { model.count_shapes(village, 0, year, edit shapes) }
+    }
+  }
+
+  expect shapes.size == 6 and shapes.all((_, count) => count >= 5)
 }
 
 test "any two simple mergers during a transfer match the model, however their dates lie" {
