@@ -13,6 +13,8 @@ awk -v count="$parishes" 'BEGIN {
     for (year = 1550; year < 1950; year += 25) {
       printf "register | P%d | baptisms, marriages, burials %d-%d | RO | P%d/%d\n", p, year, year + 22, p, year
     }
+    printf "chapel | St %d | C%d; B%d | baptisms 1600-1900; marriages 1600-1753, 1837-1900\n", p, p, p
+    printf "register | St %d | baptisms 1620-1900 | RO | St%d/1\n", p, p
     if (p % 4 == 3) printf "merge | 1650 | P%d -> P%d\n", p, p - 1
     if (p % 4 == 1) printf "merge | 1920 | P%d -> P%d\n", p, p - 1
   }
@@ -21,7 +23,9 @@ awk -v count="$parishes" 'BEGIN {
 "$PROGRAM" history site 2> warnings
 "$PROGRAM" history site 2> warnings
 test "$(ls site/villages | wc -l)" -eq $((parishes * 4))
-test "$(ls site/parishes | wc -l)" -eq "$parishes"
+test "$(ls site/parishes | wc -l)" -eq $((parishes * 2))
 grep -qF 'P7/1650' site/villages/b7.html
 grep -qF 'P8/1650' site/villages/b7.html
 grep -qF 'P6/1650' site/villages/b7.html
+grep -qF 'St7/1' site/villages/b7.html
+grep -qF 'Baptisms 1600–1660; Marriages 1600–1660' site/parishes/st-7.html
