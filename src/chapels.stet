@@ -1,33 +1,57 @@
 // When a chapel recorded, whom it served, and where it stood.
+import ./chapel_meaning { holds, is_in, names, records, serves, stands_in }
 import ./coverage { Row }
 import ./history { History, ParishId, VillageId }
-import ./villages { Stay }
+import ./villages { Stay, may_be_in }
 import ./volumes { Kind, Section }
-import ./years { Span, all_years }
+import ./years { Span, Year, all_years, includes }
 
 fn years_of(sections: [Section], kind: Kind) -> List<Span> {
+  claim every year: Year { includes(result, year) == holds(sections, kind, year) }
+
   sections.filter(section => section.kind == kind).map(section => section.years)
+}
+
+fn throughout(chapel: ParishId, spans: [Span]) -> List<Stay> {
+  claim every time in result { time.parish == chapel }
+  claim every year: Year { may_be_in(result, chapel, year) == includes(spans, year) }
+
+  spans.map(span => Stay.throughout(chapel, span))
 }
 
 // The times when the place recorded this kind as a chapel.
 pub fn recording(history: History, chapel: ParishId, kind: Kind) -> List<Stay> {
+  claim every time in result { time.parish == chapel }
+  claim every year: Year {
+    may_be_in(result, chapel, year) == records(history, chapel, kind, year)
+  }
+
   spans = history.duties(chapel).flat_map(duty => years_of(duty.sections, kind))
-  spans.map(span => Stay.throughout(chapel, span))
+  throughout(chapel, spans)
+}
+
+// The years of the stay in which one of the others has the same parish.
+fn years_shared(mine: Stay, others: [Stay]) -> List<Span> {
+  claim every year: Year {
+    includes(result, year) == (mine.covers(year) and may_be_in(others, mine.parish, year))
+  }
+
+  possible = mine.possible_years(all_years) else return []
+  others.filter_map(theirs => if theirs.parish == mine.parish {
+    theirs.possible_years(possible)
+  } else {
+    none
+  })
 }
 
 // The years in which two villages have a parish listed in common, or both have no known parish.
 fn years_together(one: [Stay], other: [Stay]) -> List<Span> {
-  var spans = List<Span>()
-  for mine in one {
-    possible = mine.possible_years(all_years) else continue
-    for theirs in other {
-      if mine.parish == theirs.parish and theirs.possible_years(possible) is some(span) {
-        spans.push(span)
-      }
-    }
+  claim every year: Year {
+    includes(result, year)
+      == any mine in one { mine.covers(year) and may_be_in(other, mine.parish, year) }
   }
 
-  years.joined(spans)
+  years.joined(one.flat_map(mine => years_shared(mine, other)))
 }
 
 pub fn years_served(
@@ -36,6 +60,10 @@ pub fn years_served(
   village: VillageId,
   kind: Kind,
 ) -> List<Span> {
+  claim every year: Year {
+    includes(result, year) == serves(history, chapel, village, kind, year)
+  }
+
   home = history.parishes[chapel].chapel?.home else return []
   recorded = history.duties(chapel)
     .flat_map(duty => if duty.villages.has(village) { years_of(duty.sections, kind) } else { [] })
@@ -43,18 +71,74 @@ pub fn years_served(
   years.joined(years.shared(recorded, together))
 }
 
+pub spec fn has_all_that_name(history: History, village: VillageId, listed: [ParishId]) -> Bool {
+  every chapel: ParishId {
+    if names(history, chapel, village) { listed.has(chapel) }
+  }
+}
+
+fn villages_named(history: History, chapel: ParishId) -> Set<VillageId> {
+  claim every village: VillageId { result.has(village) == names(history, chapel, village) }
+
+  Set.of(history.duties(chapel).flat_map(duty => duty.villages))
+}
+
 // For each village in order, the chapels whose lines name it.
 pub fn by_village(history: History) -> List<List<ParishId>> {
+  claim result.size == history.villages.size
+  claim every village: VillageId, _ in history.villages {
+    has_all_that_name(history, village, result[Int(village)])
+  }
+
   var lists = List.filled(history.villages.size, List<ParishId>())
-  for id: ParishId, _ in history.parishes {
-    for duty in history.duties(id) {
-      for village in duty.villages {
-        if lists[Int(village)].last() != id { lists[Int(village)].push(id) }
+  for at in 0..history.parishes.size {
+    invariant lists.size == history.villages.size
+    invariant every village: VillageId, chapel: ParishId {
+      if Int(village) < lists.size and Int(chapel) < at and names(history, chapel, village) {
+        lists[Int(village)].has(chapel)
       }
     }
+
+    id = ParishId.at(history.parishes, at)
+    enroll(edit lists, id, villages_named(history, id))
   }
 
   lists
+}
+
+fn enroll(edit lists: List<List<ParishId>>, chapel: ParishId, villages: Set<VillageId>) {
+  claim lists.size == (old lists).size
+  claim every at, before in old lists {
+    every id in before { lists[at].has(id) }
+  }
+
+  claim every village in villages {
+    Int(village) < lists.size and lists[Int(village)].has(chapel)
+  }
+
+  for village in villages { lists[Int(village)].push(chapel) }
+}
+
+// The times when these chapels served the village with this kind, in order of their names.
+fn services(history: History, village: VillageId, named: [ParishId], kind: Kind) -> List<Stay> {
+  claim every time in result { time.parish is not none }
+  claim every chapel: ParishId, year: Year {
+    may_be_in(result, chapel, year)
+      == (named.has(chapel) and serves(history, chapel, village, kind, year))
+  }
+
+  var times = List<Stay>()
+  sorted = named.sorted_by(id => history.parishes[id].name.sort_key())
+  for at, chapel in sorted {
+    invariant every done: ParishId, year: Year {
+      may_be_in(times, done, year)
+        == (sorted[..at].has(done) and serves(history, done, village, kind, year))
+    }
+
+    times += throughout(chapel, years_served(history, chapel, village, kind))
+  }
+
+  times
 }
 
 // The table on a village's page for one kind of record. `named` has the chapels whose lines name
@@ -65,13 +149,43 @@ pub fn village_table(
   named: [ParishId],
   kind: Kind,
 ) -> List<Row> {
-  var services = List<Stay>()
-  for chapel in named.sorted_by(id => history.parishes[id].name.sort_key()) {
-    services += years_served(history, chapel, village, kind)
-      .map(span => Stay.throughout(chapel, span))
+  proved require has_all_that_name(history, village, named)
+
+  // Every year has one row, whose parishes and their volumes are as if there were no chapels.
+  claim every year in history.period.first..=history.period.last {
+    result.count(row => row.years.has(year)) == 1
   }
 
-  coverage.village_rows(history, history.villages[village], kind, services)
+  claim every row in result {
+    coverage.is_right_row(history, history.villages[village].stays(), kind, row)
+  }
+
+  // A chapel is listed for just the years that it served, unless it's listed as a parish.
+  claim every row in result {
+    every year in row.years.first..=row.years.last {
+      every chapel: ParishId {
+        (any source in row.chapels { source.parish == chapel })
+          == (serves(history, chapel, village, kind, year)
+            and not is_in(history, village, chapel, year))
+      }
+    }
+  }
+
+  // Each has its own volumes or its own gap.
+  claim every row in result {
+    every year in row.years.first..=row.years.last {
+      every source in row.chapels {
+        source.parish is not none and coverage.has_right_volumes(history, source, kind, year)
+      }
+    }
+  }
+
+  coverage.village_rows(
+    history,
+    history.villages[village],
+    kind,
+    services(history, village, named, kind),
+  )
 }
 
 // A village on a chapel's page, with the kinds and years for which it was served.
@@ -84,7 +198,7 @@ fn sections_served(history: History, chapel: ParishId, village: VillageId) -> Li
 
 pub fn served(history: History, chapel: ParishId) -> List<Served> {
   var found = List<Served>()
-  for village in Set.of(history.duties(chapel).flat_map(duty => duty.villages)) {
+  for village in villages_named(history, chapel) {
     sections = sections_served(history, chapel, village)
     if not sections.is_empty() { found.push(Served { village, sections }) }
   }

@@ -43,6 +43,29 @@ pub spec fn is_right(
     }
 }
 
+// The chapels are just those that serve in the year and aren't listed as parishes, each with just
+// the right volumes.
+pub spec fn are_right_chapels(
+  history: History,
+  stays: [Stay],
+  kind: Kind,
+  services: [Stay],
+  year: Int,
+  chapels: [Source],
+) -> Bool {
+  (every service in services {
+    if service.covers(year) and not may_be_in(stays, service.parish, year) {
+      any chapel in chapels { chapel.parish == service.parish }
+    }
+  })
+    and has_no_parish_twice(chapels)
+    and every chapel in chapels {
+      may_be_in(services, chapel.parish, year)
+        and not may_be_in(stays, chapel.parish, year)
+        and has_right_volumes(history, chapel, kind, year)
+    }
+}
+
 fn sources_in(history: History, stays: [Stay], kind: Kind, year: Year) -> List<Source> {
   claim is_right(history, stays, kind, year, result)
 
@@ -90,10 +113,23 @@ pub spec fn is_right_row(history: History, stays: [Stay], kind: Kind, row: Row) 
   }
 }
 
+pub spec fn has_right_chapels(
+  history: History,
+  stays: [Stay],
+  kind: Kind,
+  services: [Stay],
+  row: Row,
+) -> Bool {
+  every year in row.years.first..=row.years.last {
+    are_right_chapels(history, stays, kind, services, year, row.chapels)
+  }
+}
+
 fn row_from(history: History, stays: [Stay], kind: Kind, services: [Stay], first: Year) -> Row {
   require first <= history.period.last
   claim result.years.first == first and result.years.last <= history.period.last
   claim is_right_row(history, stays, kind, result)
+  claim has_right_chapels(history, stays, kind, services, result)
 
   last =
     min(steady_until(history, stays, kind, first), steady_until(history, services, kind, first))
@@ -117,12 +153,14 @@ pub spec fn tiles(rows: [Row], first: Int, last: Int) -> Bool {
 pub fn rows(history: History, stays: [Stay], kind: Kind, services: [Stay] = []) -> List<Row> {
   claim tiles(result, history.period.first, history.period.last)
   claim every row in result { is_right_row(history, stays, kind, row) }
+  claim every row in result { has_right_chapels(history, stays, kind, services, row) }
 
   var done = List<Row>(), next: Int = history.period.first
   while next <= history.period.last {
     invariant history.period.first <= next <= history.period.last + 1
     invariant tiles(done, history.period.first, next - 1)
     invariant every row in done { is_right_row(history, stays, kind, row) }
+    invariant every row in done { has_right_chapels(history, stays, kind, services, row) }
 
     var row = row_from(history, stays, kind, services, next)
     next = row.years.last + 1
@@ -185,6 +223,9 @@ pub fn village_rows(
   services: [Stay] = [],
 ) -> List<Row> {
   claim every row in result { is_right_row(history, village.stays(), kind, row) }
+  claim every row in result {
+    has_right_chapels(history, village.stays(), kind, services, row)
+  }
 
   // Every year is in one row, and that row shows a volume or a gap.
   claim every year in history.period.first..=history.period.last {

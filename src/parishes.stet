@@ -1,11 +1,13 @@
 // What a parish's or a chapel's page says. It's drawn from the same stays and volumes as the
 // village pages.
+import ./chapel_meaning
 import ./chapels
-import ./coverage { Row, is_right_row }
-import ./history { History, ParishId, is_within_a_life }
+import ./coverage { Row, Source, is_right_row }
+import ./history { History, ParishId, VillageId, is_within_a_life }
 import ./spells { Spell }
 import ./villages { Stay, Village, may_be_in }
 import ./volumes { Kind }
+import ./years { Year }
 
 // The times when the parish existed.
 pub fn lifetimes(history: History, parish: ParishId) -> List<Stay> {
@@ -18,6 +20,13 @@ pub fn lifetimes(history: History, parish: ParishId) -> List<Stay> {
 
 // The times when the place kept this kind of record, as a parish or as a chapel.
 pub fn keeping(history: History, place: ParishId, kind: Kind) -> List<Stay> {
+  claim every time in result { time.parish == place }
+  claim every year: Year {
+    may_be_in(result, place, year)
+      == (may_be_in(lifetimes(history, place), place, year)
+        or chapel_meaning.records(history, place, kind, year))
+  }
+
   lifetimes(history, place) + chapels.recording(history, place, kind)
 }
 
@@ -45,18 +54,16 @@ spec fn agree(one: Row, other: Row, year: Int) -> Bool {
   }
 }
 
-// If the village's row sends the reader to this parish for the year, the parish's row has one
+// If a village's row sends the reader to this parish for the year, the parish's row has one
 // source, with the same volumes. So it doesn't say that there was no such parish.
-spec fn confirms(parish_row: Row, village_row: Row, parish: ParishId, year: Int) -> Bool {
-  not parish_row.years.has(year)
-    or not village_row.years.has(year)
-    or every cited in village_row.sources {
-      if cited.parish == parish {
-        parish_row.sources is [own]
-          and own.parish == parish
-          and every at: Int { own.volumes.has(at) == cited.volumes.has(at) }
-      }
+spec fn confirms(parish_row: Row, sources: [Source], parish: ParishId, year: Int) -> Bool {
+  not parish_row.years.has(year) or every cited in sources {
+    if cited.parish == parish {
+      parish_row.sources is [own]
+        and own.parish == parish
+        and every at: Int { own.volumes.has(at) == cited.volumes.has(at) }
     }
+  }
 }
 
 proof fn exists_throughout(history: History, stay: Stay, parish: ParishId, year: Int) {
@@ -70,9 +77,10 @@ pub proof fn tables_agree(
   village: Village,
   parish: ParishId,
   kind: Kind,
+  services: [Stay],
   year: Int,
 ) {
-  claim if coverage.village_rows(history, village, kind) returns village_table {
+  claim if coverage.village_rows(history, village, kind, services) returns village_table {
     if parish_rows(history, parish, kind) returns parish_table {
       every one in village_table {
         every other in parish_table { agree(one, other, year) }
@@ -82,10 +90,12 @@ pub proof fn tables_agree(
 
   // Every history that's published meets this condition, as `site.each_file` requires.
   claim if history.has_stays_within_lives() and history.villages.has(village) {
-    if coverage.village_rows(history, village, kind) returns village_table {
+    if coverage.village_rows(history, village, kind, services) returns village_table {
       if parish_rows(history, parish, kind) returns parish_table {
         every one in village_table {
-          every other in parish_table { confirms(other, one, parish, year) }
+          every other in parish_table {
+            not one.years.has(year) or confirms(other, one.sources, parish, year)
+          }
         }
       }
     }
@@ -101,6 +111,53 @@ pub proof fn tables_agree(
     }
   } by {
     exists_throughout(history, stay, parish, year)
+  }
+}
+
+// Wherever a village's table names a chapel, that chapel's table has the same volumes or the same
+// gap, and doesn't say "Not kept here".
+pub proof fn chapel_tables_agree(
+  history: History,
+  village: VillageId,
+  named: [ParishId],
+  chapel: ParishId,
+  kind: Kind,
+  year: Int,
+) {
+  require chapels.has_all_that_name(history, village, named)
+
+  claim if chapels.village_table(history, village, named, kind) returns village_table {
+    if parish_rows(history, chapel, kind) returns chapel_table {
+      every one in village_table {
+        every other in chapel_table {
+          not one.years.has(year) or confirms(other, one.chapels, chapel, year)
+        }
+      }
+    }
+  }
+
+  prove if chapels.village_table(history, village, named, kind) returns village_table {
+    every one in village_table {
+      if one.years.has(year) {
+        every cited in one.chapels {
+          if cited.parish == chapel {
+            chapel_meaning.records(history, chapel, kind, year)
+              and coverage.has_right_volumes(history, cited, kind, year)
+          }
+        }
+      }
+    }
+  }
+
+  prove if chapel_meaning.records(history, chapel, kind, year)
+      and parish_rows(history, chapel, kind) returns chapel_table {
+    every other in chapel_table {
+      if other.years.has(year) {
+        other.sources is [own]
+          and own.parish == chapel
+          and coverage.has_right_volumes(history, own, kind, year)
+      }
+    }
   }
 }
 

@@ -9,6 +9,8 @@ pub data Stay { parish: ParishId?, began: Date? = none, ended: Date? = none }
 
 // A stay that covers just these years.
 pub fn Stay.throughout(place: ParishId, span: Span) -> Stay {
+  claim result.parish == place and every year: Int { result.covers(year) == span.has(year) }
+
   Stay {
     parish: place,
     began: Date { first_new: span.first, last_old: span.first - 1 },

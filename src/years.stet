@@ -36,10 +36,20 @@ pub fn Span.label(self) -> Text {
   if @first == @last { "{@first}" } else { "{@first}–{@last}" }
 }
 
+pub spec fn includes(spans: [Span], year: Int) -> Bool {
+  any span in spans { span.first <= year <= span.last }
+}
+
 // The same years in order, as runs that neither overlap nor touch.
 pub fn joined(spans: [Span]) -> List<Span> {
+  claim every year: Int { includes(result, year) == includes(spans, year) }
+
   var runs = List<Span>()
-  for span in spans.sorted_by(span => span.first) {
+  sorted = spans.sorted_by(span => span.first)
+  for at, span in sorted {
+    invariant every year: Int { includes(runs, year) == includes(sorted[..at], year) }
+    invariant runs.last() is not some(run) or (at > 0 and run.first <= sorted[at - 1].first)
+
     if runs.last() is some(run) and span.first <= run.last + 1 {
       runs[runs.size - 1] = Span { first: run.first, last: max(run.last, span.last) }
     } else {
@@ -52,6 +62,10 @@ pub fn joined(spans: [Span]) -> List<Span> {
 
 // The years that are in both lists.
 pub fn shared(one: [Span], other: [Span]) -> List<Span> {
+  claim every year: Int {
+    includes(result, year) == (includes(one, year) and includes(other, year))
+  }
+
   one.flat_map(span => other.filter_map(part => span.clipped(part.first, part.last)))
 }
 

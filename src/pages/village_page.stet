@@ -62,6 +62,8 @@ fn records_table(history: History, rows: [Row]) -> Html {
 
 // `named` has the chapels whose lines name the village.
 pub fn render(history: History, id: VillageId, named: [ParishId]) -> Html {
+  proved require chapels.has_all_that_name(history, id, named)
+
   village = history.villages[id]
   shown = spells.of(village)
   var lanes = shown.map(spell => Lane.stay(history.parish_name(spell.stay.parish), spell))
