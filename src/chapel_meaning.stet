@@ -1,7 +1,8 @@
 // What a chapel's lines mean, a year at a time. Only claims use this, and it shares no code with
 // the runs of years that the pages are made from.
 import ./history { Duty, History, ParishId, VillageId }
-import ./villages { Stay }
+import ./names { Name }
+import ./statements { ChapelLine }
 import ./volumes { Kind, Section }
 
 pub spec fn holds(sections: [Section], kind: Kind, year: Int) -> Bool {
@@ -66,4 +67,19 @@ pub spec fn stands_in(history: History, chapel: ParishId, parish: ParishId, year
   })
     and home_of(history, chapel) is some(home)
     and is_in(history, home, parish, year)
+}
+
+// The place has gained this line, and stands in the line's first village.
+pub spec fn has_gained(was: History, now: History, place: ParishId, line: ChapelLine) -> Bool {
+  lines_of(now, place).last() is some(duty)
+    and lines_of(now, place) == lines_of(was, place) + [duty]
+    and duty.sections == line.sections
+    and duty.villages.size == line.villages.size
+    and (every at, id in duty.villages { is_village(now, id, line.villages[at]) })
+    and home_of(now, place) is some(home)
+    and is_village(now, home, line.villages[0])
+}
+
+pub spec fn is_village(history: History, id: VillageId, name: Name) -> Bool {
+  history.villages.get(Int(id)) is some(village) and village.name.key == name.key
 }

@@ -192,13 +192,37 @@ pub fn village_table(
 pub data Served { village: VillageId, sections: List<Section> }
 
 fn sections_served(history: History, chapel: ParishId, village: VillageId) -> List<Section> {
+  claim every kind: Kind, year: Year {
+    holds(result, kind, year) == serves(history, chapel, village, kind, year)
+  }
+
   Kind.all.flat_map(kind => years_served(history, chapel, village, kind)
     .map(span => Section { kind, years: span }))
 }
 
 pub fn served(history: History, chapel: ParishId) -> List<Served> {
+  // A chapel lists a village for just the kinds and years that it served there.
+  claim every village: VillageId, kind: Kind, year: Year {
+    (any entry in result {
+      entry.village == village and holds(entry.sections, kind, year)
+    }) == serves(history, chapel, village, kind, year)
+  }
+
+  named = villages_named(history, chapel)
   var found = List<Served>()
-  for village in villages_named(history, chapel) {
+  for village in named {
+    invariant every entry in found {
+      every kind: Kind, year: Year {
+        holds(entry.sections, kind, year) == serves(history, chapel, entry.village, kind, year)
+      }
+    }
+
+    invariant every done: VillageId, kind: Kind, year: Year {
+      if not _rest.has(done) and serves(history, chapel, done, kind, year) {
+        any entry in found { entry.village == done }
+      }
+    }
+
     sections = sections_served(history, chapel, village)
     if not sections.is_empty() { found.push(Served { village, sections }) }
   }
@@ -207,27 +231,93 @@ pub fn served(history: History, chapel: ParishId) -> List<Served> {
 }
 
 // A chapel on a parish's page, with the years in which it may have stood there while recording.
-pub data Standing { chapel: ParishId, years: List<Span> }
+pub data Standing { chapel: ParishId, parish: ParishId, years: List<Span> }
 
 fn years_in(history: History, chapel: ParishId, parish: ParishId) -> List<Span> {
+  claim every year: Year {
+    includes(result, year) == stands_in(history, chapel, parish, year)
+  }
+
   home = history.parishes[chapel].chapel?.home else return []
   recorded = history.duties(chapel).flat_map(duty => duty.sections.map(section => section.years))
   there = years_together(history.villages[home].stays(), [Stay { parish }])
   years.joined(years.shared(recorded, there))
 }
 
-// For each parish in order, the chapels that stood in it, apart from itself.
-pub fn by_parish(history: History) -> List<List<Standing>> {
-  var lists = List.filled(history.parishes.size, List<Standing>())
-  for chapel: ParishId, place in history.parishes {
-    home = place.chapel?.home else continue
-    for parish in Set.of(history.villages[home].stays().filter_map(stay => stay.parish)) {
-      spans = years_in(history, chapel, parish)
-      if parish != chapel and not spans.is_empty() {
-        lists[Int(parish)].push(Standing { chapel, years: spans })
+// Each parish that the chapel stood in, apart from itself.
+fn standings(history: History, chapel: ParishId) -> List<Standing> {
+  claim every entry in result { entry.chapel == chapel }
+  claim every parish: ParishId, year: Year {
+    lists(result, chapel, parish, year)
+      == (parish != chapel and stands_in(history, chapel, parish, year))
+  }
+
+  home = history.parishes[chapel].chapel?.home else return []
+  parishes = Set.of(history.villages[home].stays().filter_map(stay => stay.parish))
+  var found = List<Standing>()
+  for parish in parishes {
+    invariant every entry in found {
+      entry.chapel == chapel and entry.parish != chapel and every year: Year {
+        includes(entry.years, year) == stands_in(history, chapel, entry.parish, year)
       }
+    }
+
+    invariant every done: ParishId, year: Year {
+      if not _rest.has(done) and done != chapel and stands_in(history, chapel, done, year) {
+        any entry in found { entry.parish == done }
+      }
+    }
+
+    spans = years_in(history, chapel, parish)
+    if parish != chapel and not spans.is_empty() {
+      found.push(Standing { chapel, parish, years: spans })
     }
   }
 
-  lists
+  found
+}
+
+spec fn lists(entries: [Standing], chapel: ParishId, parish: ParishId, year: Int) -> Bool {
+  any entry in entries {
+    entry.chapel == chapel and entry.parish == parish and includes(entry.years, year)
+  }
+}
+
+// For each parish in order, the chapels that stood in it.
+pub fn by_parish(history: History) -> List<List<Standing>> {
+  claim result.size == history.parishes.size
+
+  // A parish lists another place for just the years that it may have stood there as a chapel.
+  claim every at, listed in result {
+    every entry in listed { Int(entry.parish) == at }
+  }
+
+  claim every parish: ParishId, chapel: ParishId, year: Year {
+    if history.has(parish) {
+      lists(result[Int(parish)], chapel, parish, year)
+        == (parish != chapel and stands_in(history, chapel, parish, year))
+    }
+  }
+
+  var all = List<Standing>()
+  for at in 0..history.parishes.size {
+    invariant every parish: ParishId, chapel: ParishId, year: Year {
+      lists(all, chapel, parish, year)
+        == (Int(chapel) < at and parish != chapel and stands_in(history, chapel, parish, year))
+    }
+
+    all += standings(history, ParishId.at(history.parishes, at))
+  }
+
+  grouped(all, history.parishes.size)
+}
+
+fn grouped(entries: [Standing], parishes: Size) -> List<List<Standing>> {
+  claim result.size == parishes
+  claim every at, group in result { group == entries.filter(entry => Int(entry.parish) == at) }
+
+  var groups = List.filled(parishes, List<Standing>())
+  for entry in entries { groups[Int(entry.parish)].push(entry) }
+
+  groups
 }

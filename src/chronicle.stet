@@ -2,6 +2,7 @@
 // happened.
 part chronicle_specs
 
+import ./chapel_meaning { home_of, lines_of }
 import ./history {
   Archive, ArchiveId, Chapel, Duty, Event, EventId, History, Life, Parish, ParishId, VillageId,
 }
@@ -73,6 +74,22 @@ pub fn Chronicle.add_archive(edit self, code: Name, archive: Archive) {
 
 // Chapels come after the changes, which so go on just as if there were none.
 pub fn Chronicle.add_chapel(edit self, line: ChapelLine) {
+  // A chapel line moves no village, and founds or ends no parish.
+  claim @history.villages == old @history.villages and keeps_lives(old @history, @history)
+
+  // It adds to its own chapel and to no other, and never makes one stand somewhere else.
+  claim if succeeds {
+    @parish_id(line.name) is some(own)
+      and chapel_meaning.has_gained(old @history, @history, own, line)
+      and every id: ParishId {
+        id == own or lines_of(@history, id) == lines_of(old @history, id)
+      }
+  }
+
+  claim every id: ParishId {
+    home_of(old @history, id) is not some(home) or home_of(@history, id) == home
+  }
+
   home = @village_id(line.villages[0])
   id = @enlist(line.name)
 
@@ -121,6 +138,8 @@ pub fn Chronicle.add_volume(edit self, listing: Listing) {
 fn Chronicle.parish_id(self, name: Name) -> ParishId? { @parish_ids.get(name.key) }
 
 fn Chronicle.village_id(self, name: Name) -> VillageId {
+  claim if succeeds { chapel_meaning.is_village(@history, result, name) }
+
   @village_ids.get(name.key)
     else fail Mistake { message: "no parish or village line lists a village called {name.text}" }
 }
