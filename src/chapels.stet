@@ -92,7 +92,6 @@ pub fn by_village(history: History) -> List<List<ParishId>> {
 
   var lists = List.filled(history.villages.size, List<ParishId>())
   for at in 0..history.parishes.size {
-    invariant lists.size == history.villages.size
     invariant every village: VillageId, chapel: ParishId {
       if Int(village) < lists.size and Int(chapel) < at and names(history, chapel, village) {
         lists[Int(village)].has(chapel)
