@@ -57,7 +57,7 @@
 - A parish that's also a chapel isn't in its own list of chapels, and is spelled as the parish is.
 - A note that's on several of a chapel's lines is shown once.
 - A village's timeline draws its chapels' volumes and gaps as thin bars above its parishes'. A chapel's
-  timeline draws its volumes and gaps, but not the villages that it served.
+  timeline draws its volumes and gaps but not the villages that it served, and a parish's has no chapels.
 - Lines end in LF or CR LF. A line or a comment with any other line break inside it, or any control
   character but a tab, is malformed.
 - All malformed lines are reported together. Of the contradictions among the changes, only those of

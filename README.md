@@ -1,8 +1,8 @@
 # Which Parish Register Pages
 
 Family historians often search the wrong books because a village changed parishes. This command reads
-a district's history of parishes and its surviving registers, and writes a static site. Each village
-and each parish gets a page with a timeline, and with the volumes and archive references to search for
+a district's history of parishes and its surviving registers, and writes a static site. Each village,
+parish and chapel gets a page with a timeline, and with the volumes and archive references to search for
 each year's baptisms, marriages and burials.
 
     stet build
@@ -47,7 +47,8 @@ is a comment. [example/wendale.txt](example/wendale.txt) has more than this:
 | `split` | date, `Old -> New`, villages, [note] | A new parish takes these villages, and the old one goes on. |
 | `merge` | date, `A; B -> C`, [note] | A and B end, and their villages join C, which may be new. `A -> C` also serves for a new name. |
 | `transfer` | date, `From -> To`, villages, [note] | Villages change parish. Write `-> To` if they had none. |
-| `register` | parish, contents, archive's code, reference, [note] | A surviving original. Leave lost years out of its contents. |
+| `chapel` | name, villages, contents, [note] | A chapel recorded these kinds and years for these villages, whether or not its books survive. |
+| `register` | parish or chapel, contents, archive's code, reference, [note] | A surviving original. Leave lost years out of its contents. |
 | `duplicate` | the same | A copy, which is cited for the years that no original covers. |
 
 Lines may be in any order, with one exception. If changes of the same date take a village out of a
@@ -84,6 +85,26 @@ had, following each side through every such merger. So Upton's tables have Ash t
 A merger that may be as late as the transfer's last year follows the transfer. With
 `merge | 1750-1760 | Ash -> Oak` instead, Upton has already left Ash, and is never listed in Oak.
 
+### Chapels
+
+    chapel | St Anne | Brook; Mill | baptisms 1720-1850; marriages 1720-1753, 1837-1850
+
+A chapel stands in its first village, and follows that village through every change. Several lines for
+one chapel add up, and each has to begin with the same village. For a line's kinds and years, the chapel
+serves each of that line's villages that has a parish listed in common with the first that year. "No
+known parish" counts as one for this.
+
+A served village's tables list its chapels by name, and then its parishes. Each has its own volumes or
+its own gap, and a chapel doesn't make a year doubtful. A chapel's page lists the villages that it
+served, and says "Not kept here" for what it didn't record. A parish's page lists the chapels that may
+have stood in it while they recorded.
+
+A chapel may be a parish earlier or later, under the same name, with one page and one set of volumes. A
+foundation, split or merger makes it one as usual, and only then can a village be transferred to it. A
+chapel line may have the doubtful years of that parish's foundation or end, but no year in which it's
+certainly a parish. A row that would list it both ways lists it once, as a parish. Only chapels that are
+never parishes are headed, indexed and counted as chapels.
+
 ## What's proved and what's tested
 The proofs begin with the file's lines once they've been read, and end with the tables before they
 become HTML.
@@ -100,15 +121,24 @@ Proved of the changes, in any history that's accepted:
 Proved of the tables:
 - For each village and kind of record, every year of the site is in exactly one row, which has volumes
   or a gap.
-- Both sides of a move are listed throughout its doubtful years, and just the village's one parish in
+- Both sides of a move are listed throughout its doubtful years, and no parish but the village's own in
   other years. Each side is the move's own parish, unless a merger inside the move ends that. No row
-  lists a parish twice.
-- A row cites every original of its parish that has that kind of record for its years. If there's none
-  it cites every such copy, and it shows a gap only if there's neither. It cites nothing else.
-- Wherever a village's table names a parish for a year, that parish's table has the same volumes or the
-  same gap, and never says "Not a parish in these years".
+  lists a parish or a chapel twice.
+- For each of its parishes and chapels, a row cites every original of that place that has that kind of
+  record for its years. If there's none it cites every such copy, and it shows a gap only if there's
+  neither. It cites nothing else.
+- Wherever a village's table names a parish or a chapel for a year, that place's table has the same
+  volumes or the same gap, and never says "Not a parish in these years" or "Not kept here".
 - A parish lists just the villages that list it, with the same dates. Those lists put a village in
   just the parishes and years that its tables do.
+
+Proved of chapels:
+- A chapel line that's accepted gives its villages, kinds and years to its own chapel and to no other. It
+  moves no village, and founds or ends no parish.
+- A village's table lists a chapel for just the kinds and years that it served there, unless that row
+  lists it as a parish. The row's parishes and their volumes don't depend on any chapel line.
+- A chapel lists each village for just the kinds and years that it served it. A parish lists each chapel,
+  other than itself, for just the years that it may have stood there while recording.
 
 It's also proved that nothing is written unless the history was accepted, and that an old site is
 never deleted whole: each file is removed by a name that was first checked against a list of pages.
@@ -116,9 +146,11 @@ Writing and reading that list is only tested.
 
 The rest is only tested:
 - Reading the lines and telling names apart, and giving each village its first parish and each volume
-  its parish and archive.
-- That the changes are made in order of date, and that a parish's table says "Not a parish in these
-  years" throughout the years outside its dates.
+  its parish or chapel and its archive.
+- That the changes are made in order of date, and that a place's table says "Not a parish in these
+  years" or "Not kept here" throughout the years that it didn't keep.
+- That every chapel line is used, that just the mistaken ones are refused, and that chapels are in order
+  of name.
 - That a history that keeps the rules in NOTES.md is accepted, with its lines in any order, and that
   the other contradictions are refused. Those rules refuse some histories that could have happened, where
   one date lies inside another. Any three simple changes of one date in a small district are tried in
@@ -126,11 +158,11 @@ The rest is only tested:
 - For a village with a merger inside a transfer, that the lists and timelines have no parish twice in a
   year, and which of their years are shown as doubtful.
 - Turning the tables into HTML. The finished pages of generated histories are compared with a plain
-  model: their tables and timelines year by year, their History lists and the index. Every link between
+  model: their tables and timelines year by year, their lists and the index. Every link between
   pages has to lead to the place or the volume that it names. No test draws a page in a browser.
 - The escaping of the editor's text, the warnings, and that a damaged file doesn't crash the program.
 - That a crash, a power cut or a second build leaves the old site or the new one and never a mixture,
   and that a file of yours survives, whichever step of a build it arrives at and however that build ends.
 
 A history of 11,000 parishes, 44,000 villages and 187,000 volumes takes about 150 MB of memory, and 8 to
-30 seconds, depending on the disk.
+30 seconds, depending on the disk. With a chapel in each parish it takes about 170 MB.
