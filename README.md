@@ -136,7 +136,7 @@ Proved of chapels:
 - A chapel line that's accepted gives its villages, kinds and years to its own chapel and to no other. It
   moves no village, and founds or ends no parish.
 - A village's table lists a chapel for just the kinds and years that it served there, unless that row
-  lists it as a parish. The row's parishes and their volumes don't depend on any chapel line.
+  lists it as a parish. All that's said above of a row's parishes holds whatever chapels it has.
 - A chapel lists each village for just the kinds and years that it served it. A parish lists each chapel,
   other than itself, for just the years that it may have stood there while recording.
 
@@ -149,8 +149,8 @@ The rest is only tested:
   its parish or chapel and its archive.
 - That the changes are made in order of date, and that a place's table says "Not a parish in these
   years" or "Not kept here" throughout the years that it didn't keep.
-- That every chapel line is used, that just the mistaken ones are refused, and that chapels are in order
-  of name.
+- That every chapel line is used, that just the mistaken ones are refused, that none affects how a change
+  is made, and that chapels are in order of name.
 - That a history that keeps the rules in NOTES.md is accepted, with its lines in any order, and that
   the other contradictions are refused. Those rules refuse some histories that could have happened, where
   one date lies inside another. Any three simple changes of one date in a small district are tried in
