@@ -167,11 +167,18 @@ fn chronicle_of(parsed: [Numbered]) -> Chronicle {
   })
 
   play_changes(edit story, parsed)
+
+  // These steps aren't needed, but the proof takes a long search without them.
+  spec played = story.played
   for_each_statement(parsed, statement => {
+    invariant story.played == played
+
     if statement is :chapel(line) { story.add_chapel(line) }
   })
 
   for_each_statement(parsed, statement => {
+    invariant story.played == played
+
     if statement is :volume(listing) { story.add_volume(listing) }
   })
 
