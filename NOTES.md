@@ -1,9 +1,10 @@
 # Notes
 
 ## Open questions for the owner
-- **Should the message for an unknown keyword always offer `chapel`?** A history without chapel lines
-  has to get the same messages as before, so it's offered only if the history has such a line. An editor
-  who misspells it on every line isn't shown it.
+- **May two villages share a name, if it's an other name of one or both?** The ticket doesn't say. A line
+  that used it could mean either village, which would break rule 12, so the alias line is refused. The
+  cost is that "Newton" can't be indexed for both `Newton (Ash)` and `Newton (Elm)`. It could be, if such a
+  name were allowed in the index and refused only in the lines that use it.
 
 ## Rules that must always hold
 1. For each village and kind of record, every year is either matched to a volume or shown as a gap.
@@ -19,6 +20,9 @@
 9. A village is never in a parish before that parish's foundation or after its end.
 10. A village is sent to a chapel for just the kinds and years that it served there, and a chapel never
     removes or changes what's listed for a parish.
+11. Every other name in the index leads to its village's page.
+12. A history that's accepted gives the same pages whether a line uses a village's own name or another
+    of its names.
 
 ## Other rules
 - Years are taken as written. Nothing is converted from Old Style dates.
@@ -58,14 +62,21 @@
 - A note that's on several of a chapel's lines is shown once.
 - A village's timeline draws its chapels' volumes and gaps as thin bars above its parishes'. A chapel's
   timeline draws its volumes and gaps but not the villages that it served, and a parish's has no chapels.
+- An other name can't be any name of another village. If two alias lines clash, the later is refused. It
+  may be the name of a parish or a chapel, and then still means the village only in a list of villages.
+- A line that lists one village under two of its names is refused, as it is if it repeats a name.
+- An other name that's repeated keeps its first spelling in the file. An alias line is accepted even if
+  all of its other names are dropped.
+- The message for an unknown keyword offers every keyword.
 - Lines end in LF or CR LF. A line or a comment with any other line break inside it, or any control
   character but a tab, is malformed.
 - All malformed lines are reported together. Of the contradictions among the changes, only those of
   the earliest date are, along with any change of that date that fails because of them. A merger that's
-  still waiting for one of them isn't checked until that is mended. Chapel lines are checked once the
-  changes are right, and volumes after that.
-- A page's file is named after its place, so its address lasts as long as the name does. A name
-  or an archive's code is refused if it takes over 250 bytes in that form.
+  still waiting for one of them isn't checked until that is mended. Alias lines are checked before the
+  changes, once the parish, village and archive lines are right. Chapel lines are checked once the changes
+  are right, and volumes after that.
+- A page's file is named after its place, so its address lasts as long as the name does. A name,
+  an other name or an archive's code is refused if it takes over 250 bytes in that form.
 - An edit by hand to a file that a build wrote, such as style.css, is lost at the next build. Saving
   a file of your own over one of those counts as such an edit.
 - The program may read only the history and what it may edit, which is the site and the folder above.
