@@ -17,19 +17,18 @@ fn refusal(line: Int?, message: Str) -> Refusal {
   Refusal { problems: [Problem { line, message }] }
 }
 
-fn parse_line(bytes: [u8], has_chapels: Bool) -> Statement? {
+fn parse_line(bytes: [u8]) -> Statement? {
   text = bytes.utf8() else fail statements.Mistake { message: "this isn't UTF-8 text" }
-  statements.parse(text, has_chapels)
+  statements.parse(text)
 }
 
 fn parse_lines(file: [u8]) -> List<Numbered> {
   var parsed = List<Numbered>(), problems = List<Problem>()
   without_mark = file.strip_prefix("\u{feff}") else file
   lines = without_mark.split('\n').list()
-  has_chapels = lines.any(bytes => statements.is_chapel_line(bytes.utf8_lossy()))
   for at, bytes in lines {
     line = at + 1
-    found = parse_line(bytes, has_chapels) catch mistake {
+    found = parse_line(bytes) catch mistake {
       problems.push(Problem { line, message: mistake.message })
       continue
     }

@@ -187,11 +187,12 @@ test "a volume needs a known parish and a known archive" {
   ) == [(3, "there's no parish called B"), (4, "there's no archive with the code R")]
 }
 
-test "a chapel is offered for an unknown keyword just if the history has one" {
-  start = "expected one of site, archive, parish, village, found, split, merge, transfer"
-  expect problems("{site}hamlet | U") == [(2, "{start}, register, duplicate, but found \"hamlet\"")]
-  expect problems("{site}hamlet | U\n Chapel | C | U | burials 1700")
-    == [(2, "{start}, chapel, register, duplicate, but found \"hamlet\"")]
+test "every keyword is offered for an unknown one, whatever lines the history has" {
+  offered =
+    "site, archive, parish, village, found, split, merge, transfer, chapel, register, duplicate"
+  expect problems(
+    "{site}chaple | C | U | burials 1700\n{each("", " Chapel | C | U | burials 1700")}"
+  ) == [(2, "expected one of {offered}, but found \"chaple\"")]
 }
 
 test "each chapel line with an unknown village or another first village is reported" {

@@ -196,27 +196,16 @@ fn check_is_one_line(text: Str) {
   }
 }
 
-fn keyword_of(line: Str) -> Keyword? {
-  Keyword.from_name(unicode.trim(line.cut('|').0).lower_ascii())
-}
-
-pub fn is_chapel_line(line: Str) -> Bool { keyword_of(line) == :chapel }
-
-// A history without chapel lines keeps the message that it got before there were any.
-fn unknown_keyword(word: Str, has_chapels: Bool) -> Mistake {
-  offered = Keyword.all.filter(known => has_chapels or known != :chapel)
-  expected("one of {offered.map(known => known.name).join(", ")}", word)
-}
-
 // Returns none for a blank line or a comment.
-pub fn parse(line: Str, has_chapels: Bool = false) -> Statement? {
+pub fn parse(line: Str) -> Statement? {
   text = unicode.trim(line)
   check_is_one_line(text)
   if text.is_empty() or text.starts_with("#") { return none }
 
   var fields = text.split('|').map(field => unicode.trim(field))
   word = fields.remove(0)
-  keyword = keyword_of(word) else fail unknown_keyword(word, has_chapels)
+  keyword = Keyword.from_name(word.lower_ascii())
+    else fail expected("one of {Keyword.all.map(known => known.name).join(", ")}", word)
 
   if not keyword.least <= fields.size <= keyword.most or fields[..keyword.least].has("") {
     fail Mistake { message: "expected {keyword.name} | {keyword.fields}" }
