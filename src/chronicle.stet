@@ -18,7 +18,7 @@ pub type Chronicle {
   pub readonly history: History,
   archive_ids: Map<Text, ArchiveId> = Map(),
   parish_ids: Map<Text, ParishId> = Map(),
-  village_ids: Map<Text, VillageId> = Map(),
+  village_ids: Map<Text, VillageId> = Map(),       // By their own names and their other names.
   members: Map<ParishId, Set<VillageId>> = Map(),  // The villages that have ever been in each.
   // The changes that have been made, which only proofs can see.
   pub readonly played: ProofOnly<List<Change>> = proof_only([]),
@@ -63,6 +63,22 @@ pub fn Chronicle.add_ancient_parish(edit self, name: Name, village_names: [Name]
   for village in village_names { @add_village(village, id) }
 }
 
+// Other names come after all the villages, and before any line that may use them.
+pub fn Chronicle.add_other_names(edit self, own_name: Name, other_names: [Name]) {
+  id = @village_by_own_name(own_name)
+  for name in other_names {
+    if @village_ids.get(name.key) is some(owner) {
+      if owner == id { continue }
+      fail Mistake {
+        message: "{name.text} is already a name of the village {@history.villages[owner].name.text}",
+      }
+    }
+
+    @history.villages[id].add_other_name(name)
+    @village_ids[name.key] = id
+  }
+}
+
 pub fn Chronicle.add_archive(edit self, code: Name, archive: Archive) {
   if @archive_ids.has(code.key) {
     fail Mistake { message: "there's already an archive with the code {code.text}" }
@@ -97,6 +113,7 @@ pub fn Chronicle.add_chapel(edit self, line: ChapelLine) {
   if @history.parishes[id].chapel is none { @history.parishes[id].chapel = Chapel { home } }
 
   named = line.villages.map(name => @village_id(name))
+  @check_listed_once(line.villages)
   @check_chapel(id, home, line.sections)
   edit chapel = @history.parishes[id].chapel else panic("it has just been made one")
   chapel.duties.push(Duty { villages: named, sections: line.sections, note: line.note })
@@ -142,6 +159,29 @@ fn Chronicle.village_id(self, name: Name) -> VillageId {
 
   @village_ids.get(name.key)
     else fail Mistake { message: "no parish or village line lists a village called {name.text}" }
+}
+
+fn Chronicle.village_by_own_name(self, name: Name) -> VillageId {
+  if @village_ids.get(name.key) is some(id) and @history.villages[id].name.key == name.key {
+    return id
+  }
+
+  fail Mistake {
+    message: "an alias line begins with a village's own name, but no parish or village line lists a village called {name.text}",
+  }
+}
+
+// A list that repeats a name is malformed, but it may still have two names of one village.
+fn Chronicle.check_listed_once(self, listed: [Name]) {
+  var seen = Set<VillageId>()
+  for name in listed {
+    id = @village_id(name)
+    if not seen.add(id) {
+      fail Mistake {
+        message: "{@history.villages[id].name.text} is listed twice, the second time as {name.text}",
+      }
+    }
+  }
 }
 
 // Finds the parish or chapel of this name, and adds it if it's new.
@@ -266,6 +306,7 @@ fn Chronicle.villages_in(self, parish: ParishId?, listed: [Name]) -> Set<Village
     found.add(id)
   }
 
+  @check_listed_once(listed)
   found
 }
 

@@ -333,3 +333,69 @@ test "a volume may run on from a chapel's years into its parish's" with scenario
     }
   })
 }
+
+const dale = """
+  site | Dale | 1600-1900
+  archive | RO | County Record Office
+  parish | Ash | Ash; Brook End; Mill
+  parish | Elm | Elm
+  register | Ash | baptisms, marriages, burials 1600-1900 | RO | P1/1
+  register | Elm | baptisms, marriages, burials 1600-1900 | RO | P2/1
+  """
+
+test "lines may use other names, which aren't counted and get no page" with scenarios {
+  (lines, counted) = each(
+    (
+      """
+        alias | Brook End | Bruckend; Broke Ende
+        alias | Brook End | BRUCKEND; Brook-End; Brockende
+        transfer | 1740-1745 | Ash -> Elm | bruckend; Mill
+        """,
+      "4 villages and 2 parishes",
+    ),
+    (
+      """
+        split | 1720 | Ash -> Oak | Broke Ende
+        found | 1842 | Forest Church | La Forest
+        village | Forest
+        register | Oak | baptisms 1720-1900 | RO | P3/1
+        register | Forest Church | baptisms 1842-1900 | RO | P4/1
+        alias | Forest | La Forest
+        alias | Brook End | Broke Ende
+        """,
+      "5 villages and 4 parishes",
+    ),
+    (
+      """
+        alias | Brook End | Bruckend
+        alias | Mill | Mylne
+        chapel | St Anne | Brook End; Mylne | baptisms 1720-1850
+        chapel | St Anne | Bruckend | marriages 1720-1753
+        register | St Anne | baptisms 1720-1850 | RO | C1/1
+        """,
+      "4 villages, 2 parishes and 1 chapel",
+    ),
+  )
+  with_site(() => {
+    expect build_from("{dale}\n{lines}\n")
+      == CommandResult { stdout: "Wrote pages for {counted} to site\n", stderr: "" }
+    for key in ["bruckend", "broke-ende"] { expect read_file("site/villages/{key}.html") is none }
+  })
+}
+
+test "a mistake about another name is refused by its line" with scenarios {
+  not_own = "an alias line begins with a village's own name, but no parish or village line lists a village called"
+  (lines, message) = each(
+    (
+      "alias | Brook End | Bruckend\ntransfer | 1740 | Elm -> Ash | Bruckend",
+      "8: Bruckend is in Ash by then, not in Elm",
+    ),
+    ("alias | Brook End | Bruckend\nalias | Bruckend | Broke Ende", "8: {not_own} Bruckend"),
+    ("alias | Brook End |", "7: expected alias | VILLAGE | OTHER NAMES"),
+    ("alias | Mill | Mylne\nmerge | 1880 | Ash; Elm -> Oak\nalias | Oak | Oke", "9: {not_own} Oak"),
+  )
+  with_site(() => {
+    expect build_from("{dale}\n{lines}\n")
+      == CommandResult { exit_code: 1, stderr: "history.txt:{message}\n" }
+  })
+}

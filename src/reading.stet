@@ -162,7 +162,11 @@ fn chronicle_of(parsed: [Numbered]) -> Chronicle {
     :archive(code, name, website) => story.add_archive(code, Archive { name, website })
     :parish(name, villages) => story.add_ancient_parish(name, villages)
     :village(name) => story.add_village(name, none)
-    :site(_, _) | :change(_) | :chapel(_) | :volume(_) => {}
+    :site(_, _) | :change(_) | :chapel(_) | :alias(_, _) | :volume(_) => {}
+  })
+
+  for_each_statement(parsed, statement => {
+    if statement is :alias(village, other_names) { story.add_other_names(village, other_names) }
   })
 
   play_changes(edit story, parsed)

@@ -188,8 +188,7 @@ test "a volume needs a known parish and a known archive" {
 }
 
 test "every keyword is offered for an unknown one, whatever lines the history has" {
-  offered =
-    "site, archive, parish, village, found, split, merge, transfer, chapel, register, duplicate"
+  offered = "site, archive, parish, village, found, split, merge, transfer, chapel, alias, register, duplicate"
   expect problems(
     "{site}chaple | C | U | burials 1700\n{each("", " Chapel | C | U | burials 1700")}"
   ) == [(2, "expected one of {offered}, but found \"chaple\"")]
@@ -235,4 +234,63 @@ test "a change treats a chapel just as if it had no chapel line" {
   expect problems(
     "{two_parishes}{chapel}\n{each("transfer | 1700 | A -> C | U", "merge | 1700 | C -> A")}"
   ) == [(5, "no parish called C has been founded by then")]
+}
+
+// The other names that U has after these lines.
+fn other_names(lines: [Str]) -> List<Text> {
+  parse(two_parishes + lines.join("\n")).villages[0].other_names.map(name => name.text)
+}
+
+test "alias lines add up, and drop a repeated name or the village's own" {
+  expect other_names(["alias | U | Up End; u; UP-END", "alias | u | up end; Upend"])
+    == ["Up End", "Upend"]
+  expect other_names(["alias | U | u"]).is_empty()
+}
+
+test "an alias line has to begin with a village's own name, wherever it stands" {
+  first = each("Up", "A", "C", "Oak", "W")
+  others = "alias | U | Up\nchapel | C | U | burials 1700\nmerge | 1750 | A -> Oak\n"
+  (before, after, line) = each((others, "", 7), ("", others, 4))
+  expect problems("{two_parishes}{before}alias | {first} | Other\n{after}") == [
+    (
+      line,
+      "an alias line begins with a village's own name, but no parish or village line lists a village called {first}",
+    ),
+  ]
+}
+
+test "two villages can't share a name" {
+  expect problems("{two_parishes}alias | U | v") == [(4, "v is already a name of the village V")]
+  expect problems("{two_parishes}alias | U | W\nvillage | W")
+    == [(4, "W is already a name of the village W")]
+  expect problems("{two_parishes}alias | U | New Town\nalias | V | new-town")
+    == [(5, "new-town is already a name of the village U")]
+}
+
+test "a change may give a village by another name, even one that a parish has" {
+  other = each("Up", "A", "B")
+  change = each("transfer | 1750 | A -> C", "split | 1750 | A -> C")
+  founding = if change.starts_with("transfer") { "parish | C" } else { "" }
+  expect path(["{change} | {other}", founding, "alias | U | {other}"]) == "AC"
+}
+
+test "a village's other name isn't one of the parish that's named after it" {
+  start = "{two_parishes}parish | U\nalias | U | Up\n"
+  expect problems("{start}transfer | 1750 | A -> Up | U")
+    == [(6, "no parish called Up has been founded by then")]
+  expect problems("{start}archive | R | X\nregister | Up | burials 1700 | R | 1")
+    == [(7, "there's no parish called Up")]
+}
+
+test "a line can't list one village under two names" {
+  (first, second) = each(("W", "Wick"), ("Wick", "W"), ("Wyke", "Wick"))
+  (home, line) = each(
+    ("village | W", "found | 1750 | C | BOTH"),
+    ("parish | D | W", "split | 1750 | D -> C | BOTH"),
+    ("parish | D | W", "transfer | 1750 | D -> B | BOTH"),
+    ("parish | D | W", "chapel | C | BOTH | burials 1750"),
+  )
+  expect problems(
+    "{two_parishes}{home}\nalias | W | Wick; Wyke\n{line.replace("BOTH", "{first}; {second}")}"
+  ) == [(6, "W is listed twice, the second time as {second}")]
 }

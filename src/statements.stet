@@ -41,6 +41,7 @@ pub type Statement =
   | village(name: Name)
   | change(Change)
   | chapel(ChapelLine)
+  | alias(village: Name, other_names: List<Name>)
   | volume(Listing)
 
 // A line has from `least` to `most` fields after its keyword.
@@ -54,6 +55,7 @@ table Keyword | least: Size | most: Size | fields: Str {
   merge       | 2           | 3          | "DATE | PARISHES -> PARISH [| NOTE]"
   transfer    | 3           | 4          | "DATE | PARISH -> PARISH | VILLAGES [| NOTE]"
   chapel      | 3           | 4          | "CHAPEL | VILLAGES | CONTENTS [| NOTE]"
+  alias       | 2           | 2          | "VILLAGE | OTHER NAMES"
   register    | 4           | 5          | "PARISH | CONTENTS | ARCHIVE | REFERENCE [| NOTE]"
   duplicate   | 4           | 5          | "PARISH | CONTENTS | ARCHIVE | REFERENCE [| NOTE]"
 }
@@ -178,6 +180,11 @@ fn parse_fields(keyword: Keyword, fields: [Str]) -> Statement {
       sections: parse_sections(fields[2]),
       note: fields[3],
     })
+    // Unlike other lists, this one may repeat a name.
+    :alias => :alias(
+      parse_name(fields[0]),
+      fields[1].split(';').map(part => parse_name(unicode.trim(part))),
+    )
     :register => parse_listing(:original, fields)
     :duplicate => parse_listing(:duplicate, fields)
   }

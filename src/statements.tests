@@ -118,3 +118,11 @@ test "a chapel's line" {
   ) == "expected chapel | CHAPEL | VILLAGES | CONTENTS [| NOTE]"
   expect mistake("chapel | C | U; u | burials 1700") == "u is listed twice"
 }
+
+test "an alias line" {
+  expect parse("Alias | U | V ; W; v") == :alias(name("U"), [name("V"), name("W"), name("v")])
+  expect mistake(each("alias | U", "alias | U |", "alias | | V", "alias | U | V | W"))
+    == "expected alias | VILLAGE | OTHER NAMES"
+  expect mistake(each("alias | U | ;", "alias | U | V;")) == `expected a name, but found ""`
+  expect mistake("alias | U; V | W") == `expected one name, but found "U; V"`
+}

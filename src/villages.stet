@@ -78,6 +78,7 @@ pub fn can_follow(cause: Cause, date: Date, earlier: Move) -> Bool {
 // it had.
 pub type Village {
   pub readonly name: Name,
+  pub readonly other_names: List<Name> = [],
   pub readonly first_parish: ParishId?,
   pub readonly moves: List<Move> = [],
 }
@@ -90,6 +91,8 @@ fn are_neighbors(earlier: Move, later: Move) -> Bool {
 pub fn Village.new(name: Name, first_parish: ParishId?) -> Village {
   Village { name, first_parish }
 }
+
+pub fn Village.add_other_name(edit self, name: Name) { @other_names.push(name) }
 
 pub fn Village.has_merger_inside(self) -> Bool {
   any at in 1..@moves.size { not @moves[at].date.can_follow(@moves[at - 1].date) }
