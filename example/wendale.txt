@@ -11,10 +11,13 @@ parish  | Eastwick | Eastwick
 village | Wendale Forest
 village | Fox Moor
 
+alias | Brook End | Bruckend; Broke Ende
+alias | Coldharbour | Cold Arbour
+
 merge    | 1655 | Eastwick -> Denton | United under the Commonwealth
 split    | 1661 | Denton -> Eastwick | Eastwick | Parted again at the Restoration
 split    | 1720 | Aldbury, St Peter -> Brook End, St Mary | Brook End; Mill Green
-transfer | 1740-1745 | Aldbury, St Peter -> Denton | Coldharbour | Known only from the tithe books
+transfer | 1740-1745 | Aldbury, St Peter -> Denton | Cold Arbour | Known only from the tithe books
 found    | 1842 | Forest Church | Wendale Forest
 transfer | start of 1858 | -> Denton | Fox Moor | Extra-parochial until then
 merge    | 1880 | Denton; Eastwick -> Denton with Eastwick

@@ -25,6 +25,34 @@ test "the index is in alphabetical order, whatever the accents" {
     == ["Ash", "Évry", "../index", "Zell"]
 }
 
+test "other names are in their places in the index, and in the same order on their village's page" {
+  made = files(reading.parse("""
+    site | Dale | 1600-1700
+    alias | Évry | Zevry; <script>; Èvre; evry; Aivry
+    parish | Ash | Zell; Évry; Ash
+    alias | Zell | Cell
+    alias | Évry | Evre
+    """))
+  scraping.check_links(made)
+  expect section(made[0].contents, "villages") == [
+    "Aivry, see Évry",
+    "Ash",
+    "Cell, see Zell",
+    "Èvre, see Évry",
+    "Evre, see Évry",
+    "Évry",
+    "evry, see Évry",
+    "&lt;script&gt;, see Évry",
+    "Zell",
+    "Zevry, see Évry",
+  ]
+  expect section(made[0].contents, "parishes") == ["Ash"]
+  expect made[0].contents.contains(`<li>Cell, see <a href="./villages/zell.html">Zell</a></li>`)
+  expect made[3].contents.contains(
+    "<p>Also written Aivry; Èvre; Evre; evry; &lt;script&gt;; Zevry</p>"
+  )
+}
+
 test "a damaged history is refused or built, and never crashes" (position: u16, new_byte: u8?) {
   var file = copy samples.wendale_file
   at = Int(position) % file.size

@@ -4,10 +4,24 @@ import /src/history { History }
 import /src/names { Name }
 import ./parts
 
-fn links(folder: Str, places: [Name]) -> Html {
+// A name in one of the lists, with the own name of the place that it leads to.
+data Entry { name: Name, place: Name }
+
+fn own_entry(name: Name) -> Entry { Entry { name, place: name } }
+
+fn village_entries(history: History) -> List<Entry> {
+  history.villages.flat_map(
+    village => [own_entry(village.name)]
+      + village.other_names.map(name => Entry { name, place: village.name })
+  )
+}
+
+fn links(folder: Str, entries: [Entry]) -> Html {
   var items = List<Html>()
-  for name in places.sorted_by(name => name.sort_key()) {
-    items.push("<li><a href=\"./{folder}/{name.key}.html\">{name.text}</a></li>\n")
+  for entry in entries.sorted_by(entry => entry.name.sort_key()) {
+    Entry { name, place } = entry
+    lead: Html = if name.key == place.key { "" } else { "{name.text}, see " }
+    items.push("<li>{lead}<a href=\"./{folder}/{place.key}.html\">{place.text}</a></li>\n")
   }
 
   "<ul class=\"places\">\n{items}</ul>"
@@ -21,7 +35,7 @@ pub fn render(history: History) -> Html {
   chapel_list: Html = if chapels.is_empty() {
     ""
   } else {
-    "\n<h2 id=\"chapels\">Chapels</h2>\n{links("parishes", chapels)}"
+    "\n<h2 id=\"chapels\">Chapels</h2>\n{links("parishes", chapels.map(own_entry))}"
   }
 
   body: Html = """
@@ -30,9 +44,9 @@ pub fn render(history: History) -> Html {
     <p>Villages changed parishes, so a family that never moved may be in the books of several.
     Choose a village to see which books to search for each year.</p>
     <h2 id="villages">Villages</h2>
-    {links("villages", history.villages.map(village => village.name))}
+    {links("villages", village_entries(history))}
     <h2 id="parishes">Parishes</h2>
-    {links("parishes", parishes)}{chapel_list}
+    {links("parishes", parishes.map(own_entry))}{chapel_list}
     </main>
     """
   parts.document(history.title, `<link rel="stylesheet" href="style.css">`, body)

@@ -16,6 +16,12 @@ table reason(cause: Cause) -> Str {
   :transfer   => "Village transferred"
 }
 
+fn also_written(village: Village) -> Html {
+  if village.other_names.is_empty() { return "" }
+  sorted = village.other_names.sorted_by(name => name.sort_key())
+  "<p>Also written {sorted.map(name => name.text).join("; ")}</p>\n"
+}
+
 fn stays_table(history: History, village: Village, shown: [Spell]) -> Html {
   var lines = List<Html>()
   for spell in shown {
@@ -75,7 +81,7 @@ pub fn render(history: History, id: VillageId, named: [ParishId]) -> Html {
   }
 
   content: Html = """
-    {timeline.render(history, lanes)}
+    {also_written(village)}{timeline.render(history, lanes)}
     <h2 id="parishes">Parishes</h2>
     {stays_table(history, village, shown)}
     {records}

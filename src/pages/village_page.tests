@@ -174,3 +174,8 @@ test "each line serves just its own villages, and chapels are in order of name" 
     "No known parish | Gap Try the neighbouring parishes",
   ]
 }
+
+test "a village's other names stand under its heading, if it has any" {
+  expect page_of("Brook End").contains("</h1>\n<p>Also written Broke Ende; Bruckend</p>\n<figure")
+  expect page_of("Fox Moor").contains("</h1>\n<figure")
+}
