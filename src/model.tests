@@ -12,6 +12,9 @@ const first_year = 1602
 const last_year = 1620
 const parish_names: List<Text> = ["A", "B", "C", "D", "E"]
 const village_names: List<Text> = ["U", "V", "W", "X", "Y", "Z"]
+
+// What an alias line may have: the villages' own names, two of the parishes', and new ones.
+const spellings: List<Text> = village_names + ["A", "C", "Ut", "Vy", "Wa", "Xe", "Yo", "Zu"]
 const kinds: List<Text> = ["baptisms", "marriages", "burials"]
 const titles: List<Text> = ["Baptisms", "Marriages", "Burials"]
 const doubtful_years = [0, 1, 4, 9]
@@ -29,6 +32,7 @@ const opening: List<Text> = [
 
 type ParishPick = Int where 0 <= it < 5
 type VillagePick = Int where 0 <= it < 6
+type SpellingPick = Int where 0 <= it < 14
 type KindPick = Int where 0 <= it < 3
 type DoubtPick = Int where 0 <= it < 4
 type Offset = Int where 0 <= it <= 22
@@ -66,6 +70,9 @@ data Duty {
   runs: [Run; 2],
   is_careful: Bool,
 }
+
+// An alias line. A careful one begins with a village's own name.
+data Alias { first: SpellingPick, others: [SpellingPick; 2], is_lower: Bool, is_careful: Bool }
 
 // A line of the history. Its doubtful years run from `first` to `last`.
 data Change {
@@ -140,6 +147,7 @@ type Model {
   // The changes that founded or ended each parish.
   milestones: List<(Text, Change)> = [],
   duties: List<Duty> = [],
+  aliases: List<Alias> = [],
 }
 
 fn Model.change_for(self, step: Step, first: Int, last: Int) -> Change {
@@ -377,17 +385,94 @@ fn Model.with_chapels(take self, drawn: [Duty]) -> Model {
       continue
     }
 
-    text =
-      ([history_text(model.changes)] + (model.duties + [duty]).map(each => each.line())).join("\n")
-    _ = reading.parse(text) catch refusal {
-      expect refusal.problems.map(problem => problem.line) == [text.lines().size]
-      continue
-    }
-
-    panic("the line is refused")
+    model.check_last_is_refused((model.duties + [duty]).map(each => each.line()))
   }
 
   model
+}
+
+fn Model.check_last_is_refused(self, lines: [Text]) {
+  text = ([history_text(@changes)] + lines).join("\n")
+  _ = reading.parse(text) catch refusal {
+    expect refusal.problems.map(problem => problem.line) == [text.lines().size]
+    return
+  }
+
+  panic("the line is refused")
+}
+
+fn Alias.village(self) -> Int {
+  if @is_careful { @first % village_names.size } else { @first }
+}
+
+fn Alias.written(self, pick: Int) -> Text {
+  if @is_lower { spellings[pick].lower_ascii() } else { spellings[pick] }
+}
+
+fn Alias.line(self) -> Text {
+  "alias | {@written(@village())} | {@others.map(pick => @written(pick)).join("; ")}"
+}
+
+// The village that has this name, as its own or otherwise.
+fn Model.owner_of(self, pick: Int) -> Int? {
+  if pick < village_names.size { return pick }
+  @aliases.first_where(alias => alias.others.has(pick))?.village()
+}
+
+// A village's other names in alphabetical order, each as it was first written.
+fn Model.other_names(self, village: Int) -> List<Text> {
+  var found = List<Text>()
+  for pick in village_names.size..spellings.size {
+    alias = @aliases.first_where(line => line.others.has(pick)) else continue
+    if alias.village() == village { found.push(alias.written(pick)) }
+  }
+
+  found
+}
+
+// Adds the lines that are possible, and checks that each of the others is refused by its line.
+fn Model.with_aliases(take self, drawn: [Alias]) -> Model {
+  var model = self
+  for alias in drawn {
+    village = alias.village()
+    are_free = alias.others.all(pick => (model.owner_of(pick) else village) == village)
+    if village < village_names.size and are_free {
+      model.aliases.push(alias)
+    } else {
+      model.check_last_is_refused((model.aliases + [alias]).map(each => each.line()))
+    }
+  }
+
+  model
+}
+
+fn Model.index_of_villages(self) -> List<Text> {
+  var entries = copy village_names
+  for village, name in village_names {
+    entries += @other_names(village).map(other => "{other}, see {name}")
+  }
+
+  entries.sorted_by(entry => entry.cut(',').0.lower_ascii())
+}
+
+// The line with each village that it lists under any one of its names.
+fn Model.respelled(self, line: Str, edit rng: random.Rng) -> Text {
+  var fields: List<Text> = line.split_text(" | ").map(field => "{field}")
+  at = match fields[0] {
+    "found" | "split" | "transfer" => 3
+    "chapel" => 2
+    else => return line
+  }
+
+  var listed = List<Text>()
+  for name in fields[at].split_text("; ") {
+    village = village_names.find(name) else continue
+    choices = [village_names[village]] + @other_names(village)
+    listed.push(choices[rng.below(choices.size)])
+  }
+
+  fields[at] = listed.join("; ")
+  fields.join(" | ")
 }
 
 // The years that pass the test, as in "1601–1603, 1610".
@@ -559,6 +644,10 @@ fn check_timeline(
 }
 
 fn Model.check_village(self, books: [Book], village: Int, text: Str) {
+  others = @other_names(village)
+  expect text.cut_text("</h1>\n").1?.cut_text("<figure").0
+    == if others.is_empty() { "" } else { "<p>Also written {others.join("; ")}</p>\n" }
+
   stay_lines = section(text, "parishes")
   var stays = @stays_of(village), lanes = scraping.lanes(text, first_year, last_year)
   if @has_merger_inside(village_names[village]) {
@@ -773,11 +862,13 @@ fn play(steps: [Step]) -> Model {
   model
 }
 
-// The history with its lines mixed up. Books keep their order, and so do the changes of one date.
+// The history with its lines mixed up. Books keep their order, and so do alias lines and the
+// changes of one date.
 fn Model.shuffled_text(self, books: [Book], seed: Int) -> Text {
   dates = @changes.chunks_by(change => (change.first, change.last))
   var piles = dates.map(changes => changes.map(change => change.line()))
   piles.push(book_lines(books))
+  piles.push(@aliases.map(alias => alias.line()))
   for line in opening + @duties.map(duty => duty.line()) { piles.push([line]) }
 
   var draws = List<Int>(), rng = random.new(seed)
@@ -815,11 +906,18 @@ fn Model.check_site(self, listed: [Book], seed: Int) {
     expect reading.parse(@shuffled_text(listed, seed)) fails reading.Refusal { .. }
   }
 
-  known = reading.parse(@shuffled_text(books, seed))
+  history = @shuffled_text(books, seed)
+  known = reading.parse(history)
   @check_warnings(books, warnings.find(known))
   files = samples.files(known)
   scraping.check_links(files)
-  expect section(files[0].contents, "villages") == village_names
+  if not @aliases.is_empty() {
+    respelled = history.lines().map(line => @respelled(line, edit rng))
+    expect samples.files(reading.parse(respelled.join("\n"))) == files
+  }
+
+  expect files.count(file => file.path.starts_with("villages/")) == village_names.size
+  expect section(files[0].contents, "villages") == @index_of_villages()
   expect section(files[0].contents, "parishes") == parish_names.filter(parish => @knows(parish))
   expect section_if_any(files[0].contents, "chapels")
     == parish_names.filter(name => @has_page(name) and not @knows(name))
@@ -838,9 +936,10 @@ test "the pages match the model, and just the impossible changes are refused" (
   steps: List<Step>,
   books: List<Book>,
   duties: List<Duty>,
+  aliases: List<Alias>,
   seed: Int,
 ) {
-  play(steps).with_chapels(duties).check_site(books, seed)
+  play(steps).with_chapels(duties).with_aliases(aliases).check_site(books, seed)
 }
 
 fn random_step(edit rng: random.Rng) -> Step {
@@ -962,6 +1061,32 @@ test "histories with chapels match the model" {
   }
 
   expect shapes.size == 6 and shapes.all((_, count) => count >= 5)
+}
+
+fn random_alias(edit rng: random.Rng) -> Alias {
+  Alias {
+    first: rng.below(14),
+    others: [rng.below(14), 6 + rng.below(8)],
+    is_lower: rng.below(2) == 0,
+    is_careful: rng.below(8) > 0,
+  }
+}
+
+test "histories with other names match the model, whichever names their lines use" {
+  set_time_limit(120s)
+  var respelled = Map<Text, Int>()
+  for seed in 0..60 {
+    var rng = random.new(seed)
+    model = play(List.filled_by(24, _ => random_step(edit rng)))
+      .with_chapels(List.filled_by(6, _ => random_duty(edit rng)))
+      .with_aliases(List.filled_by(16, _ => random_alias(edit rng)))
+    model.check_site(List.filled_by(4, _ => random_book(edit rng)), seed)
+    for line in model.shuffled_text([], seed).lines() {
+      if model.respelled(line, edit rng) != line { respelled.increment(line.cut(' ').0) }
+    }
+  }
+
+  expect respelled.size == 4 and respelled.all((_, count) => count >= 5)
 }
 
 test "any two simple mergers during a transfer match the model, however their dates lie" {

@@ -8,7 +8,8 @@ awk -v count="$parishes" 'BEGIN {
   print "archive | RO | Record Office"
   for (p = 0; p < count; p++) {
     printf "parish | P%d | A%d; B%d; C%d; D%d\n", p, p, p, p, p
-    printf "transfer | 1640-1660 | P%d -> P%d | B%d\n", p, (p + 1) % count, p
+    printf "alias | B%d | Be%d; Bee%d\n", p, p, p
+    printf "transfer | 1640-1660 | P%d -> P%d | Be%d\n", p, (p + 1) % count, p
     printf "duplicate | P%d | baptisms, marriages, burials 1600-1837 | RO | BT/%d\n", p, p
     for (year = 1550; year < 1950; year += 25) {
       printf "register | P%d | baptisms, marriages, burials %d-%d | RO | P%d/%d\n", p, year, year + 22, p, year
@@ -29,3 +30,5 @@ grep -qF 'P8/1650' site/villages/b7.html
 grep -qF 'P6/1650' site/villages/b7.html
 grep -qF 'St7/1' site/villages/b7.html
 grep -qF 'Baptisms 1600–1660; Marriages 1600–1660' site/parishes/st-7.html
+grep -qF 'Also written Be7; Bee7' site/villages/b7.html
+test "$(grep -c ', see <a' site/index.html)" -eq $((parishes * 2))
