@@ -81,5 +81,5 @@ pub spec fn has_gained(was: History, now: History, place: ParishId, line: Chapel
 }
 
 pub spec fn is_village(history: History, id: VillageId, name: Name) -> Bool {
-  history.villages.get(Int(id)) is some(village) and village.name.key == name.key
+  history.villages.get(Int(id)) is some(village) and village.answers_to(name.key)
 }

@@ -28,10 +28,11 @@ pub type Chronicle {
   claim every key, id in @parish_ids { @history.has(id) and @history.parishes[id].name.key == key }
   claim every id: ParishId, parish in @history.parishes { @parish_ids.get(parish.name.key) == id }
   claim every key, id in @village_ids {
-    Int(id) < @history.villages.size and @history.villages[id].name.key == key
+    Int(id) < @history.villages.size and @history.villages[id].answers_to(key)
   }
   claim every id: VillageId, village in @history.villages {
     @village_ids.get(village.name.key) == id
+      and every other in village.other_names { @village_ids.get(other.key) == id }
   }
   // A merger only looks at its parishes' members, so no village may be missing from them.
   claim every id: VillageId, village in @history.villages { is_enrolled(@members, id, village) }
@@ -65,8 +66,24 @@ pub fn Chronicle.add_ancient_parish(edit self, name: Name, village_names: [Name]
 
 // Other names come after all the villages, and before any line that may use them.
 pub fn Chronicle.add_other_names(edit self, own_name: Name, other_names: [Name]) {
+  claim succeeds == meaning.can_name(old @history, own_name, other_names)
+
+  // The line names its own village and no other, and changes nothing else.
+  claim @history.parishes == old @history.parishes
+    and @history.villages.size == old @history.villages.size
+  claim if succeeds {
+    every at, was in old @history.villages {
+      meaning.was_named(was, @history.villages[at], own_name, other_names)
+    }
+  }
+
   id = @village_by_own_name(own_name)
-  for name in other_names {
+  for done, name in other_names {
+    invariant every taken in other_names[..done] { @village_ids.get(taken.key) == id }
+    invariant every at, was in old @history.villages {
+      meaning.was_named(was, @history.villages[at], own_name, other_names[..done])
+    }
+
     if @village_ids.get(name.key) is some(owner) {
       if owner == id { continue }
       fail Mistake {
@@ -155,6 +172,7 @@ pub fn Chronicle.add_volume(edit self, listing: Listing) {
 fn Chronicle.parish_id(self, name: Name) -> ParishId? { @parish_ids.get(name.key) }
 
 fn Chronicle.village_id(self, name: Name) -> VillageId {
+  claim succeeds == any village in @history.villages { village.answers_to(name.key) }
   claim if succeeds { chapel_meaning.is_village(@history, result, name) }
 
   @village_ids.get(name.key)
@@ -277,14 +295,14 @@ fn Chronicle.existing(self, name: Name, date: Date) -> ParishId {
 fn Chronicle.villages_in(self, parish: ParishId?, listed: [Name]) -> Set<VillageId> {
   claim if succeeds {
     every id: VillageId, village in @history.villages {
-      result.has(id) == any name in listed { name.key == village.name.key }
+      result.has(id) == any name in listed { village.answers_to(name.key) }
     }
   }
 
   claim if succeeds {
     every name in listed {
       any village in @history.villages {
-        village.name.key == name.key and village.last_parish() == parish
+        village.answers_to(name.key) and village.last_parish() == parish
       }
     }
   }

@@ -73,7 +73,7 @@ spec fn fits(history: History, event: Event) -> Bool {
 proof fn stays_only_shrink(was: Village, now: Village, event: Event) {
   require meaning.took_part(was, now, event)
 
-  claim now.name == was.name
+  claim now.has_names_of(was)
   claim every at in 0..=now.moves.size {
     stay = now.stay_after(at)
     (stay.parish == event.to and stay.began == event.date) or any made in 0..=was.moves.size {

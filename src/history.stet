@@ -97,3 +97,12 @@ pub spec fn History.has_stays_within_lives(self) -> Bool {
     every made in 0..=village.moves.size { is_within_a_life(@parishes, village.stay_after(made)) }
   }
 }
+
+// No name could mean either of two villages.
+pub spec fn History.has_unambiguous_names(self) -> Bool {
+  every one: VillageId, other: VillageId, key: Text {
+    if Int(one) < @villages.size and Int(other) < @villages.size and one != other {
+      not (@villages[one].answers_to(key) and @villages[other].answers_to(key))
+    }
+  }
+}

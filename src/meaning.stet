@@ -26,7 +26,7 @@ pub spec fn moves(history: History, action: Action, date: Date, village: Village
         and (stay.ended is not some(left) or date.last_old < left.last_old)
     }
     :found(_, listed) | :split(_, _, listed) | :transfer(_, _, listed) => any name in listed {
-      name.key == village.name.key
+      village.answers_to(name.key)
     }
   }
 }
@@ -37,12 +37,12 @@ pub spec fn finds_its_villages(history: History, action: Action) -> Bool {
     :merge(_, _) => true
     :found(_, listed) | :transfer(none, _, listed) => every name in listed {
       any village in history.villages {
-        village.name.key == name.key and village.last_parish() is none
+        village.answers_to(name.key) and village.last_parish() is none
       }
     }
     :split(from, _, listed) | :transfer(some(from), _, listed) => every name in listed {
       any village in history.villages {
-        village.name.key == name.key and is_called(history, village.last_parish(), from)
+        village.answers_to(name.key) and is_called(history, village.last_parish(), from)
       }
     }
   }
@@ -102,4 +102,25 @@ pub spec fn dates_parish(was: History, now: History, change: Change, parish: Par
 pub spec fn has_ended(before: [Life], after: [Life], date: Date) -> Bool {
   before.last() is some(life)
     and after == before[..before.size - 1] + [Life { founded: life.founded, ended: date }]
+}
+
+// An alias line can be accepted if it begins with a village's own name, and no other village has
+// any of its names.
+pub spec fn can_name(history: History, own_name: Name, other_names: [Name]) -> Bool {
+  (any village in history.villages { village.name.key == own_name.key })
+    and every village in history.villages {
+      village.name.key == own_name.key
+        or every name in other_names { not village.answers_to(name.key) }
+    }
+}
+
+// The village has gained these names if the line is its own, and is otherwise as it was.
+pub spec fn was_named(was: Village, now: Village, own_name: Name, other_names: [Name]) -> Bool {
+  if was.name.key != own_name.key { return now == was }
+  now.name == was.name
+    and now.first_parish == was.first_parish
+    and now.moves == was.moves
+    and every key: Text {
+      now.answers_to(key) == (was.answers_to(key) or any name in other_names { name.key == key })
+    }
 }

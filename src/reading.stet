@@ -190,6 +190,7 @@ fn chronicle_of(parsed: [Numbered]) -> Chronicle {
 
 pub fn parse(file: [u8]) -> History {
   claim if succeeds { result.has_stays_within_lives() }
+  claim if succeeds { result.has_unambiguous_names() }
 
   chronicle_of(parse_lines(file)).history
 }

@@ -92,6 +92,15 @@ pub fn Village.new(name: Name, first_parish: ParishId?) -> Village {
   Village { name, first_parish }
 }
 
+// Whether the key is that of the village's own name, or of another of its names.
+pub spec fn Village.answers_to(self, key: Text) -> Bool {
+  @name.key == key or any other in @other_names { other.key == key }
+}
+
+pub spec fn Village.has_names_of(self, was: Village) -> Bool {
+  @name == was.name and @other_names == was.other_names
+}
+
 pub fn Village.add_other_name(edit self, name: Name) { @other_names.push(name) }
 
 pub fn Village.has_merger_inside(self) -> Bool {
@@ -160,7 +169,7 @@ spec fn Village.keeps(self, first: Int, stay: Stay, merger: Move, ended: [Parish
 // The village is the one that it was, with this move added wherever it cuts a stay short.
 pub spec fn Village.has_followed(self, merger: Move, ended: [ParishId], was: Village) -> Bool {
   is_last_cut = was.stay_after(was.moves.size).is_cut_short(ended, merger.date)
-  @name == was.name
+  @has_names_of(was)
     and @first_parish == was.first_parish
     and (every made in 0..=was.moves.size { @keeps(0, was.stay_after(made), merger, ended) })
     and (every made in 0..=@moves.size { was.leaves(@stay_after(made), merger, ended) })
@@ -183,7 +192,7 @@ pub fn Village.follow_merger(edit self, merger: Move, ended: [ParishId]) {
 
   spec was = self
   for made in reverse 0..@moves.size + 1 {
-    invariant @name == was.name and @first_parish == was.first_parish
+    invariant @has_names_of(was) and @first_parish == was.first_parish
     invariant @moves.size == was.moves.size + was.cuts_from(made, ended, merger.date)
     invariant was.moves.size <= @moves.size
     invariant @moves.filter(move => move != merger) == was.moves.filter(move => move != merger)
@@ -225,7 +234,7 @@ fn Village.insert_move(edit self, at: Size, move: Move) {
 
 // The village is the one that it was, with this one move added.
 pub spec fn Village.has_made(self, move: Move, was: Village) -> Bool {
-  @name == was.name and @first_parish == was.first_parish and @moves == was.moves + [move]
+  @has_names_of(was) and @first_parish == was.first_parish and @moves == was.moves + [move]
 }
 
 // Where the village was once it had made this many moves.

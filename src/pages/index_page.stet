@@ -10,6 +10,14 @@ data Entry { name: Name, place: Name }
 fn own_entry(name: Name) -> Entry { Entry { name, place: name } }
 
 fn village_entries(history: History) -> List<Entry> {
+  // Each name of each village is listed, and leads to that village. Nothing else is.
+  claim every entry: Entry {
+    result.has(entry) == any village in history.villages {
+      entry.place == village.name
+        and (entry.name == village.name or village.other_names.has(entry.name))
+    }
+  }
+
   history.villages.flat_map(
     village => [own_entry(village.name)]
       + village.other_names.map(name => Entry { name, place: village.name })
