@@ -43,6 +43,7 @@ is a comment. [example/wendale.txt](example/wendale.txt) has more than this:
 | `archive` | code, name, [website] | A place that holds volumes. |
 | `parish` | name, [villages] | A parish as it was before any change. |
 | `village` | name | A village that was in no known parish before any change. |
+| `alias` | village, other names | Other ways in which a village's name is written. |
 | `found` | date, name, [villages], [note] | A new parish, for villages that had none. Others join it by transfer. |
 | `split` | date, `Old -> New`, villages, [note] | A new parish takes these villages, and the old one goes on. |
 | `merge` | date, `A; B -> C`, [note] | A and B end, and their villages join C, which may be new. `A -> C` also serves for a new name. |
@@ -70,6 +71,18 @@ Names, references and notes may hold any number.
 | `1740-1745` | 1740 to 1745, since the change may have come in any of those years |
 | `1740` | 1740, since the change came partway through it |
 | `start of 1740` | no year |
+
+### Other names
+
+    alias | Brook End | Bruckend; Broke Ende
+
+The line begins with a village's own name, as its `parish` or `village` line gives it. Several lines for
+one village add up. A name that's repeated, or is just the village's own, is dropped. A name that another
+village has, as its own or otherwise, is refused. Parishes and chapels have no other names.
+
+A `found`, `split`, `transfer` or `chapel` line may give a village by any one of its names, and the pages
+still call it by its own. Its page says "Also written Broke Ende; Bruckend", and the index has "Bruckend,
+see Brook End" among the villages. Other names get no page, and aren't counted.
 
 ### A merger inside a transfer
 A merger may end either parish of a transfer, if it begins after the transfer's first year and ends
@@ -140,6 +153,16 @@ Proved of chapels:
 - A chapel lists each village for just the kinds and years that it served it. A parish lists each chapel,
   other than itself, for just the years that it may have stood there while recording.
 
+Proved of other names:
+- In a history that's accepted, no name belongs to two villages.
+- A well-formed alias line passes its check just if it begins with a village's own name, and no other
+  village has any of its names yet. It then gives those names to that village, and changes no other
+  village and no parish.
+- A change or a chapel line finds a village by any of its names, and alters no village's names. What's
+  said above of the villages that a line lists holds whichever names it uses.
+- The index's list of villages, before it's sorted and becomes HTML, pairs each name of each village with
+  that village, and has no other pair.
+
 It's also proved that nothing is written unless the history was accepted, and that an old site is
 never deleted whole: each file is removed by a name that was first checked against a list of pages.
 Writing and reading that list is only tested.
@@ -151,6 +174,9 @@ The rest is only tested:
   years" or "Not kept here" throughout the years that it didn't keep.
 - That every chapel line is used, that just the mistaken ones are refused, that none affects how a change
   is made, and that chapels are in order of name.
+- That every alias line is used, that repeated names are dropped, that no line lists a village under two
+  names, that other names are shown in order, and that the finished pages are the same, byte for byte,
+  whichever names the lines use.
 - That a history that keeps the rules in NOTES.md is accepted, with its lines in any order, and that
   the other contradictions are refused. Those rules refuse some histories that could have happened, where
   one date lies inside another. Any three simple changes of one date in a small district are tried in
@@ -165,4 +191,5 @@ The rest is only tested:
   and that a file of yours survives, whichever step of a build it arrives at and however that build ends.
 
 A history of 11,000 parishes, 44,000 villages and 187,000 volumes takes about 150 MB of memory, and 8 to
-30 seconds, depending on the disk. With a chapel in each parish it takes about 170 MB.
+30 seconds, depending on the disk. With a chapel in each parish it takes about 170 MB, and with
+22,000 other names as well, 180 MB.
