@@ -120,23 +120,27 @@ never parishes are headed, indexed and counted as chapels.
 
 ## What's proved and what's tested
 The proofs begin with the file's lines once they've been read, and end with the tables before they
-become HTML.
+become HTML. They say what an accepted history gives. That a good history is accepted is only tested.
 
-Proved of the changes, in any history that's accepted:
+Proved of the changes:
 - Each change that was read is made exactly once, and no other is.
 - A foundation, split or transfer moves just the villages that it lists, and each was where the line
-  says. A merger cuts short just the stays in the parishes that it ends that would outlast it, on either
-  side of a transfer, and leaves none behind. The rest of each is in the merger's parish. Every such
-  move has the change's date, parish and note.
-- A change founds or ends just the parishes that it should, on its own date.
+  says.
+- A merger moves just the villages that may still be in a parish that it ends, on either side of a
+  transfer, and leaves none behind. A village whose transfer out ends no later than the merger counts as
+  already gone.
+- Every move has its change's date, parish and note.
+- A change ends just the parishes that it merges away. It founds just the parish that it leads to, and
+  only if that doesn't exist then. Both happen on its own date.
 - No village is in a parish before that parish's foundation or after its end.
 
 Proved of the tables:
 - For each village and kind of record, every year of the site is in exactly one row, which has volumes
   or a gap.
-- Both sides of a move are listed throughout its doubtful years, and no parish but the village's own in
-  other years. Each side is the move's own parish, unless a merger inside the move ends that. No row
-  lists a parish or a chapel twice.
+- Throughout a move's doubtful years, the parish that the village left and the one that it joined are both
+  listed. If a merger inside a transfer ends either, that side is followed through the merger. In other
+  years just the village's one parish is listed.
+- No row lists a parish or a chapel twice.
 - For each of its parishes and chapels, a row cites every original of that place that has that kind of
   record for its years. If there's none it cites every such copy, and it shows a gap only if there's
   neither. It cites nothing else.
@@ -158,10 +162,10 @@ Proved of other names:
 - A well-formed alias line passes its check just if it begins with a village's own name, and no other
   village has any of its names yet. It then gives those names to that village, and changes no other
   village and no parish.
-- A change or a chapel line finds a village by any of its names, and alters no village's names. What's
-  said above of the villages that a line lists holds whichever names it uses.
-- The index's list of villages, before it's sorted and becomes HTML, pairs each name of each village with
-  that village, and has no other pair.
+- A change or a chapel line that's accepted acts on the right villages, whichever of their names it uses.
+  It alters no village's names.
+- The index's list of villages pairs each name of each village with that village, and has no other pair.
+  Sorting that list and making its links is only tested.
 
 It's also proved that nothing is written unless the history was accepted, and that an old site is
 never deleted whole: each file is removed by a name that was first checked against a list of pages.
@@ -175,17 +179,20 @@ The rest is only tested:
 - That every chapel line is used, that just the mistaken ones are refused, that none affects how a change
   is made, and that chapels are in order of name.
 - That every alias line is used, that repeated names are dropped, that no line lists a village under two
-  names, that other names are shown in order, and that the finished pages are the same, byte for byte,
-  whichever names the lines use.
+  names, and that other names are shown in order and as they were spelled.
+- That a history is accepted whichever of a village's names its lines use, and gives the same pages, byte
+  for byte.
 - That a history that keeps the rules in NOTES.md is accepted, with its lines in any order, and that
-  the other contradictions are refused. Those rules refuse some histories that could have happened, where
-  one date lies inside another. Any three simple changes of one date in a small district are tried in
-  every order, apart from the exception above.
+  the other contradictions are refused, such as a transfer to a parish that doesn't exist. Those rules
+  refuse some histories that could have happened, where one date lies inside another. Any three simple
+  changes of one date in a small district are tried in every order, except where "The history file" says
+  that the order matters.
 - For a village with a merger inside a transfer, that the lists and timelines have no parish twice in a
   year, and which of their years are shown as doubtful.
-- Turning the tables into HTML. The finished pages of generated histories are compared with a plain
-  model: their tables and timelines year by year, their lists and the index. Every link between
-  pages has to lead to the place or the volume that it names. No test draws a page in a browser.
+- Putting each table and list on the right page, as HTML. The finished pages of generated histories are
+  compared with a plain model: their tables and timelines year by year, their lists and the index. Every
+  link between pages has to lead to the place or the volume that it names. No test draws a page in a
+  browser.
 - The escaping of the editor's text, the warnings, and that a damaged file doesn't crash the program.
 - That a crash, a power cut or a second build leaves the old site or the new one and never a mixture,
   and that a file of yours survives, whichever step of a build it arrives at and however that build ends.
