@@ -60,3 +60,60 @@ have the parishes Ash, Elm and Oak. Each has a village of its own name, and Ash 
 
 6. **Names that begin with Þ, Ȝ or Ƿ are indexed after Z,** though Æ and Ð are filed under A and D. These
    letters turn up in old spellings, and a reader may look for "Þorp" beside "Thorpe". Where should they go?
+
+## 2027-01-08, at f0f9802: one minor bug
+
+### What I tried
+I looked where the review above didn't, and found no wrong page, lost file or crash.
+
+- 240,000 arbitrary histories, most of them contradictory, made by adding one random change or chapel line
+  at a time. For the 1,600 that I built, the lists and timelines agreed with the tables.
+- For those 1,600, 88,000 ways in which their changes could really have fallen, leaving out restored
+  parishes and question 1's case. The true parish was listed in all but three histories. In each of the
+  three, the order of the lines or dates made a `found` line restore a parish, as NOTES.md allows.
+- The program as it was before other names, at 669b3bc. It gave the same pages for those 1,600, and the
+  same messages for 21,000 refused histories.
+- Rebuilding with about 60 forms of path, other umasks, closed or full outputs, few file descriptors, and
+  after SIGINT, SIGTERM and SIGHUP. Also archives' addresses, more odd names and years, and UTF-16.
+- 150,000 villages with 300,000 other names took 12 seconds, and 92 to rebuild, mostly waiting for the disk.
+  A parish with 100 chapels and a volume for each year took 4. One whose 400 villages each had ten chapels,
+  of 30 lines each, took 76, but I doubt that any is like that.
+
+I couldn't see the pages either, since there was no browser.
+
+### The bug
+**A site can be built once and never rebuilt, if its path goes through a symbolic link that's inside the
+folder above the site's.**
+
+    mkdir data
+    cp example/wendale.txt data/history.txt
+    ln -s data current
+    tmp/main data/history.txt current/../site
+    echo 'village | Newby' >> data/history.txt
+    tmp/main data/history.txt current/../site
+
+A script makes such a path if it's run in `current` and names `"$PWD/../site"`.
+
+- **The right answer:** the second build exits 0, and Newby has a page. README.md says that each build
+  replaces the site, and that the program may read the folder above it. The only link that it refuses is one
+  that leads a history out of that folder, and this link stays inside. NOTES.md says that a link or an
+  inner `..` affects the first build, and leaves the clearing up to the next.
+- **What it did:** the first build exited 0. The second, and every later one, printed "Limits: denied a
+  read" and "can't save the site: current/../site: access is denied", and exited 2. With
+  `current/history.txt` as the history, it was the history that was denied.
+
+The old site is left whole, and the same folder is rebuilt if it's named as `site`.
+
+### For the owner to decide
+The six questions above are still open. Neither README.md nor NOTES.md mentions these:
+
+7. **A site can't be rebuilt from inside its own folder.** After `cd site`, a build to `../site` exits 2
+   with "access is denied". NOTES.md rules out only the name `.`. Should it say this too?
+
+8. **A site's folder can't be a mount point,** as a container's volume would be. The build exits 2 with
+   "it's busy", which NOTES.md gives as the sign of a second build, so an editor may wait and try again.
+   Should the message say why?
+
+9. **A rebuild applies the umask to the mode of the site's folder.** With umask 022, a folder of mode 775
+   becomes 755. With umask 077, one of 755 becomes 700, and a web server is locked out. As in question 5,
+   the build exits 0 with no warning. Should the folder keep its mode?
