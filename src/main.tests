@@ -399,3 +399,66 @@ test "a mistake about another name is refused by its line" with scenarios {
       == CommandResult { exit_code: 1, stderr: "history.txt:{message}\n" }
   })
 }
+
+const three_parishes = """
+  site | Dale | 1600-1900
+  archive | RO | County Record Office
+  parish | Ash | Ash; Upton
+  parish | Elm | Elm
+  parish | Oak | Oak
+  register | Ash | baptisms 1600-1700 | RO | P1/1
+  register | Elm | baptisms 1600-1900 | RO | P2/1
+  register | Oak | baptisms 1600-1900 | RO | P3/1
+  """
+
+const upton_moves = "{three_parishes}\ntransfer | 1700-1760 | Ash -> Elm | Upton"
+
+fn section_of(page: Str, id: Str) -> List<Text> {
+  samples.section(read_file("site/{page}.html") else panic("the page was written"), id)
+}
+
+test "a village is sent to the parish that its old one may have joined first" with scenarios {
+  lines = each(
+    "merge | 1710-1760 | Ash -> Oak",
+    "merge | 1710-1780 | Ash -> Oak\ntransfer | 1770 | Elm -> Oak | Upton",
+  )
+  with_site(() => {
+    expect build_from("{upton_moves}\n{lines}\n")
+      == CommandResult { stdout: "Wrote pages for 4 villages and 3 parishes to site\n", stderr: "" }
+    expect section_of("villages/upton", "baptisms").has("Oak | Original County Record Office, P3/1")
+    expect section_of("parishes/oak", "villages")
+      .has("Upton | between 1710 and 1760 | between 1710 and 1760")
+  })
+}
+
+test "a later change doesn't find the village in that parish" with scenarios {
+  with_site(() => {
+    expect build_from("""
+      {upton_moves}
+      merge | 1710-1780 | Ash -> Oak
+      transfer | 1800 | Oak -> Elm | Upton
+      """)
+      == CommandResult {
+        exit_code: 1,
+        stderr: "history.txt:11: Upton is in Elm by then, not in Oak\n",
+      }
+  })
+}
+
+test "a chapel in that parish serves the village while it may be there" with scenarios {
+  with_site(() => {
+    result = build_from("""
+      {upton_moves}
+      merge | 1710-1780 | Ash -> Oak
+      chapel | St Anne | Oak; Upton | baptisms 1720-1850
+      register | St Anne | baptisms 1720-1850 | RO | C1
+      """)
+    expect result == CommandResult {
+      stdout: "Wrote pages for 4 villages, 3 parishes and 1 chapel to site\n",
+      stderr: "",
+    }
+
+    expect section_of("parishes/st-anne", "served")
+      == ["Oak | Baptisms 1720–1850", "Upton | Baptisms 1720–1760"]
+  })
+}

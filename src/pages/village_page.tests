@@ -82,8 +82,18 @@ test "each side of a transfer is followed through the mergers inside its years" 
       + "1731–1739 Oak Fir 1740–1760 Yew Fir 1761–1800 Fir"
 }
 
-test "a merger that may be as late as a transfer's last year follows the transfer" {
-  expect upton_rows(["{each("1750-1760", "1760", "1750-1770")} | Ash -> Oak"])
+test "the old side follows a merger that may have come first, however late that may end" {
+  (first, rows) = each(
+    (1700, "1700–1760 Ash Oak Elm"),
+    (1710, "1700–1709 Ash Elm 1710–1760 Ash Oak Elm"),
+    (1760, "1700–1759 Ash Elm 1760 Ash Oak Elm"),
+  )
+  last = if first == 1700 { 1761 } else { each(1760, 1780, 9999) }
+  expect upton_rows(["{first}-{last} | Ash -> Oak"]) == "1650–1699 Ash {rows} 1761–1800 Elm"
+}
+
+test "a merger with just the transfer's date follows the transfer, as a later one does" {
+  expect upton_rows(["{each("1700-1760", "start of 1761", "1761-1770")} | Ash -> Oak"])
     == "1650–1699 Ash 1700–1760 Ash Elm 1761–1800 Elm"
 }
 
@@ -102,7 +112,19 @@ test "the list of parishes says when the village may have come and gone" {
   ]
 }
 
+test "the list has the old side for no year after the transfer's last" {
+  expect section(upton_page(["1710-{each(1760, 1780)} | Ash -> Oak"]), "parishes") == [
+    "Ash | — | between 1700 and 1760 | Earliest known",
+    "Elm | between 1700 and 1760 | — | Village transferred",
+    "Oak | between 1710 and 1760 | between 1710 and 1760 | Parishes merged",
+  ]
+}
+
 test "a parish where both sides meet is listed once" {
+  expect section(upton_page(["{each(1700, 1710)}-1780 | Ash -> Elm"]), "parishes") == [
+    "Ash | — | between 1700 and 1760 | Earliest known",
+    "Elm | between 1700 and 1760 | — | Village transferred",
+  ]
   expect section(upton_page(["1750 | Ash; Elm -> Oak"]), "parishes") == [
     "Ash | — | between 1700 and 1750 | Earliest known",
     "Elm | between 1700 and 1750 | in 1750 | Village transferred",
