@@ -124,6 +124,36 @@ test "a merger on the new side needn't follow the move that brought the village 
   ]) == "U:ACBC V:AC W:BC X:"
 }
 
+test "the old side goes on through a chain of mergers that end late" {
+  expect paths([doubtful_transfer, "merge | 1710-1780 | A -> C", "merge | 1760-1790 | C -> D"])
+    == "U:ACDB V:ACD W:B X:"
+  expect paths([doubtful_transfer, "merge | 1710-1780 | A -> C", "merge | 1761-1790 | C -> D"])
+    == "U:ACB V:ACD W:B X:"
+}
+
+test "the old side isn't followed into a later life of its parish" {
+  (ended, later) = ("merge | 1700-1760 | A -> C", "merge | 1720-1780 | A -> D")
+  expect paths([doubtful_transfer, ended, "found | {each(1700, 1710)}-1760 | A", later])
+    == "U:AB V:AC W:B X:"
+  expect paths([ended, "split | 1700-1760 | C -> A | U", doubtful_transfer, later])
+    == "U:ACADB V:AC W:B X:"
+}
+
+test "the old side of a split isn't followed" {
+  expect paths(["split | 1700-1760 | A -> C | U", "merge | 1710-1780 | A -> D"])
+    == "U:AC V:AD W:B X:"
+}
+
+test "a clash names the village's own move, and not a merger of that date on its old side" {
+  expect mistake([
+    "found | 1600 | C",
+    doubtful_transfer,
+    "merge | 1710-1780 | B -> C",
+    "merge | 1710-1780 | A -> C",
+    "split | 1770 | C -> D | U",
+  ]).starts_with("this has to follow the change on line 3,")
+}
+
 test "after the transfer, changes find the village only on its new side" {
   merger = "merge | 1750 | A -> C"
   expect paths([doubtful_transfer, merger, "merge | 1770 | C -> D"]) == "U:ACB V:ACD W:B X:"

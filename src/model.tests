@@ -130,6 +130,12 @@ fn Change.is_inside(self, other: Change?) -> Bool {
   @verb is :merge and outer.verb is :transfer and outer.first < @first and @last < outer.last
 }
 
+// Whether this is a merger that may have come in a transfer's doubtful years, however late it ends.
+fn Change.may_be_during(self, other: Change?) -> Bool {
+  outer = other else return false
+  @verb is :merge and outer.verb is :transfer and @first <= outer.last
+}
+
 fn Change.clashes_with(self, earlier: Change) -> Bool {
   earlier.last > @last and not @is_inside(earlier)
 }
@@ -252,12 +258,18 @@ fn Model.stays(self) -> List<Stay> {
   List.filled_by(village_names.size, at => @stays_of(at)).flat_map(stays => stays)
 }
 
-// The mergers that the stay's parish goes through, inside the transfer at either end of the stay.
+// The mergers that the stay's parish goes through, during the transfer at either end of the stay.
 fn Model.mergers_inside(self, stay: Stay) -> List<Change> {
-  var found = List<Change>()
+  var found = List<Change>(), is_leaving = false
   for change in @changes {
-    is_inside = change.is_inside(stay.joined) or change.is_inside(stay.left)
-    if is_inside and change.ended().has(found.last()?.to else stay.parish) { found.push(change) }
+    is_during = change.is_inside(stay.joined) or (is_leaving and change.may_be_during(stay.left))
+    if is_during and change.ended().has(found.last()?.to else stay.parish) {
+      // The village had gone when the parish ended.
+      if change.when() == stay.left?.when() { break }
+      found.push(change)
+    }
+
+    if change == stay.left { is_leaving = true }
   }
 
   found
@@ -1009,17 +1021,18 @@ test "histories with mergers inside transfers match the model" {
     model.check_site(List.filled_by(4, _ => random_book(edit rng)), seed)
     for stay in model.stays() {
       for at, merger in model.mergers_inside(stay) {
-        (is_new, is_old) = (merger.is_inside(stay.joined), merger.is_inside(stay.left))
+        (is_new, is_old) = (merger.is_inside(stay.joined), merger.may_be_during(stay.left))
         shapes.increment(
           if is_new and is_old { "between two" } else if is_new { "new" } else { "old" }
         )
+        if is_old and not merger.is_inside(stay.left) { shapes.increment("ends late") }
         if at > 0 { shapes.increment("second") }
         if stay.left?.to == merger.to { shapes.increment("sides meet") }
       }
     }
   }
 
-  expect shapes.size == 5 and shapes.all((_, count) => count >= 5)
+  expect shapes.size == 6 and shapes.all((_, count) => count >= 5)
 }
 
 fn random_duty(edit rng: random.Rng) -> Duty {
@@ -1090,6 +1103,7 @@ test "histories with other names match the model, whichever names their lines us
 }
 
 test "any two simple mergers during a transfer match the model, however their dates lie" {
+  set_time_limit(120s)
   transfer = Change {
     verb: :transfer,
     first: 1605,
@@ -1100,11 +1114,11 @@ test "any two simple mergers during a transfer match the model, however their da
     note: "Deed",
   }
 
-  var model = Model {}, first = 1606, last = 0
+  var model = Model {}, first = transfer.first, last = transfer.last
   model.apply(transfer)
   for _ in 0..2 {
-    begins = each(first..=1608)
-    last = each((if begins == first { max(last, begins - 1) } else { begins - 1 })..=1609)
+    begins = each(first..=1610)
+    last = each((if begins == first { max(last, begins - 1) } else { begins - 1 })..=1610)
     first = begins
     (from, to) = each(("A", "B"), ("A", "C"), ("B", "A"), ("B", "C"), ("B", "D"), ("C", "D"))
     merger = Change { verb: :merge, first, last, from: [from], to, villages: [], note: "Deed" }
