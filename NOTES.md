@@ -23,6 +23,8 @@
 11. Every other name in the index leads to its village's page.
 12. A history that's accepted gives the same pages whether a line uses a village's own name or another
     of its names.
+13. Where a merger of another date may have come before a village's transfer, the parish that it leads to
+    is listed for just the years that the village may have spent there.
 
 ## Other rules
 - Years are taken as written. Nothing is converted from Old Style dates.
@@ -37,10 +39,13 @@
   restoration of a parish, any earlier change to it. One date never narrows another: the history is
   refused, and both lines are named. The one exception is a merger inside a transfer. So a merger inside
   a split or another merger is refused, and so is restoring a transfer's parish inside its years.
-- For a village with a merger inside one of its transfers, the lists and timelines show stays that
-  overlap in one parish as one, with the reason for the first, in order of their first years. "Joined"
-  and "Left" give the years in which it may have come and gone, if it was ever there. A year is drawn as
-  certain if it has no other parish.
+- For a village with a merger inside one of its transfers, or one that its old side follows, the lists and
+  timelines show stays that overlap in one parish as one, with the reason for the first, in order of their
+  first years. "Joined" and "Left" give the years in which it may have come and gone, if it was ever there.
+  A year is drawn as certain if it has no other parish.
+- Only a transfer's old side is followed. A split comes before any merger that ends its old parish.
+- Once a merger with exactly a transfer's date has ended the old parish, the old side follows no later
+  merger, whether of the parish that this one leads to or of the old parish restored.
 - A parish's History lists just the changes that name it, so a transfer isn't repeated under the parish
   that one of its sides merged into.
 - A `found` or a `split` can restore a parish that was merged away, and it keeps its page and volumes.

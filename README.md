@@ -95,8 +95,12 @@ Each doubtful year lists where the village would be if it hadn't yet moved, and 
 had, following each side through every such merger. So Upton's tables have Ash to 1760, Elm for
 1700-1750 and Oak from 1750. Afterwards only the new side goes on, and later changes find Upton in Oak.
 
-A merger that may be as late as the transfer's last year follows the transfer. With
-`merge | 1750-1760 | Ash -> Oak` instead, Upton has already left Ash, and is never listed in Oak.
+The old side also follows any other merger that may have come in the transfer's doubtful years, however
+late it may end, but is never listed after the transfer's last year. With `merge | 1710-1780 | Ash -> Oak`
+instead, Upton's tables have Ash to 1760, Elm from 1700 and Oak for 1710-1760.
+
+The limit is a merger with exactly the transfer's date, which is taken to follow the transfer. With
+`merge | 1700-1760 | Ash -> Oak`, Upton has already left Ash, and is never listed in Oak.
 
 ### Chapels
 
@@ -127,9 +131,12 @@ Proved of the changes:
 - A foundation, split or transfer moves just the villages that it lists, and each was where the line
   says.
 - A merger moves just the villages that may still be in a parish that it ends, on either side of a
-  transfer, and leaves none behind. A village whose transfer out ends no later than the merger counts as
-  already gone.
-- Every move has its change's date, parish and note.
+  transfer, and leaves none behind. A village counts as already gone if its transfer out is over before
+  the merger's first year or has exactly the merger's date, or if it was split off.
+- The merger's parish gains just the years from the merger's first until the village had surely left.
+  Until the merger is past, no other parish gains or loses a year.
+- Every move has its change's date, parish and note, but that a merger on the old side of a transfer ends
+  no later than the transfer.
 - A change ends just the parishes that it merges away. It founds just the parish that it leads to, and
   only if that doesn't exist then. Both happen on its own date.
 - No village is in a parish before that parish's foundation or after its end.
@@ -138,7 +145,7 @@ Proved of the tables:
 - For each village and kind of record, every year of the site is in exactly one row, which has volumes
   or a gap.
 - Throughout a move's doubtful years, the parish that the village left and the one that it joined are both
-  listed. If a merger inside a transfer ends either, that side is followed through the merger. In other
+  listed. If a merger during a transfer ends either, that side is followed through the merger. In other
   years just the village's one parish is listed.
 - No row lists a parish or a chapel twice.
 - For each of its parishes and chapels, a row cites every original of that place that has that kind of
@@ -187,7 +194,9 @@ The rest is only tested:
   refuse some histories that could have happened, where one date lies inside another. Any three simple
   changes of one date in a small district are tried in every order, except where "The history file" says
   that the order matters.
-- For a village with a merger inside a transfer, that the lists and timelines have no parish twice in a
+- That a transfer and any two simple mergers, in a few years, list just the parishes that some real order
+  of events gives, and that an old side isn't followed into a later life of its parish.
+- For a village with a merger during a transfer, that the lists and timelines have no parish twice in a
   year, and which of their years are shown as doubtful.
 - Putting each table and list on the right page, as HTML. The finished pages of generated histories are
   compared with a plain model: their tables and timelines year by year, their lists and the index. Every

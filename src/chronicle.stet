@@ -254,7 +254,7 @@ fn Chronicle.close(edit self, id: ParishId, date: Date) {
 }
 
 // Changes are played in order of their first years, so one that can't follow another ends first.
-fn dates_clash(earlier: Event) -> Mistake {
+fn dates_clash(earlier: Move) -> Mistake {
   Mistake {
     message: "this has to follow the change on line {earlier.line}, which may be as late as {earlier.date.last_old}, so narrow that date or widen this one",
   }
@@ -263,8 +263,8 @@ fn dates_clash(earlier: Event) -> Mistake {
 // A parish can only be ended or restored after all its other changes, or ended inside a transfer.
 fn Chronicle.check_follows_all(self, id: ParishId, cause: Cause, date: Date) {
   for event_id in @history.parishes[id].events {
-    event = @history.events[event_id]
-    if not villages.can_follow(cause, date, event.move()) { fail dates_clash(event) }
+    earlier = @history.events[event_id].move()
+    if not villages.can_follow(cause, date, earlier) { fail dates_clash(earlier) }
   }
 }
 
@@ -285,7 +285,7 @@ fn Chronicle.existing(self, name: Name, date: Date) -> ParishId {
 
   if parish.lives[parish.lives.size - 1].founded is some(founded) and not date.can_follow(founded) {
     foundation = @history.events.first_where(event => event.to == id and event.date == founded)
-    fail dates_clash(foundation else panic("an event founded the parish"))
+    fail dates_clash(foundation?.move() else panic("an event founded the parish"))
   }
 
   id
@@ -334,9 +334,7 @@ fn Chronicle.check_can_move(self, id: VillageId, cause: Cause, from: [ParishId],
   // A merger on the old side of a transfer needn't follow the moves on its new side.
   if cause is :merger and not from.any(parish => parish == village.last_parish()) { return }
 
-  move = village.clash(cause, date) else return
-  mover = @history.events.last_where(event => event.date == move.date and event.villages.has(id))
-  fail dates_clash(mover else panic("an event moved the village"))
+  if village.clash(cause, date) is some(move) { fail dates_clash(move) }
 }
 
 fn Chronicle.move_village(edit self, id: VillageId, event: Event) {

@@ -76,12 +76,13 @@ proof fn stays_only_shrink(was: Village, now: Village, event: Event) {
   claim now.has_names_of(was)
   claim every at in 0..=now.moves.size {
     stay = now.stay_after(at)
-    (stay.parish == event.to and stay.began == event.date) or any made in 0..=was.moves.size {
-      whole = was.stay_after(made)
-      stay.parish == whole.parish
-        and stay.began == whole.began
-        and (whole.ended is not some(left) or not stay.outlasts(left))
-    }
+    (stay.parish == event.to and stay.began?.first_new == event.date.first_new)
+      or any made in 0..=was.moves.size {
+        whole = was.stay_after(made)
+        stay.parish == whole.parish
+          and stay.began == whole.began
+          and (whole.ended is not some(left) or not stay.outlasts(left))
+      }
   } by {
     prove if event.cause != :merger and at <= was.moves.size {
       now.stay_after(at).parish == was.stay_after(at).parish

@@ -53,7 +53,9 @@ pub data Event {
   note: Text,
 }
 
-pub fn Event.move(self) -> Move { Move { date: @date, cause: @cause, to: @to, note: @note } }
+pub fn Event.move(self) -> Move {
+  Move { line: @line, date: @date, cause: @cause, to: @to, note: @note }
+}
 
 pub data History {
   title: Text = "",

@@ -16,14 +16,16 @@ pub spec fn ends(history: History, action: Action, parish: ParishId?) -> Bool {
     and any name in from { name.key != to.key and is_called(history, parish, name) }
 }
 
-// A merger moves the villages that may still be in a parish that it ends, and any other change
-// those that it lists.
+// A merger moves the villages that may still be in a parish that it ends, as one may until the last
+// year of its transfer. Any other change moves those that it lists.
 pub spec fn moves(history: History, action: Action, date: Date, village: Village) -> Bool {
   match action {
     :merge(_, _) => any made in 0..=village.moves.size {
       stay = village.stay_after(made)
       ends(history, action, stay.parish)
-        and (stay.ended is not some(left) or date.last_old < left.last_old)
+        and (stay.ended is not some(left)
+          or date.last_old < left.last_old
+          or (stay.is_old_side and date.first_new <= left.last_old))
     }
     :found(_, listed) | :split(_, _, listed) | :transfer(_, _, listed) => any name in listed {
       village.answers_to(name.key)

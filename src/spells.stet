@@ -1,6 +1,6 @@
 // A village's stays as the lists and timelines show them. They differ from the stays themselves
-// only if a merger lies inside one of its transfers: the two sides may then meet in one parish, and
-// a move's own date may not say when the village came or went.
+// only if a merger may have come during one of its transfers: the two sides may then meet in one
+// parish, and a move's own date may not say when the village came or went.
 import ./history { ParishId }
 import ./villages { Stay, Village, may_be_in }
 import ./years { Date, Span, Year, all_years }
@@ -26,7 +26,12 @@ pub fn of(village: Village) -> List<Spell> {
   }
 
   wide = List.filled_by(village.moves.size + 1, made => widened(village, made))
-  whole = joined(wide.sorted_by(spell => spell.stay.first_year()))
+
+  // A merger that begins with the transfer and ends later comes after it.
+  sorted = wide.sorted_by(
+    spell => (spell.stay.first_year(), village.moves.get(spell.moves_made - 1)?.is_narrowed == true)
+  )
+  whole = joined(sorted)
   whole.map(spell => narrowed(spell, years_alone(spell, whole)))
 }
 
