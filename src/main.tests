@@ -1,4 +1,6 @@
 // These tests run the real main on a simulated machine.
+import file_details
+import io
 import server/scenarios {
   CommandResult, check_all_or_nothing, check_concurrent, read_file, run_command, write_file,
 }
@@ -213,6 +215,38 @@ test "the same holds of a site's first build" with scenarios {
       check_all_or_nothing("second new")
     } else {
       check_concurrent("second new", "first new", busy: ["busy"])
+    }
+  })
+}
+
+const web_group = 33
+
+fn set_umask(umask: Int) {
+  scenarios.main_host().edit_disk(disk => { disk.default_umask = umask })
+}
+
+fn mode_and_group(path: Str) -> (Int, Int) {
+  found = file_details.metadata_in(io.Folder.open_to_read("."), path) else panic("it's there")
+  (found.mode, found.group)
+}
+
+test "a rebuild keeps the folder's mode and group" with scenarios {
+  with_site(() => {
+    file_details.chown("site", none, web_group)
+    file_details.chmod("site", 0o2750)
+    expect run_command("second site").exit_code == 0
+    expect mode_and_group("site") == (0o2750, web_group)
+    expect mode_and_group("site/villages/newton.html") == (0o644, web_group)
+  })
+}
+
+test "the umask decides who may read a first build, but not a rebuild" with scenarios {
+  with_site(() => {
+    set_umask(0o077)
+    for (site, folder, page) in [("site", 0o755, 0o644), ("new", 0o700, 0o600)] {
+      expect run_command("second {site}").exit_code == 0
+      expect mode_and_group(site).0 == folder and mode_and_group("{site}/villages").0 == folder
+      expect mode_and_group("{site}/villages/newton.html").0 == page
     }
   })
 }

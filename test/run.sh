@@ -37,6 +37,19 @@ expect_text site/parishes/évry.html 'Upton'
 # A web server that runs as another user has to be able to read the pages.
 test -z "$(find site ! -perm -004)"
 
+# It still can after a rebuild under a stricter umask, and also if it reads by the folder's group.
+umask 077
+expect_exit 0 "$PROGRAM" history site
+test -z "$(find site ! -perm -004 -o -type d ! -perm -005)"
+
+if [ "$(id -u)" = 0 ]; then group=33; else group=$(id -G | awk '{ print $NF }'); fi
+chgrp -R "$group" site
+chmod 2750 site
+expect_exit 0 "$PROGRAM" history site
+test -n "$(find site -prune -perm 2750)"
+test -z "$(find site ! -group "$group" -o ! -perm -040 -o -type d ! -perm -050)"
+umask 022
+
 expect_exit 0 "$PROGRAM" history site/
 mkdir empty
 expect_exit 0 "$PROGRAM" history empty
