@@ -25,6 +25,7 @@
     of its names.
 13. Where a merger of another date may have come before a village's transfer, the parish that it leads to
     is listed for just the years that the village may have spent there.
+14. A rebuild never shuts out anyone who could read the site through its folder's mode and group.
 
 ## Other rules
 - Years are taken as written. Nothing is converted from Old Style dates.
@@ -89,6 +90,11 @@
   `..`. It prints a line that begins "Limits: denied", writes the site and exits 0. Clearing up after a
   killed build, and warning of kept files, wait for the next build.
 - The folder above the site's has to exist, and the site's own can't be a symbolic link or `.`.
+- A build into an empty folder that's already there keeps its mode and group, as a rebuild does.
+- After a rebuild, the group or others may write inside the site only if the umask and the folder both let
+  them. A group that can't be kept, and has just everyone else's rights, gives way to the builder's.
+- An access control list on the site's folder may be lost in a rebuild. So may its set-group-ID bit, if
+  the builder isn't in its group and the umask would narrow its mode.
 - A second build of a site that's being built stops as busy (exit 2). Another user's site is refused.
 - A build that's killed may leave a folder .parish-pages-of-SITE or .partial-tree-of-SITE beside the
   site, until the next build. They're no place for files of your own, since an unfinished site in a

@@ -16,6 +16,11 @@ check is kept beside the site, in a new folder such as site.kept-1. Each build t
 path, until you move it away. A build works in the folder above the site's, and changes nothing else
 there.
 
+Whatever the umask, a rebuild keeps the folder's mode and group, gives that group to everything inside,
+and lets whoever may read or enter the folder read all of the site. If you can't give files that group,
+and its rights differ from everyone else's, the build says so, exits 2 and leaves the old site. A first
+build, which makes the folder, follows the umask.
+
 The program may read only the history, the site and the folder above the site's. So once the site
 exists, a history is refused (exit 2) if it's reached by a symbolic link that's inside that folder and
 leads out of it. Give the history's real path instead.
@@ -177,6 +182,10 @@ Proved of other names:
 It's also proved that nothing is written unless the history was accepted, and that an old site is
 never deleted whole: each file is removed by a name that was first checked against a list of pages.
 Writing and reading that list is only tested.
+
+The mode that a rebuild chooses for each page and inner folder is proved to let the group and others read
+it if they may read or enter the site's folder, and never to let them write unless they may write there.
+Setting those modes, and keeping the folder's own mode and its group, is only tested.
 
 The rest is only tested:
 - Reading the lines and telling names apart, and giving each village its first parish and each volume

@@ -4,6 +4,7 @@ import error
 import io
 import system
 import ./history { History }
+import ./permissions
 import ./publishing
 import ./reading { Problem }
 import ./warnings
@@ -64,6 +65,9 @@ fn main() -> u8 {
       }
       publishing.ForeignFile(file) => report(
         "won't replace {options.site.text()}, since it holds {file.name}, which no build wrote"
+      )
+      permissions.UnkeptGroup(unkept) => report(
+        "won't replace {options.site.text()}, since its group ({unkept.group}) can't be kept, and has other rights than everyone else"
       )
       io.Error(reason) => report(reason.unquoted())
       error.Error(reason) => report("can't save the site: {reason.operator_message()}")

@@ -5,6 +5,7 @@ import io
 import system { Setting, TreeOptions }
 import ./history { History }
 import ./manifest
+import ./permissions
 import ./site
 import ./workspace { Place }
 
@@ -59,6 +60,8 @@ fn replace_site(place: Place, work: io.Folder, history: History) {
     options,
     tree => write_pages(edit tree, history),
   )
+
+  permissions.pass_on(place.site(), work.subfolder(workspace.spare))
 
   // A file that arrives after this check leaves with the old site, and is kept beside the new one.
   if manifest.foreign_names(place.site()).first() is some(name) { fail ForeignFile { name } }

@@ -6,6 +6,7 @@ import file_trees
 import io
 import system { Setting }
 import ./manifest
+import ./permissions
 
 // In the working folder, this is the new site before the swap and the old one after it. Either has
 // its own manifest, so the build after a crash needn't know which it is.
@@ -87,7 +88,9 @@ fn Place.clear(self, work: io.Folder) {
     @above.sync()
     work.sync()
 
-    manifest.remove_ours(work.subfolder(tree))
+    folder = work.subfolder(tree)
+    permissions.let_owner_write(folder)
+    manifest.remove_ours(folder)
     if not work.remove_folder_if_empty(tree) { @keep(work, tree) }
   }
 }
@@ -109,7 +112,7 @@ pub fn Place.warn_of_kept_files(self, warn: fn(Str)) {
   }
 }
 
-// Makes an empty spare folder with the site's permissions. Another user's site is refused.
+// Makes an empty spare folder with the site's mode, less the umask. Another user's site is refused.
 pub fn Place.make_spare(self, work: io.Folder) {
   site = file_details.metadata_of(@site())
   if site.user != file_details.metadata_of(work).user { fail @above.error(@name, :denied) }
