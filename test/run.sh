@@ -99,6 +99,12 @@ for linked in www/linked-file www/linked-folder/history; do
   expect_text www/site/index.html edited
 done
 
+# They also refuse a rebuild by way of a link in that folder, and the message says what to do.
+ln -s data www/current
+expect_exit 0 "$PROGRAM" history www/current/../behind
+expect_exit 2 "$PROGRAM" history www/current/../behind
+expect_text err 'give the real path'
+
 # A link elsewhere is followed, on a first build too. A file saved over the build's own is lost.
 ln -s history linked-history
 ln -s www linked-www
