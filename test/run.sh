@@ -105,6 +105,25 @@ expect_exit 0 "$PROGRAM" history www/current/../behind
 expect_exit 2 "$PROGRAM" history www/current/../behind
 expect_text err 'give the real path'
 
+# However links lie on the way to either operand, a rebuild works or asks for the real paths. It
+# then leaves the old site, and the real paths work.
+ln -s . www/same
+ln -s "$PWD/www" www/absolute
+ln -s www outside
+for given in www/data www/current www/linked-folder outside/current; do
+  for above in www www/current/.. www/same www/absolute www/linked-folder/www outside \
+    outside/current/.. "$PWD/www/current/.."; do
+    echo edited > www/site/index.html
+    if ! "$PROGRAM" "$given/history" "$above/site" > out 2> err; then
+      expect_exit 2 "$PROGRAM" "$given/history" "$above/site"
+      expect_text err 'give the real path'
+      expect_text www/site/index.html edited
+      expect_exit 0 "$PROGRAM" "$(cd -P "$given" && pwd)/history" "$(cd -P "$above" && pwd)/site"
+    fi
+    cmp site/index.html www/site/index.html
+  done
+done
+
 # A link elsewhere is followed, on a first build too. A file saved over the build's own is lost.
 ln -s history linked-history
 ln -s www linked-www
