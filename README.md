@@ -23,7 +23,11 @@ build, which makes the folder, follows the umask.
 
 The program may read only the history, the site and the folder above the site's. So once the site
 exists, a history is refused (exit 2) if it's reached by a symbolic link that's inside that folder and
-leads out of it. Give the history's real path instead.
+leads out of it. So is a site whose own path goes through any link inside that folder, as
+`current/../site` does after `ln -s data current`, though its first build works. The message tells you to
+give the real path instead.
+
+A site's folder can't be a mount point, or be rebuilt from inside.
 
 The exit code is 0 if the site was written, 1 if the history has mistakes, which are listed by line,
 and 2 for a wrong command line or a file that can't be read or saved. If the site was written but the

@@ -27,6 +27,12 @@ fn report(message: Str) -> u8 {
   io.report(file_trouble, "parish-pages: {system.unquoted_line(message)}")
 }
 
+// The limits don't trust a link that's inside the folder above the site's, and they hide the link
+// too. So the program can neither find the real path nor tell their denial from the disk's.
+fn report_denial(message: Str) -> u8 {
+  report("{message}. If either path goes through a symbolic link, give the real path instead")
+}
+
 fn counts(known: History) -> Text {
   chapels = known.parishes.count(parish => parish.is_only_a_chapel())
   villages = known.villages.size.with_noun("village", "villages")
@@ -69,7 +75,11 @@ fn main() -> u8 {
       permissions.UnkeptGroup(unkept) => report(
         "won't replace {options.site.text()}, since its group ({unkept.group}) can't be kept, and has other rights than everyone else"
       )
+      io.Error(reason) if reason.reason is :denied and reason.path == options.history.text() =>
+        report_denial(reason.unquoted())
       io.Error(reason) => report(reason.unquoted())
+      error.Error(reason) if reason.cause is :denied =>
+        report_denial("can't save the site: {reason.operator_message()}")
       error.Error(reason) => report("can't save the site: {reason.operator_message()}")
     }
   }
