@@ -606,3 +606,23 @@ test "a chapel in that parish serves the village while it may be there" with sce
       == ["Oak | Baptisms 1720–1850", "Upton | Baptisms 1720–1760"]
   })
 }
+
+test "a village that its chapel never serves is warned of by its own name" with scenarios {
+  lines = each(
+    "chapel | St Anne | Elm; Upton | baptisms 1720-1850",
+    """
+      alias | Upton | Optun
+      transfer | 1851 | Ash -> Elm | Upton
+      chapel | St Anne | Elm; Optun | baptisms 1720-1850
+      """,
+  )
+  with_site(() => {
+    expect build_from(
+      "{three_parishes}\n{lines}\nregister | St Anne | baptisms 1720-1850 | RO | C1\n"
+    )
+      == CommandResult {
+        stdout: "Wrote pages for 4 villages, 3 parishes and 1 chapel to site\n",
+        stderr: "history.txt: warning: St Anne never serves Upton\n",
+      }
+  })
+}

@@ -33,3 +33,18 @@ test "a chapel with no volumes is pointed out, and so is a volume of what it did
     "no volume is listed for D",
   ]
 }
+
+test "a chapel has to serve a village in some year, even one outside the site's" {
+  (moved, expected) = each((1800, 0), (1801, 1))
+  known = reading.parse("""
+    site | Dale | 1600-1700
+    archive | RO | Record Office
+    parish | A | U
+    village | V
+    transfer | {moved} | -> A | V
+    chapel | C | U; V | burials 1600-1650
+    chapel | C | U; V | marriages 1800
+    chapel | C | U | baptisms 1600-1900
+    """)
+  expect find(known).count(warning => warning == "C never serves V") == expected
+}
