@@ -895,6 +895,16 @@ fn Model.check_warnings(self, books: [Book], given: [Text]) {
     if @has_page(place) and not books.any(book => book.parish == pick) {
       expected.push("no volume is listed for {place}")
     }
+
+    for village, name in village_names {
+      is_named =
+        @duties.any(duty => duty.chapel == pick and (duty.first == village or duty.others[village]))
+      is_served = any kind in 0..kinds.size {
+        run_years.any(year => @serves(place, village, kind, year))
+      }
+
+      if is_named and not is_served { expected.push("{place} never serves {name}") }
+    }
   }
 
   for at, book in books {
