@@ -118,7 +118,8 @@ The limit is a merger with exactly the transfer's date, which is taken to follow
 A chapel stands in its first village, and follows that village through every change. Several lines for
 one chapel add up, and each has to begin with the same village. For a line's kinds and years, the chapel
 serves each of that line's villages that has a parish listed in common with the first that year. "No
-known parish" counts as one for this.
+known parish" counts as one for this. A listed village that it serves in no year, even outside the
+site's, gets one warning, such as "St Anne never serves Upton". The site is still written.
 
 A served village's tables list its chapels by name, and then its parishes. Each has its own volumes or
 its own gap, and a chapel doesn't make a year doubtful. A chapel's page lists the villages that it
@@ -172,6 +173,8 @@ Proved of chapels:
   lists it as a parish. All that's said above of a row's parishes holds whatever chapels it has.
 - A chapel lists each village for just the kinds and years that it served it. A parish lists each chapel,
   other than itself, for just the years that it may have stood there while recording.
+- The villages that are found for the warning "never serves" are just those that the chapel's lines list,
+  and that it serves in no year. Printing each once is only tested.
 
 Proved of other names:
 - In a history that's accepted, no name belongs to two villages.

@@ -229,6 +229,27 @@ pub fn served(history: History, chapel: ParishId) -> List<Served> {
   found
 }
 
+// The villages that a chapel's lines list in vain.
+pub fn never_served(history: History, chapel: ParishId) -> List<VillageId> {
+  claim every village: VillageId {
+    result.has(village)
+      == (names(history, chapel, village)
+        and every kind: Kind, year: Year { not serves(history, chapel, village, kind, year) })
+  }
+
+  villages_named(history, chapel)
+    .keys()
+    .filter(village => not is_ever_served(history, chapel, village))
+}
+
+fn is_ever_served(history: History, chapel: ParishId, village: VillageId) -> Bool {
+  claim result == any kind: Kind, year: Year { serves(history, chapel, village, kind, year) }
+
+  section = sections_served(history, chapel, village).first() else return false
+  prove serves(history, chapel, village, section.kind, section.years.first)
+  true
+}
+
 // A chapel on a parish's page, with the years in which it may have stood there while recording.
 pub data Standing { chapel: ParishId, parish: ParishId, years: List<Span> }
 

@@ -1,4 +1,5 @@
 // Finds what's allowed in a history but is often a slip, and would then show readers a false gap.
+import ./chapels
 import ./history { History, ParishId }
 import ./parishes
 import ./villages { Stay }
@@ -20,6 +21,11 @@ pub fn find(history: History) -> List<Text> {
   for id: ParishId, parish in history.parishes {
     // A misspelled name after a merger's arrow founds a parish like this.
     if parish.volumes.is_empty() { found.push("no volume is listed for {parish.name.text}") }
+
+    // The editor may have forgotten a transfer.
+    for village in chapels.never_served(history, id) {
+      found.push("{parish.name.text} never serves {history.villages[village].name.text}")
+    }
 
     kept = Kind.all.map(kind => parishes.keeping(history, id, kind))
     for volume in parish.volumes {
