@@ -626,3 +626,21 @@ test "a village that its chapel never serves is warned of by its own name" with 
       }
   })
 }
+
+test "a village that's listed under two names is refused with both" with scenarios {
+  (line, message) = each(
+    (
+      "transfer | 1700 | Ash -> Elm | Uptone; Upton",
+      "Upton is listed twice, as Uptone and as Upton",
+    ),
+    (
+      "chapel | St Anne | Ash; Optun; Uptone | baptisms 1720-1850",
+      "Upton is listed twice, as Optun and as Uptone",
+    ),
+    ("transfer | 1700 | Ash -> Elm | Uptone; Uptone", "Uptone is listed twice"),
+  )
+  with_site(() => {
+    expect build_from("{three_parishes}\nalias | Upton | Uptone; Optun\n{line}\n")
+      == CommandResult { exit_code: 1, stderr: "history.txt:10: {message}\n" }
+  })
+}
