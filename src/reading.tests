@@ -282,15 +282,17 @@ test "a village's other name isn't one of the parish that's named after it" {
     == [(7, "there's no parish called Up")]
 }
 
-test "a line can't list one village under two names" {
-  (first, second) = each(("W", "Wick"), ("Wick", "W"), ("Wyke", "Wick"))
+test "a line can't list one village under two names, and hears both as it spelled them" {
+  spellings: [Str] = ["W", "wick", "WYKE"]
+  (first, second) = (each(spellings), each(spellings))
+  if first == second { return }
+  both = each("{first}; {second}", "X; {first}; {second}", "{first}; X; {second}")
   (home, line) = each(
-    ("village | W", "found | 1750 | C | BOTH"),
-    ("parish | D | W", "split | 1750 | D -> C | BOTH"),
-    ("parish | D | W", "transfer | 1750 | D -> B | BOTH"),
-    ("parish | D | W", "chapel | C | BOTH | burials 1750"),
+    ("village | W\nvillage | X", "found | 1750 | C | BOTH"),
+    ("parish | D | W; X\n", "split | 1750 | D -> C | BOTH"),
+    ("parish | D | W; X\n", "transfer | 1750 | D -> B | BOTH"),
+    ("parish | D | W; X\n", "chapel | C | BOTH | burials 1750"),
   )
-  expect problems(
-    "{two_parishes}{home}\nalias | W | Wick; Wyke\n{line.replace("BOTH", "{first}; {second}")}"
-  ) == [(6, "W is listed twice, the second time as {second}")]
+  expect problems("{two_parishes}{home}\nalias | W | Wick; Wyke\n{line.replace("BOTH", both)}")
+    == [(7, "W is listed twice, as {first} and as {second}")]
 }
