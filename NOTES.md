@@ -70,7 +70,8 @@
   timeline draws its volumes and gaps but not the villages that it served, and a parish's has no chapels.
 - An other name can't be any name of another village. If two alias lines clash, the later is refused. It
   may be the name of a parish or a chapel, and then still means the village only in a list of villages.
-- A line that lists one village under two of its names is refused, as it is if it repeats a name.
+- A line that lists one village under two of its names is refused, as it is if it repeats a name. The
+  message gives both spellings, in the line's order.
 - An other name that's repeated keeps its first spelling in the file. An alias line is accepted even if
   all of its other names are dropped.
 - The message for an unknown keyword offers every keyword.

@@ -191,14 +191,16 @@ fn Chronicle.village_by_own_name(self, name: Name) -> VillageId {
 
 // A list that repeats a name is malformed, but it may still have two names of one village.
 fn Chronicle.check_listed_once(self, listed: [Name]) {
-  var seen = Set<VillageId>()
+  var spellings = Map<VillageId, Text>()
   for name in listed {
     id = @village_id(name)
-    if not seen.add(id) {
+    if spellings.get(id) is some(first) {
       fail Mistake {
-        message: "{@history.villages[id].name.text} is listed twice, the second time as {name.text}",
+        message: "{@history.villages[id].name.text} is listed twice, as {first} and as {name.text}",
       }
     }
+
+    spellings[id] = name.text
   }
 }
 
