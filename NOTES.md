@@ -1,10 +1,9 @@
 # Notes
 
 ## Open questions for the owner
-- **May two villages share a name, if it's an other name of one or both?** The ticket doesn't say. A line
-  that used it could mean either village, which would break rule 12, so the alias line is refused. The
-  cost is that "Newton" can't be indexed for both `Newton (Ash)` and `Newton (Elm)`. It could be, if such a
-  name were allowed in the index and refused only in the lines that use it.
+- **Is a build into an empty folder that you made a first build?** It's treated as a rebuild, so it keeps
+  that folder's mode and group, which were presumably set for the web server. As a first build, it would
+  follow the umask.
 
 ## Rules that must always hold
 1. For each village and kind of record, every year is either matched to a volume or shown as a gap.
@@ -33,8 +32,6 @@
 - Changes happen in order of their first years, and then of their last. Those of one date happen in
   the order of their lines, but one that can't happen yet waits for the rest. A merger also waits for
   those that name a parish that it ends, or that found the one that it leads to.
-- Where README.md has the editor put one date's changes in order, a wrong order that works gets no
-  warning, and can leave a village in another parish.
 - Uncertain dates may overlap, so a year can list three parishes or more. But a change can't end before
   one that it has to follow: the village's previous move, the parish's foundation or, for the end or the
   restoration of a parish, any earlier change to it. One date never narrows another: the history is
@@ -91,7 +88,6 @@
   `..`. It prints a line that begins "Limits: denied", writes the site and exits 0. Clearing up after a
   killed build, and warning of kept files, wait for the next build.
 - The folder above the site's has to exist, and the site's own can't be a symbolic link or `.`.
-- A build into an empty folder that's already there keeps its mode and group, as a rebuild does.
 - After a rebuild, the group or others may write inside the site only if the umask and the folder both let
   them. A group that can't be kept, and has just everyone else's rights, gives way to the builder's.
 - An access control list on the site's folder may be lost in a rebuild. So may its set-group-ID bit, if

@@ -63,7 +63,8 @@ is a comment. [example/wendale.txt](example/wendale.txt) has more than this:
 
 Lines may be in any order, with one exception. If changes of the same date take a village out of a
 parish and back again, or end a parish that one of them founds or splits off, list that date's changes
-in the order that they happened.
+in the order that they happened. A wrong order that works gets no warning, and can leave a village in
+another parish.
 
 A merger needs a `found` line for its parish if that had been merged away before, or if it's new and
 another merger into it lies within the first one's doubtful years.
@@ -87,13 +88,15 @@ Names, references and notes may hold any number.
 
 The line begins with a village's own name, as its `parish` or `village` line gives it. Several lines for
 one village add up. A name that's repeated, or is just the village's own, is dropped. A name that another
-village has, as its own or otherwise, is refused. Parishes and chapels have no other names.
+village has, as its own or otherwise, is refused. So two villages can't share an other name: write
+`Neutone (Ash)` and `Neutone (Elm)`. Parishes and chapels have no other names.
 
 A `found`, `split`, `transfer` or `chapel` line may give a village by any one of its names, and the pages
 still call it by its own. Its page says "Also written Broke Ende; Bruckend", and the index has "Bruckend,
-see Brook End" among the villages. Other names get no page, and aren't counted.
+see Brook End" among the villages. Other names get no page, and aren't counted. Names that begin with
+Þ, Ȝ or Ƿ are indexed after Z.
 
-### A merger inside a transfer
+### A merger during a transfer
 A merger may end either parish of a transfer, if it begins after the transfer's first year and ends
 before its last. The transfer names its parishes as they were at its beginning.
 
