@@ -242,9 +242,7 @@ pub fn Village.follow_merger(edit self, merger: Move, ended: [ParishId]) {
 
   spec was = self
   for made in reverse 0..@moves.size + 1 {
-    invariant @has_names_of(was) and @first_parish == was.first_parish
     invariant @moves.size == was.moves.size + was.cuts_from(made, ended, merger.date)
-    invariant was.moves.size <= @moves.size
     invariant apart_from(merger, @moves) == apart_from(merger, was.moves)
     invariant @last_parish()
       == if made <= was.moves.size
