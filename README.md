@@ -145,11 +145,12 @@ Proved of the changes:
   says.
 - A merger moves just the villages that may still be in a parish that it ends, on either side of a
   transfer, and leaves none behind. A village counts as already gone if its transfer out is over before
-  the merger's first year or has exactly the merger's date, or if it was split off.
-- The merger's parish gains just the years from the merger's first until the village had surely left.
-  Until the merger is past, no other parish gains or loses a year.
-- Every move has its change's date, parish and note, but that a merger on the old side of a transfer ends
-  no later than the transfer.
+  the merger's first year, or has exactly the date of this merger or of an earlier one that ended the
+  parish. So does one that left in another way, on a date that ends no later than the merger.
+- For a village that it moves, the merger's parish gains just the years from the merger's first until the
+  village had surely left. Until the merger is past, no other parish gains or loses a year.
+- Every move has its change's date, parish and note, except that a merger on the old side of a transfer
+  ends no later than the transfer.
 - A change ends just the parishes that it merges away. It founds just the parish that it leads to, and
   only if that doesn't exist then. Both happen on its own date.
 - No village is in a parish before that parish's foundation or after its end.
