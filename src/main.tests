@@ -6,6 +6,8 @@ import server/scenarios {
 }
 import sim
 import ./samples
+import ./scraping { parish_page, section, village_page }
+import ./site { File }
 
 const first_edition = "site | Dale | 1600-1700\nparish | Ash | Upton\n"
 const second_edition = "site | Dale | 1600-1700\nparish | Ash | Newton\n"
@@ -411,6 +413,13 @@ test "a file that's saved in the old folder as it's taken apart survives" with s
   })
 }
 
+// The files that are in the site's folder now.
+fn built_site() -> List<File> {
+  io
+    .walk("site", _ => true)
+    .filter_map(entry => File { path: entry.name, contents: try read_file("site/{entry.name}") })
+}
+
 fn build_from(text: Str) -> CommandResult {
   write_file("history.txt", text)
   run_command("history.txt site")
@@ -557,10 +566,6 @@ const three_parishes = """
 
 const upton_moves = "{three_parishes}\ntransfer | 1700-1760 | Ash -> Elm | Upton"
 
-fn section_of(page: Str, id: Str) -> List<Text> {
-  samples.section(read_file("site/{page}.html") else panic("the page was written"), id)
-}
-
 test "a village is sent to the parish that its old one may have joined first" with scenarios {
   lines = each(
     "merge | 1710-1760 | Ash -> Oak",
@@ -569,8 +574,9 @@ test "a village is sent to the parish that its old one may have joined first" wi
   with_site(() => {
     expect build_from("{upton_moves}\n{lines}\n")
       == CommandResult { stdout: "Wrote pages for 4 villages and 3 parishes to site\n", stderr: "" }
-    expect section_of("villages/upton", "baptisms").has("Oak | Original County Record Office, P3/1")
-    expect section_of("parishes/oak", "villages")
+    expect section(village_page(built_site(), "Upton"), "baptisms")
+      .has("Oak | Original County Record Office, P3/1")
+    expect section(parish_page(built_site(), "Oak"), "villages")
       .has("Upton | between 1710 and 1760 | between 1710 and 1760")
   })
 }
@@ -602,7 +608,7 @@ test "a chapel in that parish serves the village while it may be there" with sce
       stderr: "",
     }
 
-    expect section_of("parishes/st-anne", "served")
+    expect section(parish_page(built_site(), "St Anne"), "served")
       == ["Oak | Baptisms 1720–1850", "Upton | Baptisms 1720–1760"]
   })
 }

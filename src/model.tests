@@ -3,9 +3,8 @@
 // order in which the changes were played.
 import random
 import ./reading
-import ./samples { section }
-import ./scraping { Lane }
-import ./site { File }
+import ./samples
+import ./scraping { Lane, by_year, named_in, section, section_if_any }
 import ./warnings
 
 const first_year = 1602
@@ -561,41 +560,6 @@ fn book_lines(books: [Book]) -> List<Text> {
   lines
 }
 
-fn page(files: [File], folder: Str, name: Str) -> Str? {
-  files.first_where(file => file.path == "{folder}/{name.lower_ascii()}.html")?.contents
-}
-
-// Spreads a page's table out into what it says for each year.
-fn by_year(page: Str, kind: Str) -> Map<Int, List<Text>> {
-  var said = Map<Int, List<Text>>(), first = 0, last = 0
-  for line in section(page, kind) {
-    var rest = line[..]
-    if line[0].is_digit() {
-      ends = line.cut(' ').0.split_text("–").filter_map(digits => digits.to_int())
-      (first, last) = (ends[0], ends[ends.size - 1])
-      rest = line.cut_text(" | ").1 else panic("a row has more than its years")
-    }
-
-    for year in first..=last { said.get_or_insert(year, []).push(rest.trim()) }
-  }
-
-  said
-}
-
-// The names in a page's table of stays whose dates take in the year.
-fn named_in(stay_lines: [Text], year: Int) -> Set<Text> {
-  var named = Set<Text>()
-  for line in stay_lines {
-    cells = line.split_text(" | ").list()
-    joined = cells[1].words().filter_map(word => word.to_int()).first() else 0
-    left = cells[2].words().filter_map(word => word.to_int()).last() else 9999
-    last = if cells[2].contains("start") { left - 1 } else { left }
-    if joined <= year <= last { named.add(cells[0]) }
-  }
-
-  named
-}
-
 fn drawn_in(lane: Lane, year: Int) -> List<Text> {
   lane.bars_in(year).map(bar => "{bar.class} {bar.tooltip}")
 }
@@ -702,11 +666,6 @@ fn Model.check_village(self, books: [Book], village: Int, text: Str) {
       expect line.contains("Could be in") == (@parishes_of(village, year).size > 1)
     }
   }
-}
-
-// What a reader sees under a heading that only some pages have.
-fn section_if_any(text: Str, id: Str) -> List<Text> {
-  if text.contains("<h2 id=\"{id}\">") { section(text, id) } else { [] }
 }
 
 fn Model.check_chapel_lists(self, place: Text, text: Str) {
@@ -935,7 +894,7 @@ fn Model.check_site(self, listed: [Book], seed: Int) {
   scraping.check_links(files)
   if not @aliases.is_empty() {
     respelled = history.lines().map(line => @respelled(line, edit rng))
-    expect samples.files(reading.parse(respelled.join("\n"))) == files
+    expect samples.site_of(respelled.join("\n")) == files
   }
 
   expect files.count(file => file.path.starts_with("villages/")) == village_names.size
@@ -944,11 +903,11 @@ fn Model.check_site(self, listed: [Book], seed: Int) {
   expect section_if_any(files[0].contents, "chapels")
     == parish_names.filter(name => @has_page(name) and not @knows(name))
   for village, name in village_names {
-    @check_village(books, village, page(files, "villages", name) else panic("it has a page"))
+    @check_village(books, village, scraping.village_page(files, name))
   }
 
   for parish in parish_names {
-    found = page(files, "parishes", parish)
+    found = scraping.find_page(files, "parishes", parish)
     expect (found is not none) == @has_page(parish)
     if found is some(text) { @check_parish(books, parish, text) }
   }

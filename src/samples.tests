@@ -85,16 +85,5 @@ pub fn files(known: History) -> List<File> {
   made
 }
 
-// What a reader sees below the heading with this id. Each row is a line, with | between its cells.
-pub fn section(page: Str, id: Str) -> List<Text> {
-  (_, some(rest)) = page.cut_text("<h2 id=\"{id}\">") else panic("the page has that heading")
-  rest.cut_text("<h2").0
-    .lines()[1..]
-    .filter(line => not line.starts_with("<thead>"))
-    .map(line => without_tags(line.replace("</td><td", " | <td").replace("</th><td", " | <td")))
-    .filter(line => not line.is_empty())
-}
-
-pub fn without_tags(line: Str) -> Text {
-  line.split('<').map(piece => piece.cut('>').1 else piece).join("")
-}
+// The files that a build would write for this history.
+pub fn site_of(history: [u8]) -> List<File> { files(reading.parse(history)) }

@@ -1,6 +1,70 @@
-// Reads the links and the timeline of a finished page, as a browser would.
-import ./samples { without_tags }
+// Finds a finished page, and reads its text, its links and its timeline, as a browser would.
+import ./samples
 import ./site { File }
+
+// The page of this village, parish or chapel, if it has one. `folder` is villages or parishes.
+pub fn find_page(files: [File], folder: Str, name: Str) -> Text? {
+  path = "{folder}/{samples.name(name).key}.html"
+  files.first_where(file => file.path == path)?.contents
+}
+
+pub fn village_page(files: [File], name: Str) -> Text {
+  find_page(files, "villages", name) else panic("the village has a page")
+}
+
+pub fn parish_page(files: [File], name: Str) -> Text {
+  find_page(files, "parishes", name) else panic("the parish or chapel has a page")
+}
+
+fn without_tags(line: Str) -> Text {
+  line.split('<').map(piece => piece.cut('>').1 else piece).join("")
+}
+
+// What a reader sees below the heading with this id. Each row is a line, with | between its cells.
+pub fn section(page: Str, id: Str) -> List<Text> {
+  (_, some(rest)) = page.cut_text("<h2 id=\"{id}\">") else panic("the page has that heading")
+  rest.cut_text("<h2").0
+    .lines()[1..]
+    .filter(line => not line.starts_with("<thead>"))
+    .map(line => without_tags(line.replace("</td><td", " | <td").replace("</th><td", " | <td")))
+    .filter(line => not line.is_empty())
+}
+
+// What a reader sees under a heading that only some pages have.
+pub fn section_if_any(page: Str, id: Str) -> List<Text> {
+  if page.contains("<h2 id=\"{id}\">") { section(page, id) } else { [] }
+}
+
+// Spreads a page's table out into what it says for each year.
+pub fn by_year(page: Str, kind: Str) -> Map<Int, List<Text>> {
+  var said = Map<Int, List<Text>>(), first = 0, last = 0
+  for line in section(page, kind) {
+    var rest = line[..]
+    if line[0].is_digit() {
+      ends = line.cut(' ').0.split_text("–").filter_map(digits => digits.to_int())
+      (first, last) = (ends[0], ends[ends.size - 1])
+      rest = line.cut_text(" | ").1 else panic("a row has more than its years")
+    }
+
+    for year in first..=last { said.get_or_insert(year, []).push(rest.trim()) }
+  }
+
+  said
+}
+
+// The names in a page's table of stays whose dates take in the year.
+pub fn named_in(stay_lines: [Text], year: Int) -> Set<Text> {
+  var named = Set<Text>()
+  for line in stay_lines {
+    cells = line.split_text(" | ").list()
+    joined = cells[1].words().filter_map(word => word.to_int()).first() else 0
+    left = cells[2].words().filter_map(word => word.to_int()).last() else 9999
+    last = if cells[2].contains("start") { left - 1 } else { left }
+    if joined <= year <= last { named.add(cells[0]) }
+  }
+
+  named
+}
 
 fn between(text: Str, start: Str, end: Str) -> Text {
   rest = text.cut_text(start).1 else panic("the text has that part")

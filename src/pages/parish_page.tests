@@ -1,16 +1,8 @@
-import /src/reading
-import /src/samples { section, wendale }
-
-fn page_of(name: Str) -> Text { page_in(wendale(), name) }
-
-fn page_in(known: History, name: Str) -> Text {
-  at = known.parishes.find_where(parish => parish.name.text == name) else panic("it's there")
-  id = ParishId.at(known.parishes, at)
-  render(known, id, parishes.members(known)[at], chapels.by_parish(known)[at]).into_text()
-}
+import /src/samples { site_of, wendale_file }
+import /src/scraping { parish_page, section }
 
 test "a parish that gained and lost villages" {
-  page = page_of("Denton")
+  page = parish_page(site_of(wendale_file), "Denton")
   expect section(page, "history") == [
     "Eastwick merged into Denton in 1655. United under the Commonwealth",
     "Eastwick was split from Denton in 1661, taking Eastwick. Parted again at the Restoration",
@@ -28,7 +20,7 @@ test "a parish that gained and lost villages" {
 }
 
 test "a parish that was founded late" {
-  page = page_of("Forest Church")
+  page = parish_page(site_of(wendale_file), "Forest Church")
   expect section(page, "history") == ["Forest Church was founded in 1842, for Wendale Forest."]
   expect section(page, "marriages") == [
     "1550–1841 |  Not a parish in these years",
@@ -42,7 +34,7 @@ test "a parish that was founded late" {
 }
 
 test "a chapel has volumes or gaps for what it recorded, and no gap for the rest" {
-  page = page_in(reading.parse(samples.chapel_of_ease), "St Anne")
+  page = parish_page(site_of(samples.chapel_of_ease), "St Anne")
   expect section(page, "chapel") == ["It stood in Brook. A chapel of ease"]
   expect section(page, "baptisms") == [
     "1700–1719 | Not kept here. See Brook",
@@ -56,7 +48,7 @@ test "a chapel has volumes or gaps for what it recorded, and no gap for the rest
 }
 
 test "a chapel that became a parish has one page" {
-  page = page_in(reading.parse(samples.chapel_then_parish), "St Anne")
+  page = parish_page(site_of(samples.chapel_then_parish), "St Anne")
   expect section(page, "villages") == ["Brook | in 1850 | —"]
   expect section(page, "marriages") == [
     "1700–1719 | Not kept here. See Brook",
@@ -69,37 +61,37 @@ test "a chapel that became a parish has one page" {
 
 test "each of a chapel's notes is shown once" {
   lines = ["Old", "", "<b>", "Old"].map(note => "chapel | C | U | burials 1700 | {note}")
-  page = page_in(reading.parse("site | Dale | 1700\nvillage | U\n{lines.join("\n")}"), "C")
+  page = parish_page(site_of("site | Dale | 1700\nvillage | U\n{lines.join("\n")}"), "C")
   expect section(page, "chapel") == ["It stood in U. Old &lt;b&gt;"]
 }
 
 test "a chapel lists each village that it served, with kinds and years" {
-  expect section(page_in(reading.parse(samples.chapel_then_parish), "St Anne"), "served") == [
+  expect section(parish_page(site_of(samples.chapel_then_parish), "St Anne"), "served") == [
     "Brook | Baptisms 1720–1850; Marriages 1720–1753, 1837–1850",
     "Mill | Baptisms 1720–1805; Marriages 1720–1753",
   ]
-  expect section(page_in(reading.parse(samples.three_chapels), "St Anne"), "served")
+  expect section(parish_page(site_of(samples.three_chapels), "St Anne"), "served")
     == ["Brook | Baptisms 1720–1900", "Elm | Baptisms 1800–1900"]
 }
 
 test "a parish lists the chapels that may have stood in it while recording" {
-  known = reading.parse(samples.three_chapels)
-  expect section(page_in(known, "Ash"), "chapels") == ["Elm | 1750–1900", "St Anne | 1720–1900"]
-  expect not page_in(known, "Elm").contains(`id="chapels"`)
+  site = site_of(samples.three_chapels)
+  expect section(parish_page(site, "Ash"), "chapels") == ["Elm | 1750–1900", "St Anne | 1720–1900"]
+  expect not parish_page(site, "Elm").contains(`id="chapels"`)
 
-  merged = reading.parse(samples.chapel_of_ease)
-  expect section(page_in(merged, "Ash"), "chapels") == ["St Anne | 1720–1780"]
-  expect section(page_in(merged, "Oak"), "chapels") == ["St Anne | 1780–1900"]
+  merged = site_of(samples.chapel_of_ease)
+  expect section(parish_page(merged, "Ash"), "chapels") == ["St Anne | 1720–1780"]
+  expect section(parish_page(merged, "Oak"), "chapels") == ["St Anne | 1780–1900"]
 }
 
 test "the lists have years outside the site's, but no village that was never served" {
-  known = reading.parse("""
+  site = site_of("""
     site | Dale | 1700-1800
     parish | A | U
     village | V
     chapel | C | U; V | burials 1000-1600, 9999
     """)
-  expect section(page_in(known, "C"), "served") == ["U | Burials 1000–1600, 9999"]
-  expect section(page_in(known, "C"), "burials") == ["1700–1800 | Not kept here. See U"]
-  expect section(page_in(known, "A"), "chapels") == ["C | 1000–1600, 9999"]
+  expect section(parish_page(site, "C"), "served") == ["U | Burials 1000–1600, 9999"]
+  expect section(parish_page(site, "C"), "burials") == ["1700–1800 | Not kept here. See U"]
+  expect section(parish_page(site, "A"), "chapels") == ["C | 1000–1600, 9999"]
 }

@@ -1,15 +1,8 @@
-import /src/reading
-import /src/samples { section, wendale }
-
-fn page_of(name: Str) -> Text { page_in(wendale(), name) }
-
-fn page_in(known: History, name: Str) -> Text {
-  at = known.villages.find_where(village => village.name.text == name) else panic("it's there")
-  render(known, VillageId.at(known.villages, at), chapels.by_village(known)[at]).into_text()
-}
+import /src/samples { site_of, wendale_file }
+import /src/scraping { village_page, section }
 
 test "a village with an uncertain transfer" {
-  page = page_of("Coldharbour")
+  page = village_page(site_of(wendale_file), "Coldharbour")
   expect section(page, "parishes") == [
     "Aldbury, St Peter | — | between 1740 and 1745 | Earliest known",
     "Denton | between 1740 and 1745 | in 1880 | Village transferred Known only from the tithe books",
@@ -36,20 +29,20 @@ test "a village with an uncertain transfer" {
 }
 
 test "a village that was in no parish" {
-  expect section(page_of("Fox Moor"), "burials")[0]
+  expect section(village_page(site_of(wendale_file), "Fox Moor"), "burials")[0]
     == "1550–1857 | No known parish | Gap Try the neighbouring parishes"
 }
 
 // Upton moves from Ash to Elm in 1700-1760, and these mergers follow.
 fn upton_page(mergers: [Str]) -> Text {
-  known = reading.parse("""
+  site = site_of("""
     site | Dale | 1650-1800
     parish | Ash | Upton; Ash
     parish | Elm | Elm
     {mergers.map(merger => "merge | {merger}").join("\n")}
     transfer | 1700-1760 | Ash -> Elm | Upton
     """)
-  page_in(known, "Upton")
+  village_page(site, "Upton")
 }
 
 // Each row of Upton's burials, as its years and parishes.
@@ -141,7 +134,7 @@ test "a parish where both sides meet is listed once" {
 }
 
 test "a chapel comes before the parishes, and is listed once where it may be a parish" {
-  page = page_in(reading.parse(samples.chapel_then_parish), "Brook")
+  page = village_page(site_of(samples.chapel_then_parish), "Brook")
   expect section(page, "marriages") == [
     "1700–1719 | Ash | Original Record Office, Ash/1",
     "1720–1753 | St Anne (chapel) | Original Record Office, Anne/1",
@@ -157,7 +150,7 @@ test "a chapel comes before the parishes, and is listed once where it may be a p
 }
 
 test "a chapel serves a village while that may share a parish with its first" {
-  page = page_in(reading.parse(samples.chapel_then_parish), "Mill")
+  page = village_page(site_of(samples.chapel_then_parish), "Mill")
   expect section(page, "baptisms") == [
     "1700–1719 | Ash | Original Record Office, Ash/1",
     "1720–1799 | St Anne (chapel) | Original Record Office, Anne/1",
@@ -171,7 +164,7 @@ test "a chapel serves a village while that may share a parish with its first" {
 }
 
 test "the mother church's original hides neither a chapel's copy nor its gap" {
-  expect section(page_in(reading.parse(samples.chapel_of_ease), "Brook"), "baptisms")[1..5] == [
+  expect section(village_page(site_of(samples.chapel_of_ease), "Brook"), "baptisms")[1..5] == [
     "1720–1749 | St Anne (chapel) | Copy Record Office, BT/Anne",
     "Ash | Original Record Office, Ash/1",
     "1750–1759 | St Anne (chapel) | Gap No register or copy is known",
@@ -180,8 +173,8 @@ test "the mother church's original hides neither a chapel's copy nor its gap" {
 }
 
 test "each line serves just its own villages, and chapels are in order of name" {
-  known = reading.parse(samples.three_chapels)
-  expect section(page_in(known, "Elm"), "baptisms") == [
+  site = site_of(samples.three_chapels)
+  expect section(village_page(site, "Elm"), "baptisms") == [
     "1700–1749 | Elm | Original Record Office, Elm/1",
     "1750–1755 Could be in either | Elm | Original Record Office, Elm/1",
     "Ash | Original Record Office, Ash/1",
@@ -191,13 +184,14 @@ test "each line serves just its own villages, and chapels are in order of name" 
     "St Anne (chapel) | Original Record Office, Anne/1",
     "Ash | Original Record Office, Ash/1",
   ]
-  expect section(page_in(known, "Moor"), "baptisms")[1..] == [
+  expect section(village_page(site, "Moor"), "baptisms")[1..] == [
     "1820–1900 | Moor Chapel (chapel) | Original Record Office, Moor/1",
     "No known parish | Gap Try the neighbouring parishes",
   ]
 }
 
 test "a village's other names stand under its heading, if it has any" {
-  expect page_of("Brook End").contains("</h1>\n<p>Also written Broke Ende; Bruckend</p>\n<figure")
-  expect page_of("Fox Moor").contains("</h1>\n<figure")
+  expect village_page(site_of(wendale_file), "Brook End")
+    .contains("</h1>\n<p>Also written Broke Ende; Bruckend</p>\n<figure")
+  expect village_page(site_of(wendale_file), "Fox Moor").contains("</h1>\n<figure")
 }
