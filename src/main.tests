@@ -1,50 +1,13 @@
-// These tests run the real main on a simulated machine.
-import file_details
-import io
-import server/scenarios {
-  CommandResult, check_all_or_nothing, check_concurrent, read_file, run_command, write_file,
-}
-import sim
+// What the command prints and writes for a history.
+import server/scenarios { CommandResult, read_file, run_command, write_file }
+import ./editions { second_edition, with_site }
 import ./samples
 import ./scraping { parish_page, section, village_page }
 import ./site { File }
 
-const first_edition = "site | Dale | 1600-1700\nparish | Ash | Upton\n"
-const second_edition = "site | Dale | 1600-1700\nparish | Ash | Newton\n"
-
-// Runs a test's commands on a machine where the first edition has been built.
-fn with_site(scene: fn()) {
-  files: [(Str, [u8])] = [("first", first_edition), ("second", second_edition)]
-  scenarios.run(main, autostart: false, files: files, () => {
-    expect run_command("first site") == CommandResult {
-      stdout: "Wrote pages for 1 village and 1 parish to site\n",
-      stderr: "first: warning: no volume is listed for Ash\n",
-    }
-
-    scene()
-  })
-}
-
-test "a new build drops the page of a village that's no longer listed" with scenarios {
-  with_site(() => {
-    expect read_file("site/villages/upton.html") is not none
-    expect run_command("second site").exit_code == 0
-    expect read_file("site/villages/upton.html") is none
-    expect read_file("site/villages/newton.html") is not none
-  })
-}
-
-test "a history that's refused changes no page" with scenarios {
-  with_site(() => {
-    before = read_file("site/parishes/ash.html")
-    write_file("second", "{second_edition}transfer | 1650 | Ash -> Elm | Newton")
-    expect run_command("second site") == CommandResult {
-      exit_code: 1,
-      stderr: "second:3: no parish called Elm has been founded by then\n",
-    }
-
-    expect read_file("site/parishes/ash.html") == before
-  })
+// Runs a test's commands on a simulated machine that has these files.
+pub fn with_machine(files: [(Str, [u8])], scene: fn()) {
+  scenarios.run(main, autostart: false, files: files, scene)
 }
 
 test "a name that's too long for a file is a mistake in the history" with scenarios {
@@ -78,338 +41,11 @@ test "any new place gets its page, or is refused by its line if no file fits" wi
   })
 }
 
-test "a file that no build wrote is never deleted" with scenarios {
-  name = each("history.txt", ".htaccess", "villages/essay.html", "parishes/essay.html")
-  with_site(() => {
-    write_file("site/{name}", "mine")
-    expect run_command("second site") == CommandResult {
-      exit_code: 2,
-      stderr: "parish-pages: won't replace site, since it holds {name}, which no build wrote\n",
-    }
-
-    expect read_file("site/{name}") == "mine"
-  })
-}
-
-test "a file that's added while the pages are being written is spared" with scenarios {
-  // Each page takes at least one file operation, so the build is paused before its last page.
-  pages = 30
-  operation = each(1..=pages)
-  with_site(() => {
-    write_file("second", second_edition + List.filled_by(pages, at => "village | V{at}").join("\n"))
-    (result, _) = sim.pause_at_file_operation(
-      operation,
-      1m,
-      () => run_command("second site"),
-      _ => write_file("site/essay.html", "mine"),
-    )
-    expect result.exit_code == 2 and read_file("site/essay.html") == "mine"
-  })
-}
-
-// The paths of all the machine's files that have this text.
-fn files_holding(text: Str) -> List<Text> {
-  scenarios.main_host().edit_disk(disk => {
-    disk.files.keys().filter(path => disk.files[path] == text.bytes)
-  })
-}
-
-test "a file that's saved just before the new pages appear survives" with scenarios {
-  with_site(() => {
-    var operation = 0
-    loop {
-      operation += 1
-      (_, was_in_time) = sim.pause_at_file_operation(
-        operation,
-        1m,
-        () => run_command("second site"),
-        _ => {
-          write_file("site/notes.txt", "note {operation}")
-          read_file("site/villages/newton.html") is none
-        },
-      )
-      expect files_holding("note {operation}").size == 1
-      if was_in_time != true { break }
-
-      scenarios.remove_file("site/notes.txt")
-      expect run_command("first site").exit_code == 0
-    }
-  })
-}
-
-type Fate = goes_on | killed | loses_power
-
-fn Fate.befall(self, caller: Int) {
-  match self {
-    :goes_on => {}
-    :killed => sim.kill(caller)
-    :loses_power => scenarios.power_loss()
-  }
-}
-
-const most_operations = 300
-
-// Saves a file in the site's folder before this one of a build's file operations. The file has to
-// outlast that build and the next two, and be where it was put or where a warning says.
-fn check_survives(name: Str, operation: Int, fate: Fate) {
-  (result, paused) = sim.pause_at_file_operation(
-    operation,
-    1m,
-    () => run_command("second site"),
-    caller => {
-      write_file("site/{name}", "mine")
-      fate.befall(caller)
-    },
-  )
-  if paused is none { return }
-  expect operation < most_operations
-
-  if fate is :goes_on { check_is_findable(name, result) }
-  for _ in 0..2 { check_is_findable(name, run_command("first site")) }
-}
-
-fn check_is_findable(name: Str, result: CommandResult) {
-  found = files_holding("mine")
-  expect found.size == 1
-  named = found[0].replace("photos/font.jpg", "photos")  // A whole folder gets one warning.
-  expect found[0] == "site/{name}" or result.stderr.contains("is kept as {named}\n")
-}
-
-test "a file survives whenever it arrives, and however that build ends" with scenarios {
-  set_time_limit(120s)
-  name = each("notes.txt", "villages/essay.html", "photos/font.jpg")
-  with_site(() => check_survives(name, each(1..=most_operations), each(Fate.all)))
-}
-
-test "it also survives on a disk that can't swap two folders" with scenarios {
-  with_site(() => {
-    scenarios.main_host().edit_disk(disk => { disk.supports_swaps = false })
-    check_survives("notes.txt", each(1..=most_operations), each(Fate.all))
-  })
-}
-
-test "the history isn't overwritten if it's named as the site" with scenarios {
-  with_site(() => {
-    expect run_command("first first").exit_code == 2
-    expect read_file("first") == first_edition
-  })
-}
-
 test "a missing file or operand is reported" with scenarios {
   with_site(() => {
     expect run_command("third site")
       == CommandResult { exit_code: 2, stderr: "parish-pages: third: no such file or folder\n" }
     expect run_command("first").exit_code == 2
-  })
-}
-
-test "whatever fails, the site is the old one or the new one" with scenarios {
-  with_site(() => check_all_or_nothing("second site"))
-}
-
-test "two builds at once act as if one ran after the other" with scenarios {
-  with_site(() => check_concurrent("second site", "first site", busy: ["busy"]))
-}
-
-test "the same holds of a site's first build" with scenarios {
-  with_site(() => {
-    if each(true, false) {
-      check_all_or_nothing("second new")
-    } else {
-      check_concurrent("second new", "first new", busy: ["busy"])
-    }
-  })
-}
-
-const web_group = 33
-
-fn set_umask(umask: Int) {
-  scenarios.main_host().edit_disk(disk => { disk.default_umask = umask })
-}
-
-fn mode_and_group(path: Str) -> (Int, Int) {
-  found = file_details.metadata_in(io.Folder.open_to_read("."), path) else panic("it's there")
-  (found.mode, found.group)
-}
-
-test "a rebuild keeps the folder's mode and group" with scenarios {
-  with_site(() => {
-    file_details.chown("site", none, web_group)
-    file_details.chmod("site", 0o2750)
-    expect run_command("second site").exit_code == 0
-    expect mode_and_group("site") == (0o2750, web_group)
-    expect mode_and_group("site/villages/newton.html") == (0o644, web_group)
-  })
-}
-
-test "the umask decides who may read a first build, but not a rebuild" with scenarios {
-  with_site(() => {
-    set_umask(0o077)
-    for (site, folder, page) in [("site", 0o755, 0o644), ("new", 0o700, 0o600)] {
-      expect run_command("second {site}").exit_code == 0
-      expect mode_and_group(site).0 == folder and mode_and_group("{site}/villages").0 == folder
-      expect mode_and_group("{site}/villages/newton.html").0 == page
-    }
-  })
-}
-
-// An editor who isn't root, and isn't in the web server's group.
-const editor = 1000
-const editors_group = 100
-
-fn paths_in_site() -> List<Text> {
-  io.Folder.open_to_read("site").walk("", _ => true).map(entry => "site/{entry.name}")
-}
-
-// Gives the site to the editor, who runs the later builds.
-fn hand_over_site(mode: Int, group: Int) {
-  here = io.Folder.open_to_edit(".")
-  for path in paths_in_site() {
-    file_details.set_metadata(here, path, user: editor, group: group)
-  }
-
-  file_details.set_metadata(here, "site", mode: mode, user: editor, group: group)
-  scenarios.main_host().edit_disk(disk => {
-    disk.user = editor
-    disk.group = editors_group
-  })
-}
-
-// What a mode lets someone do who isn't the owner, and is in just this group.
-fn rights(path: Str, group: Int) -> Int {
-  (mode, own) = mode_and_group(path)
-  if own == group { mode / 8 % 8 } else { mode % 8 }
-}
-
-// Whoever may list the site's folder or enter it may read all that's inside. Nobody may write there
-// who can't write in the folder.
-fn check_is_open_to(group: Int, folder_rights: Int) {
-  (read, write, enter) = (4, 2, 1)
-  expect rights("site", group) == folder_rights
-  for path in paths_in_site() {
-    needed = if path is "site/villages" | "site/parishes" { read | enter } else { read }
-    expect folder_rights & (read | enter) == 0 or rights(path, group) & needed == needed
-    expect rights(path, group) & write <= folder_rights & write
-  }
-}
-
-test "a rebuild shuts nobody out, whatever the folder's mode and group and the umask"
-    with scenarios {
-  (for_group, for_others, special) = (each(0..8), each(0..8), each(0, 0o1000, 0o2000))
-  (group, umask) = (each(editors_group, web_group), each(0, 0o022, 0o077))
-  mode = special + 0o700 + for_group * 8 + for_others
-  with_site(() => {
-    hand_over_site(mode, group)
-    set_umask(umask)
-    result = run_command("second site")
-    if group == web_group and for_group != for_others {
-      expect result == CommandResult {
-        exit_code: 2,
-        stderr: "parish-pages: won't replace site, since its group (33) can't be kept, and has other rights than everyone else\n",
-      }
-
-      expect mode_and_group("site") == (mode, group)
-        and read_file("site/villages/upton.html") is not none
-    } else {
-      expect result.exit_code == 0 and mode_and_group("site") == (mode, editors_group)
-      check_is_open_to(group, for_group)
-      check_is_open_to(12345, for_others)
-    }
-
-    expect not io.exists(".parish-pages-of-site")
-  })
-}
-
-test "nobody is shut out at any moment of a rebuild, however it ends" with scenarios {
-  (operation, fate) = (each(1..=most_operations), each(Fate.all))
-  with_site(() => {
-    file_details.set_metadata(io.Folder.open_to_edit("site"), mode: 0o2750, group: web_group)
-    io.sync("site")
-    set_umask(0o077)
-    _ = sim.pause_at_file_operation(
-      operation,
-      1m,
-      () => run_command("second site"),
-      caller => {
-        check_is_open_to(web_group, 5)
-        fate.befall(caller)
-      },
-    )
-
-    check_is_open_to(web_group, 5)
-    expect mode_and_group("site") == (0o2750, web_group)
-    if read_file("site/villages/newton.html") is not none {
-      expect paths_in_site().all(path => mode_and_group(path).1 == web_group)
-    }
-  })
-}
-
-test "a site that its owner may not write to is left as it was" with scenarios {
-  with_site(() => {
-    hand_over_site(0o555, editors_group)
-    expect run_command("second site").exit_code == 2
-    expect read_file("site/villages/upton.html") is not none
-
-    file_details.chmod("site", 0o755)
-    expect run_command("second site").exit_code == 0
-  })
-}
-
-test "a site is rebuilt on a disk that has one mode for everything" with scenarios {
-  with_site(() => {
-    mode = each(0o777, 0o755, 0o700)
-    scenarios.main_host().edit_disk(disk => { disk.fixed_mode = mode })
-    for _ in 0..2 { expect run_command("second new").exit_code == 0 }
-  })
-}
-
-// Every file that isn't in the site's folder.
-fn files_outside() -> Map<Text, List<u8>> {
-  var files = scenarios.main_host().edit_disk(disk => copy disk.files)
-  files.retain((path, _) => not path.starts_with("site/"))
-  files
-}
-
-test "the build after a crash clears up, and changes nothing else beside the site" with scenarios {
-  (operation, can_swap) = (each(1..=most_operations), each(true, false))
-  fate = each(Fate.killed, :loses_power)
-  with_site(() => {
-    scenarios.main_host().edit_disk(disk => { disk.supports_swaps = can_swap })
-    for name in ["site.old/index.html", "site.kept-1", "spare"] { write_file(name, "mine") }
-    before = files_outside()
-    _ = sim.pause_at_file_operation(
-      operation,
-      1m,
-      () => run_command("second site"),
-      caller => fate.befall(caller),
-    )
-
-    expect run_command("second site").exit_code == 0
-    expect read_file("site/villages/newton.html") is not none and files_outside() == before
-  })
-}
-
-// A shell or an editor that has the old folder open goes on saving files there after the swap.
-test "a file that's saved in the old folder as it's taken apart survives" with scenarios {
-  old_site = ".parish-pages-of-site/spare"
-  with_site(() => {
-    write_file("site.kept-1/notes.txt", "earlier")
-    (result, was_saved) = sim.pause_at_file_operation(
-      each(1..=most_operations),
-      1m,
-      () => run_command("second site"),
-      _ => {
-        is_there = read_file("site/villages/newton.html") is not none
-          and scenarios.main_host().edit_disk(disk => disk.is_folder(old_site))
-        if is_there { write_file("{old_site}/notes.txt", "mine") }
-        is_there
-      },
-    )
-    if was_saved != true { return }
-
-    expect result.exit_code == 0 and result.stderr.contains("is kept as site.kept-2/notes.txt\n")
-    expect read_file("site.kept-2/notes.txt") == "mine"
-    expect read_file("site.kept-1/notes.txt") == "earlier"
   })
 }
 
