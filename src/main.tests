@@ -75,6 +75,45 @@ test "a missing file or operand is reported" with scenarios {
   })
 }
 
+test "a site goes through two editions, until a file of the editor's is put in it" with scenarios {
+  first = dale("transfer | 1842 | Ash -> St John | Upton\nfound | 1842 | St John")
+  from_windows = "\u{feff}# Saved on Windows\n{first}".replace("\n", "\r\n")
+  second = dale("merge | 1655 | Elm -> Ash\nsplit | 1661 | Ash -> Elm | Elm").replace("; Upton", "")
+  with_machine([("history.txt", from_windows)], () => {
+    expect run_command("history.txt site")
+      == wrote("5 villages and 4 parishes", ["no volume is listed for St John"])
+
+    write_file("history.txt", second)
+    warning = "P2/1 has years, such as 1656, when Elm wasn't a parish, so no village is sent to it for those"
+    expect run_command("history.txt site") == wrote("4 villages and 3 parishes", [warning])
+    expect find_page(built_site(), "villages", "Upton") is none
+    expect find_page(built_site(), "parishes", "St John") is none
+
+    write_file("history.txt", from_windows)
+    write_file("site/notes.txt", "mine\n")
+    before = built_site()
+    expect run_command("history.txt site") == CommandResult {
+      exit_code: 2,
+      stderr: "parish-pages: won't replace site, since it holds notes.txt, which no build wrote\n",
+    }
+
+    expect built_site() == before and read_file("site/notes.txt") == "mine\n"
+  })
+}
+
+test "every malformed line is reported, and nothing is written" with scenarios {
+  history = dale("""
+    transfer | 1745-1740 | Ash -> Elm | Upton
+    register | Ash | funerals 1600-1700 | RO | P1/2
+    """)
+  Build { result, files } = build_from(history)
+  expect files.is_empty()
+  expect result == refused([
+    `9: expected a date such as 1740, 1740-1745 or start of 1740, but found "1745-1740"`,
+    `10: expected baptisms, marriages, burials or years such as 1558-1642, but found "funerals"`,
+  ])
+}
+
 test "a name that's too long for a file is a mistake in the history" with scenarios {
   long = "ж".repeat(126)
   expect build_from(dale("village | {long}")).result
@@ -99,6 +138,11 @@ test "any new place gets its page, or is refused by its line if no file fits" wi
     result = run_command("history.txt site")
     expect result.exit_code == 1 and result.stderr.starts_with("history.txt:9: ")
   })
+}
+
+test "a merger can't lead to a parish that has been merged away" with scenarios {
+  expect build_from(dale("merge | 1700 | Elm -> Yew\nmerge | 1800 | Ash -> Elm")).result
+    == refused(["10: Elm has been merged away by then, on line 9"])
 }
 
 test "a village is sent to the parish that its old one may have joined first" with scenarios {
@@ -134,6 +178,18 @@ test "a chapel in that parish serves the village while it may be there" with sce
   expect result == wrote("5 villages, 3 parishes and 1 chapel")
   expect section(parish_page(files, "St Anne"), "served")
     == ["Oak | Baptisms 1720–1850", "Upton | Baptisms 1720–1760"]
+}
+
+test "after a merger of just the transfer's date, the village is never there" with scenarios {
+  history = dale("""
+    {upton_moves}
+    merge | 1700-1760 | Ash -> Oak
+    chapel | St Anne | Oak; Upton | baptisms 1720-1850
+    {st_anne_register}
+    """)
+  Build { result, files } = build_from(history)
+  expect result == wrote("5 villages, 3 parishes and 1 chapel", ["St Anne never serves Upton"])
+  expect not village_page(files, "Upton").contains("Oak")
 }
 
 test "just the chapels that are never parishes are counted as chapels" with scenarios {
@@ -246,6 +302,10 @@ test "a mistake about another name is refused by its line" with scenarios {
       "10: Bruckend is in Ash by then, not in Elm",
     ),
     ("alias | Brook End | Bruckend\nalias | Bruckend | Broke Ende", "10: {not_own} Bruckend"),
+    (
+      "alias | Upton | Neutone\nalias | Elm | NEUTONE",
+      "10: NEUTONE is already a name of the village Upton",
+    ),
     ("alias | Brook End |", "9: expected alias | VILLAGE | OTHER NAMES"),
     (
       "alias | Upton | Optun\nmerge | 1880 | Ash; Elm -> Yew\nalias | Yew | Ewe",

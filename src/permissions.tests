@@ -35,6 +35,17 @@ test "the umask decides who may read a first build, but not a rebuild" with scen
   })
 }
 
+test "a build into an empty folder is a rebuild, and keeps its mode and group" with scenarios {
+  with_site(() => {
+    io.make_folders("empty")
+    file_details.set_metadata(io.Folder.open_to_edit("empty"), mode: 0o2750, group: web_group)
+    set_umask(0o077)
+    expect run_command("second empty").exit_code == 0
+    expect mode_and_group("empty") == (0o2750, web_group)
+    expect mode_and_group("empty/villages/newton.html") == (0o640, web_group)
+  })
+}
+
 // An editor who isn't root, and isn't in the web server's group.
 const editor = 1000
 const editors_group = 100
@@ -134,6 +145,15 @@ test "a site that its owner may not write to is left as it was" with scenarios {
 
     file_details.chmod("site", 0o755)
     expect run_command("second site").exit_code == 0
+  })
+}
+
+test "another user's site is refused, even if anyone may write to it" with scenarios {
+  with_site(() => {
+    file_details.set_metadata(io.Folder.open_to_edit("site"), mode: 0o777, user: editor)
+    expect run_command("second site")
+      == CommandResult { exit_code: 2, stderr: "parish-pages: site: access is denied\n" }
+    expect read_file("site/villages/upton.html") is not none
   })
 }
 
