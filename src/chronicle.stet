@@ -332,11 +332,8 @@ fn Chronicle.villages_in(self, parish: ParishId?, listed: [Name]) -> Set<Village
 
 fn Chronicle.check_can_move(self, id: VillageId, cause: Cause, from: [ParishId], date: Date) {
   village = @history.villages[id]
-
-  // A merger on the old side of a transfer needn't follow the moves on its new side.
-  if cause is :merger and not from.any(parish => parish == village.last_parish()) { return }
-
-  if village.clash(cause, date) is some(move) { fail dates_clash(move) }
+  clash = if cause is :merger { village.merger_clash(from, date) } else { village.clash(date) }
+  if clash is some(move) { fail dates_clash(move) }
 }
 
 fn Chronicle.move_village(edit self, id: VillageId, event: Event) {
@@ -469,6 +466,10 @@ fn Chronicle.villages_still_in(self, ended: [ParishId], date: Date) -> Set<Villa
     }
 
     if @members.get(parish) is some(ids) { found.add_all(ids) }
+  }
+
+  prove every id: VillageId, village in @history.villages {
+    if village.is_cut_short(ended, date) { found.has(id) }
   }
 
   found.retain(id => @history.villages[id].is_cut_short(ended, date))

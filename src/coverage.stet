@@ -252,8 +252,8 @@ pub fn village_rows(
   // Each side is the move's own parish, unless a merger ends that inside the move's years.
   claim every at, move in village.moves {
     every year in move.date.first_new..=move.date.last_old {
-      (village.has_inside(at, at - 1) or lists(result, village.parish_after(at), year))
-        and (village.has_inside(at, at + 1) or lists(result, move.to, year))
+      (village.old_side_merges(at) or lists(result, village.parish_after(at), year))
+        and (village.new_side_merges(at) or lists(result, move.to, year))
     }
   } by {
     villages.a_doubtful_year_is_in_both_parishes(village, at, year)

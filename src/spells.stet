@@ -19,20 +19,24 @@ pub fn of(village: Village) -> List<Spell> {
     shows(result, parish, year) == may_be_in(village.stays(), parish, year)
   }
 
-  claim village.has_merger_inside() or result.map(spell => spell.stay) == village.stays()
+  claim village.has_merger_during_transfer() or result.map(spell => spell.stay) == village.stays()
 
-  if not village.has_merger_inside() {
+  if not village.has_merger_during_transfer() {
     return List.filled_by(village.moves.size + 1, made => plain(village, made))
   }
 
   wide = List.filled_by(village.moves.size + 1, made => widened(village, made))
+  whole = joined(wide.sorted_by(spell => listing_order(village, spell)))
+  whole.map(spell => with_certain_years(spell, years_alone(spell, whole)))
+}
 
-  // A merger that begins with the transfer and ends later comes after it.
-  sorted = wide.sorted_by(
-    spell => (spell.stay.first_year(), village.moves.get(spell.moves_made - 1)?.is_narrowed == true)
-  )
-  whole = joined(sorted)
-  whole.map(spell => narrowed(spell, years_alone(spell, whole)))
+// Spells are listed by their first years, and otherwise in the order of the moves. But a merger on
+// the old side stands before its transfer there, though a late one that begins in the same year is
+// the later change. So its spell goes last. Where both sides meet in one parish, the page then says
+// that the village joined by the transfer, since `joined` keeps the first spell's move.
+fn listing_order(village: Village, spell: Spell) -> (Year, Bool) {
+  began_with_late_merger = village.moves.get(spell.moves_made - 1) is some(move) and move.is_late
+  (spell.stay.first_year(), began_with_late_merger)
 }
 
 fn plain(village: Village, moves_made: Size) -> Spell {
@@ -126,7 +130,7 @@ fn years_alone(spell: Spell, spells: [Spell]) -> List<Span> {
 }
 
 // The village had come by its first certain year, and didn't go until after its last.
-fn narrowed(spell: Spell, take certain: List<Span>) -> Spell {
+fn with_certain_years(spell: Spell, take certain: List<Span>) -> Spell {
   claim are_alike(result.stay, spell.stay)
 
   var stay = spell.stay

@@ -1,4 +1,7 @@
-// Follows a village from parish to parish.
+// Follows a village from parish to parish. All that's special about a merger is in mergers.stet,
+// which also explains the terms "old side", "late" and "tie".
+part mergers, merger_specs
+
 import ./history { ParishId }
 import ./names { Name }
 import ./years { Date, LastOldYear, Span, Year }
@@ -9,7 +12,7 @@ pub data Stay {
   parish: ParishId?,
   began: Date? = none,
   ended: Date? = none,
-  is_old_side: Bool = false,  // It ends with a transfer, which a merger may have come before.
+  is_old_side: Bool = false,  // It ends with a transfer that isn't tied.
 }
 
 // A stay that covers just these years.
@@ -71,27 +74,11 @@ pub data Move {
   cause: Cause,
   to: ParishId,
   note: Text = "",
-  // A merger on the old side of a transfer, whose date has lost its years after the transfer's.
-  is_narrowed: Bool = false,
-  // A transfer that came before the end of its old parish, since that has just the same date. No
-  // other merger can reach its old side, even if the parish is restored.
-  is_settled: Bool = false,
+  is_late: Bool = false,  // This is a late merger, whose date has been cut off.
+  is_tied: Bool = false,  // This is a transfer that a merger has tied with.
 }
 
-// Only a merger may lie inside another change's years, and only inside a transfer's.
-fn lies_inside(cause: Cause, date: Date, outer: Move) -> Bool {
-  cause is :merger and outer.cause is :transfer and date.is_inside(outer.date)
-}
-
-// Whether a change of this cause and date can be made after an earlier one.
-pub fn can_follow(cause: Cause, date: Date, earlier: Move) -> Bool {
-  date.can_follow(earlier.date) or lies_inside(cause, date, earlier)
-}
-
-// The moves are in order of their dates, apart from the mergers during a transfer. Those of its old
-// side stand before it, and end no later than it does. Those of its new side stand after it. So in
-// a doubtful year, one stay before the transfer says where the village would be if it hadn't moved,
-// and one after it says where if it had.
+// The moves are in order of their dates, apart from the mergers during a transfer.
 pub type Village {
   pub readonly name: Name,
   pub readonly other_names: List<Name> = [],
@@ -99,18 +86,6 @@ pub type Village {
   pub readonly moves: List<Move> = [],
 }
   claim every at in 1..@moves.size { are_neighbors(@moves[at - 1], @moves[at]) }
-
-fn are_neighbors(earlier: Move, later: Move) -> Bool {
-  can_follow(later.cause, later.date, earlier) or lies_within(earlier, later)
-}
-
-// Unlike a merger inside a transfer, this one may share the transfer's first year or its last.
-fn lies_within(merger: Move, transfer: Move) -> Bool {
-  merger.cause is :merger
-    and transfer.cause is :transfer
-    and transfer.date.first_new <= merger.date.first_new
-    and merger.date.last_old <= transfer.date.last_old
-}
 
 pub fn Village.new(name: Name, first_parish: ParishId?) -> Village {
   Village { name, first_parish }
@@ -127,238 +102,19 @@ pub spec fn Village.has_names_of(self, was: Village) -> Bool {
 
 pub fn Village.add_other_name(edit self, name: Name) { @other_names.push(name) }
 
-pub fn Village.has_merger_inside(self) -> Bool {
-  any at in 1..@moves.size {
-    @moves[at - 1].is_narrowed or not @moves[at].date.can_follow(@moves[at - 1].date)
-  }
+// The latest move that a foundation, split or transfer on this date can't follow.
+pub fn Village.clash(self, date: Date) -> Move? {
+  @moves.last_where(move => not date.can_follow(move.date))
 }
 
-// The latest move that a new one would have to follow, and can't. A merger needn't follow those on
-// the other side of a transfer.
-pub fn Village.clash(self, cause: Cause, date: Date) -> Move? {
-  earlier = if cause is :merger { @moves.last_items(1) } else { @moves[..] }
-  earlier.last_where(move => not can_follow(cause, date, move))
-}
-
-// Returns false if the move clashes with an earlier one.
+// Adds a foundation, split or transfer. Returns false if it clashes with an earlier move.
 pub fn Village.add_move(edit self, move: Move) -> Bool {
-  claim if move.cause != :merger {
-    result == (old @moves).all(earlier => move.date.can_follow(earlier.date))
-  }
-
+  claim result == (old @moves).all(earlier => move.date.can_follow(earlier.date))
   claim @moves == if result { old @moves + [move] } else { old @moves }
 
-  if @clash(move.cause, move.date) is not none { return false }
+  if @clash(move.date) is not none { return false }
   @moves.push(move)
   true
-}
-
-// Whether a merger that ends these parishes on this date may end the stay.
-pub fn Stay.is_cut_short(self, ended: [ParishId], date: Date) -> Bool {
-  @parish is some(id)
-    and ended.has(id)
-    and (@outlasts(date) or (@is_old_side and date.first_new <= @last_year()))
-}
-
-pub fn Village.is_cut_short(self, ended: [ParishId], date: Date) -> Bool {
-  any made in 0..=@moves.size { @stay_after(made).is_cut_short(ended, date) }
-}
-
-// The merger as it may have come during the stay.
-fn Move.during(self, stay: Stay) -> Move {
-  if not @date.first_new <= stay.last_year() < @date.last_old { return self }
-  Move { ..self, date: Date { ..@date, last_old: stay.last_year() }, is_narrowed: true }
-}
-
-// The two parts of a stay that a merger cuts short. If the stay ends on just the merger's date, the
-// village had gone first, and there's no second part.
-spec fn Stay.before(self, merger: Move) -> Stay {
-  Stay { parish: @parish, began: @began, ended: merger.during(self).date }
-}
-
-spec fn Stay.after(self, merger: Move) -> Stay {
-  Stay { ..self, parish: merger.to, began: merger.during(self).date }
-}
-
-// The piece is a stay that the merger leaves alone, or a part of one that it cuts short.
-spec fn Village.leaves(self, piece: Stay, merger: Move, ended: [ParishId]) -> Bool {
-  any made in 0..=@moves.size {
-    stay = @stay_after(made)
-    if stay.is_cut_short(ended, merger.date) {
-      piece == stay.before(merger) or (stay.ended != merger.date and piece == stay.after(merger))
-    } else {
-      piece == stay
-    }
-  }
-}
-
-// From this many moves on, the village has the stay, or its parts if it's cut short.
-spec fn Village.keeps(self, first: Int, stay: Stay, merger: Move, ended: [ParishId]) -> Bool {
-  if stay.is_cut_short(ended, merger.date) {
-    @had_from(first, stay.before(merger))
-      and (stay.ended == merger.date or @had_from(first, stay.after(merger)))
-  } else {
-    @had_from(first, stay)
-  }
-}
-
-// The village is the one that it was, with this move added wherever it cuts a stay in two.
-pub spec fn Village.has_followed(self, merger: Move, ended: [ParishId], was: Village) -> Bool {
-  is_last_cut = was.stay_after(was.moves.size).is_cut_short(ended, merger.date)
-  @has_names_of(was)
-    and @first_parish == was.first_parish
-    and (every made in 0..=was.moves.size { @keeps(0, was.stay_after(made), merger, ended) })
-    and (every made in 0..=@moves.size { was.leaves(@stay_after(made), merger, ended) })
-    and @last_parish() == (if is_last_cut { some(merger.to) } else { was.last_parish() })
-    and apart_from(merger, @moves) == apart_from(merger, was.moves)
-    and @moves.size == was.moves.size + was.cuts_from(0, ended, merger.date)
-}
-
-// The move is the merger's, though it may have been narrowed.
-spec fn Move.comes_from(self, merger: Move) -> Bool {
-  self == Move { ..merger, date: @date, is_narrowed: @is_narrowed }
-    and @date.first_new == merger.date.first_new
-    and @date.last_old <= merger.date.last_old
-}
-
-// The other moves, without the one thing that the merger may change in them.
-spec fn apart_from(merger: Move, moves: [Move]) -> [Move] {
-  moves.filter(move => not move.comes_from(merger)).map(move => Move { ..move, is_settled: false })
-}
-
-spec fn Village.cuts_from(self, first: Int, ended: [ParishId], date: Date) -> Int {
-  decreases @moves.size + 1 - first
-
-  if not 0 <= first <= @moves.size { return 0 }
-  stay = @stay_after(first)
-  @cuts_from(first + 1, ended, date)
-    + if stay.is_cut_short(ended, date) and stay.ended != date { 1 } else { 0 }
-}
-
-// Wherever the village may still be in one of the ended parishes, it goes on in the merger's.
-pub fn Village.follow_merger(edit self, merger: Move, ended: [ParishId]) {
-  require merger.cause is :merger
-  claim @has_followed(merger, ended, old self)
-
-  spec was = self
-  for made in reverse 0..@moves.size + 1 {
-    invariant @moves.size == was.moves.size + was.cuts_from(made, ended, merger.date)
-    invariant apart_from(merger, @moves) == apart_from(merger, was.moves)
-    invariant @last_parish()
-      == if made <= was.moves.size
-          and was.stay_after(was.moves.size).is_cut_short(ended, merger.date) {
-            some(merger.to)
-          } else {
-            was.last_parish()
-          }
-
-    invariant every at in 0..made { @stay_after(at) == was.stay_after(at) }
-    invariant every at in made..=was.moves.size { @keeps(made, was.stay_after(at), merger, ended) }
-    invariant every at in made..=@moves.size { was.leaves(@stay_after(at), merger, ended) }
-
-    stay = @stay_after(made)
-    if not stay.is_cut_short(ended, merger.date) { continue }
-    if stay.ended == merger.date { @settle(made, merger) } else { @insert_merger(made, merger) }
-  }
-}
-
-// Whether the year may lie after the merger, and before the village left the parish that it ends.
-spec fn Stay.may_have_merged(self, merger: Move, ended: [ParishId], year: Int) -> Bool {
-  @parish is some(id)
-    and ended.has(id)
-    and (if @is_old_side { @ended != merger.date } else { @outlasts(merger.date) })
-    and merger.date.first_new <= year <= @last_year()
-}
-
-// A merger's parish gains just the years that the village may have spent there.
-pub proof fn a_merger_adds_just_its_years(
-  was: Village,
-  now: Village,
-  merger: Move,
-  ended: [ParishId],
-  year: Year,
-) {
-  require now.has_followed(merger, ended, was), not ended.has(merger.to)
-
-  claim may_be_in(now.stays(), merger.to, year)
-    == (may_be_in(was.stays(), merger.to, year)
-      or any stay in was.stays() { stay.may_have_merged(merger, ended, year) })
-
-  prove every made in 0..=was.moves.size {
-    stay = was.stay_after(made)
-    stay.may_have_merged(merger, ended, year)
-      == (stay.is_cut_short(ended, merger.date)
-        and stay.ended != merger.date
-        and stay.after(merger).covers(year))
-  }
-
-  prove every made in 0..=was.moves.size {
-    stay = was.stay_after(made)
-    if stay.may_have_merged(merger, ended, year)
-        or (stay.parish == merger.to and stay.covers(year)) {
-      may_be_in(now.stays(), merger.to, year)
-    }
-  }
-}
-
-// Until a merger is past, no other parish gains or loses a year.
-pub proof fn a_merger_spares_earlier_years(
-  was: Village,
-  now: Village,
-  merger: Move,
-  ended: [ParishId],
-  parish: ParishId?,
-  year: Year,
-) {
-  require now.has_followed(merger, ended, was), parish != merger.to, year <= merger.date.last_old
-
-  claim may_be_in(now.stays(), parish, year) == may_be_in(was.stays(), parish, year)
-
-  prove every made in 0..=was.moves.size {
-    stay = was.stay_after(made)
-    stay.before(merger).covers(year) == stay.covers(year)
-      or not stay.is_cut_short(ended, merger.date)
-  }
-
-  prove every made in 0..=was.moves.size {
-    stay = was.stay_after(made)
-    if stay.covers(year) { may_be_in(now.stays(), stay.parish, year) }
-  }
-}
-
-spec fn Village.had_from(self, first: Int, stay: Stay) -> Bool {
-  any made in 0..=@moves.size { first <= made and @stay_after(made) == stay }
-}
-
-// Cuts a stay in two.
-fn Village.insert_merger(edit self, at: Size, merger: Move) {
-  require at <= @moves.size, merger.cause is :merger
-  require at == 0 or are_neighbors(@moves[at - 1], merger.during(@stay_after(at)))
-  require at == @moves.size or are_neighbors(merger.during(@stay_after(at)), @moves[at])
-  claim @has_names_of(old self) and @first_parish == old @first_parish
-  claim @moves.size == (old @moves).size + 1
-  claim apart_from(merger, @moves) == apart_from(merger, old @moves)
-  claim @stay_after(at) == (old self).stay_after(at).before(merger)
-  claim @stay_after(at + 1) == (old self).stay_after(at).after(merger)
-  claim every made in 0..at { @stay_after(made) == (old self).stay_after(made) }
-  claim every made in at + 2..=@moves.size { @stay_after(made) == (old self).stay_after(made - 1) }
-  claim every made in at + 1..@moves.size { @had_from(at, (old self).stay_after(made)) }
-
-  @moves.insert(at, merger.during(@stay_after(at)))
-}
-
-// Has a stay end for good with the transfer that has the merger's date.
-fn Village.settle(edit self, at: Size, merger: Move) {
-  require at < @moves.size, @moves[at].date == merger.date, @moves[at].cause != merger.cause
-  claim @has_names_of(old self) and @first_parish == old @first_parish
-  claim @moves.size == (old @moves).size
-  claim apart_from(merger, @moves) == apart_from(merger, old @moves)
-  claim @stay_after(at) == (old self).stay_after(at).before(merger)
-  claim every made in 0..=@moves.size {
-    made == at or @stay_after(made) == (old self).stay_after(made)
-  }
-
-  @moves[at].is_settled = true
 }
 
 // The village is the one that it was, with this one move added.
@@ -386,9 +142,7 @@ pub fn Village.stay_after(self, moves_made: Int) -> Stay {
     parish: @parish_after(moves_made),
     began: @moves.get(moves_made - 1)?.date,
     ended: @moves.get(moves_made)?.date,
-    is_old_side: @moves.get(moves_made) is some(move)
-      and move.cause is :transfer
-      and not move.is_settled,
+    is_old_side: @moves.get(moves_made) is some(move) and move.has_old_side(),
   }
 }
 
@@ -411,19 +165,11 @@ pub proof fn every_year_has_a_stay(village: Village, year: Int) {
   prove village.stays()[at].covers(year)
 }
 
-// Whether the move at `at` is a merger inside the one at `outer`, or on its old side.
-pub spec fn Village.has_inside(self, outer: Int, at: Int) -> Bool {
-  @moves.get(at) is some(merger)
-    and @moves.get(outer) is some(move)
-    and (lies_inside(merger.cause, merger.date, move)
-      or (at < outer and lies_within(merger, move) and merger.date != move.date))
-}
-
 pub proof fn a_doubtful_year_is_in_both_parishes(village: Village, at: Size, year: Int) {
   require at < village.moves.size, village.moves[at].date.is_doubtful(year)
 
-  claim village.has_inside(at, at - 1) or may_be_in(village.stays(), village.parish_after(at), year)
-  claim village.has_inside(at, at + 1) or may_be_in(village.stays(), village.moves[at].to, year)
+  claim village.old_side_merges(at) or may_be_in(village.stays(), village.parish_after(at), year)
+  claim village.new_side_merges(at) or may_be_in(village.stays(), village.moves[at].to, year)
 }
 
 // The stays from `first` to `last` leave out no year between their ends.

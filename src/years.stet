@@ -86,6 +86,11 @@ pub fn Date.is_inside(self, outer: Date) -> Bool {
   outer.first_new < @first_new and @last_old < outer.last_old
 }
 
+// Unlike a date that's inside this one, the other may share its first year or its last.
+pub fn Date.contains(self, other: Date) -> Bool {
+  @first_new <= other.first_new and other.last_old <= @last_old
+}
+
 // The date as it's said in a sentence.
 pub fn Date.phrase(self) -> Text {
   if @last_old < @first_new { return "at the start of {@first_new}" }

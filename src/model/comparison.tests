@@ -182,7 +182,7 @@ test "histories with mergers inside transfers match the model" {
     model = play(List.filled_by(16, _ => crowded_step(edit rng)))
     model.check_site(List.filled_by(4, _ => random_book(edit rng)), seed)
     for stay in model.stays() {
-      for at, merger in model.mergers_inside(stay) {
+      for at, merger in model.mergers_during(stay) {
         (is_new, is_old) = (merger.is_inside(stay.joined), merger.may_be_during(stay.left))
         shapes.increment(
           if is_new and is_old { "between two" } else if is_new { "new" } else { "old" }
@@ -207,7 +207,7 @@ fn Model.count_shapes(self, village: Int, kind: Int, year: Int, edit shapes: Map
     if parishes.size > 1 { shapes.increment("doubtful") }
     if parishes == [nowhere] { shapes.increment("no parish") }
     if @exists(chapel, year) { shapes.increment("may be another's parish") }
-    if @has_merger_inside(village_names[village]) { shapes.increment("merger inside") }
+    if @has_merger_during_transfer(village_names[village]) { shapes.increment("merger inside") }
   }
 }
 

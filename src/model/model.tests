@@ -118,7 +118,7 @@ pub fn Model.stays(self) -> List<Stay> {
 }
 
 // The mergers that the stay's parish goes through, during the transfer at either end of the stay.
-pub fn Model.mergers_inside(self, stay: Stay) -> List<Change> {
+pub fn Model.mergers_during(self, stay: Stay) -> List<Change> {
   var found = List<Change>(), is_leaving = false
   for change in @changes {
     is_during = change.is_inside(stay.joined) or (is_leaving and change.may_be_during(stay.left))
@@ -141,7 +141,7 @@ pub fn Model.parishes_of(self, village: Int, year: Int) -> List<Text> {
     if not stay.has(year) { continue }
 
     var side: List<Text> = [stay.parish]
-    for merger in @mergers_inside(stay) {
+    for merger in @mergers_during(stay) {
       if year > merger.last { side.clear() }
       if year >= merger.first { side.push(merger.to) }
     }
@@ -153,9 +153,9 @@ pub fn Model.parishes_of(self, village: Int, year: Int) -> List<Text> {
 }
 
 // The pages list such a village's stays in their own way, so they're only checked year by year.
-pub fn Model.has_merger_inside(self, name: Str) -> Bool {
+pub fn Model.has_merger_during_transfer(self, name: Str) -> Bool {
   village = village_names.find(name) else return false
-  @stays_of(village).any(stay => not @mergers_inside(stay).is_empty())
+  @stays_of(village).any(stay => not @mergers_during(stay).is_empty())
 }
 
 // Whether one date has a village leave a parish and come back, or both founds a parish and ends it.

@@ -159,7 +159,7 @@ pub fn check_village(model: Model, books: [Book], village: Int, text: Str) {
 
   stay_lines = section(text, "parishes")
   var stays = model.stays_of(village), lanes = scraping.lanes(text, first_year, last_year)
-  if model.has_merger_inside(village_names[village]) {
+  if model.has_merger_during_transfer(village_names[village]) {
     for parish in parish_names + [nowhere] {
       check_shown_once(model, village, parish, parish, stay_lines, lanes)
       lanes.retain(lane => lane.label != lane_label(parish))
@@ -231,10 +231,10 @@ fn check_chapel_lists(model: Model, place: Text, text: Str) {
 
 pub fn check_parish(model: Model, books: [Book], parish: Text, text: Str) {
   stays = model.stays()
-    .filter(stay => stay.parish == parish and not model.has_merger_inside(stay.village))
+    .filter(stay => stay.parish == parish and not model.has_merger_during_transfer(stay.village))
   lanes = scraping.lanes(text, first_year, last_year)
   check_timeline(
-    lanes.filter(lane => not model.has_merger_inside(lane.label)),
+    lanes.filter(lane => not model.has_merger_during_transfer(lane.label)),
     stays,
     stay => stay.village,
     (kind, year) => {
@@ -261,10 +261,10 @@ pub fn check_parish(model: Model, books: [Book], parish: Text, text: Str) {
   stay_lines = (if model.knows(parish) { section(text, "villages") } else { [] }).filter(
     line => line != "No village is listed."
   )
-  expect stay_lines.filter(line => not model.has_merger_inside(line.cut(' ').0))
+  expect stay_lines.filter(line => not model.has_merger_during_transfer(line.cut(' ').0))
     == stays.map(stay => "{stay.village} | {stay.dates()}")
   for village, name in village_names {
-    if model.has_merger_inside(name) {
+    if model.has_merger_during_transfer(name) {
       check_shown_once(model, village, parish, name, stay_lines, lanes)
     }
   }
