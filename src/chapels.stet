@@ -2,6 +2,7 @@
 import ./chapel_meaning { holds, is_in, names, records, serves, stands_in }
 import ./coverage { Row }
 import ./history { History, ParishId, VillageId }
+import ./terms { Term, has_term }
 import ./villages { Stay, may_be_in }
 import ./volumes { Kind, Section }
 import ./years { Span, Year, all_years, includes }
@@ -12,22 +13,22 @@ fn years_of(sections: [Section], kind: Kind) -> List<Span> {
   sections.filter(section => section.kind == kind).map(section => section.years)
 }
 
-fn throughout(chapel: ParishId, spans: [Span]) -> List<Stay> {
-  claim every time in result { time.parish == chapel }
-  claim every year: Year { may_be_in(result, chapel, year) == includes(spans, year) }
-
-  spans.map(span => Stay.throughout(chapel, span))
-}
-
-// The times when the place recorded this kind as a chapel.
-pub fn recording(history: History, chapel: ParishId, kind: Kind) -> List<Stay> {
-  claim every time in result { time.parish == chapel }
+// The years in which the place recorded this kind as a chapel.
+pub fn years_recorded(history: History, chapel: ParishId, kind: Kind) -> List<Span> {
   claim every year: Year {
-    may_be_in(result, chapel, year) == records(history, chapel, kind, year)
+    includes(result, year) == records(history, chapel, kind, year)
   }
 
-  spans = history.duties(chapel).flat_map(duty => years_of(duty.sections, kind))
-  throughout(chapel, spans)
+  history.duties(chapel).flat_map(duty => years_of(duty.sections, kind))
+}
+
+// The years of the period that a village with these stays may have spent in the parish.
+fn years_spent(stays: [Stay], parish: ParishId?, period: Span) -> List<Span> {
+  claim every year: Year {
+    includes(result, year) == (period.has(year) and may_be_in(stays, parish, year))
+  }
+
+  stays.filter_map(stay => if stay.parish == parish { stay.possible_years(period) } else { none })
 }
 
 // The years of the stay in which one of the others has the same parish.
@@ -37,11 +38,7 @@ fn years_shared(mine: Stay, others: [Stay]) -> List<Span> {
   }
 
   possible = mine.possible_years(all_years) else return []
-  others.filter_map(theirs => if theirs.parish == mine.parish {
-    theirs.possible_years(possible)
-  } else {
-    none
-  })
+  years_spent(others, mine.parish, possible)
 }
 
 // The years in which two villages have a parish listed in common, or both have no known parish.
@@ -118,26 +115,26 @@ fn enroll(edit lists: List<List<ParishId>>, chapel: ParishId, villages: Set<Vill
   for village in villages { lists[Int(village)].push(chapel) }
 }
 
-// The times when these chapels served the village with this kind, in order of their names.
-fn services(history: History, village: VillageId, named: [ParishId], kind: Kind) -> List<Stay> {
-  claim every time in result { time.parish is not none }
+// The years in which these chapels served the village with this kind, in order of their names.
+fn terms_served(history: History, village: VillageId, named: [ParishId], kind: Kind) -> List<Term> {
+  claim every term in result { term.place is not none }
   claim every chapel: ParishId, year: Year {
-    may_be_in(result, chapel, year)
+    has_term(result, chapel, year)
       == (named.has(chapel) and serves(history, chapel, village, kind, year))
   }
 
-  var times = List<Stay>()
+  var found = List<Term>()
   sorted = named.sorted_by(id => history.parishes[id].name.sort_key())
   for at, chapel in sorted {
     invariant every done: ParishId, year: Year {
-      may_be_in(times, done, year)
+      has_term(found, done, year)
         == (sorted[..at].has(done) and serves(history, done, village, kind, year))
     }
 
-    times += throughout(chapel, years_served(history, chapel, village, kind))
+    found += terms.of_place(chapel, years_served(history, chapel, village, kind))
   }
 
-  times
+  found
 }
 
 // The table on a village's page for one kind of record. `named` has the chapels whose lines name
@@ -156,14 +153,14 @@ pub fn village_table(
   }
 
   claim every row in result {
-    coverage.is_right_row(history, history.villages[village].stays(), kind, row)
+    coverage.is_right_row(history, terms.of_village(history.villages[village]), kind, row)
   }
 
   // A chapel is listed for just the years that it served, unless it's listed as a parish.
   claim every row in result {
     every year in row.years.first..=row.years.last {
       every chapel: ParishId {
-        (any source in row.chapels { source.parish == chapel })
+        (any source in row.chapels { source.place == chapel })
           == (serves(history, chapel, village, kind, year)
             and not is_in(history, village, chapel, year))
       }
@@ -174,7 +171,7 @@ pub fn village_table(
   claim every row in result {
     every year in row.years.first..=row.years.last {
       every source in row.chapels {
-        source.parish is not none and coverage.has_right_volumes(history, source, kind, year)
+        source.place is not none and coverage.has_right_volumes(history, source, kind, year)
       }
     }
   }
@@ -183,7 +180,7 @@ pub fn village_table(
     history,
     history.villages[village],
     kind,
-    services(history, village, named, kind),
+    terms_served(history, village, named, kind),
   )
 }
 
@@ -260,7 +257,7 @@ fn years_in(history: History, chapel: ParishId, parish: ParishId) -> List<Span> 
 
   home = history.parishes[chapel].chapel?.home else return []
   recorded = history.duties(chapel).flat_map(duty => duty.sections.map(section => section.years))
-  there = years_together(history.villages[home].stays(), [Stay { parish }])
+  there = years_spent(history.villages[home].stays(), parish, all_years)
   years.joined(years.shared(recorded, there))
 }
 

@@ -8,7 +8,6 @@ import ./history {
 }
 import ./meaning { has_ended, is_called, lives_of }
 import ./names { Name }
-import ./parishes
 import ./statements { Action, Change, ChapelLine, Listing, Mistake }
 import ./villages { Cause, Move, Village }
 import ./volumes { Section, Volume }
@@ -145,9 +144,9 @@ fn Chronicle.check_chapel(self, id: ParishId, home: VillageId, sections: [Sectio
     }
   }
 
-  for life in parishes.lifetimes(@history, id) {
+  for life in @history.parishes[id].lives {
     for section in sections {
-      clash = life.certain_years(section.years) else continue
+      clash = section.years.certainly_between(life.founded, life.ended) else continue
       fail Mistake {
         message: "{name} is a parish in {clash.label()}, so it can't be a chapel then",
       }

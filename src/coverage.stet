@@ -1,45 +1,46 @@
 // Matches years to volumes. The tables on village pages and on parish pages both come from here.
 import ./history { History, ParishId }
-import ./villages { Stay, Village, may_be_in }
+import ./terms { Term, has_term }
+import ./villages { Village }
 import ./volumes { Kind, is_worth_searching }
 import ./years { Span, Year }
 
 // One parish or chapel to search, with the positions of the volumes on its shelf. No volumes means
 // a gap.
-pub data Source { parish: ParishId?, volumes: List<Int> }
+pub data Source { place: ParishId?, volumes: List<Int> }
 
 // A run of years with the same advice. It has several sources while the parish is in doubt. In a
 // village's table, the chapels that served it are kept apart from those.
 pub data Row { years: Span, sources: List<Source>, chapels: List<Source> = [] }
 
 pub spec fn has_right_volumes(history: History, source: Source, kind: Kind, year: Int) -> Bool {
-  history.has(source.parish) and every at: Int {
-    source.volumes.has(at) == is_worth_searching(history.shelf(source.parish), at, kind, year)
+  history.has(source.place) and every at: Int {
+    source.volumes.has(at) == is_worth_searching(history.shelf(source.place), at, kind, year)
   }
 }
 
-spec fn has_no_parish_twice(sources: [Source]) -> Bool {
+spec fn has_no_place_twice(sources: [Source]) -> Bool {
   every later in 0..sources.size {
-    every earlier in 0..later { sources[earlier].parish != sources[later].parish }
+    every earlier in 0..later { sources[earlier].place != sources[later].place }
   }
 }
 
-// The sources are just the parishes that the year may belong to, each with just the right volumes.
+// The sources are just the places that have a term in the year, each with just the right volumes.
 pub spec fn is_right(
   history: History,
-  stays: [Stay],
+  terms: [Term],
   kind: Kind,
   year: Int,
   sources: [Source],
 ) -> Bool {
-  (every stay in stays {
-    if stay.covers(year) {
-      any source in sources { source.parish == stay.parish }
+  (every term in terms {
+    if term.years.has(year) {
+      any source in sources { source.place == term.place }
     }
   })
-    and has_no_parish_twice(sources)
+    and has_no_place_twice(sources)
     and every source in sources {
-      may_be_in(stays, source.parish, year) and has_right_volumes(history, source, kind, year)
+      has_term(terms, source.place, year) and has_right_volumes(history, source, kind, year)
     }
 }
 
@@ -47,95 +48,95 @@ pub spec fn is_right(
 // the right volumes.
 pub spec fn are_right_chapels(
   history: History,
-  stays: [Stay],
+  terms: [Term],
   kind: Kind,
-  services: [Stay],
+  chapel_terms: [Term],
   year: Int,
   chapels: [Source],
 ) -> Bool {
-  (every service in services {
-    if service.covers(year) and not may_be_in(stays, service.parish, year) {
-      any chapel in chapels { chapel.parish == service.parish }
+  (every term in chapel_terms {
+    if term.years.has(year) and not has_term(terms, term.place, year) {
+      any chapel in chapels { chapel.place == term.place }
     }
   })
-    and has_no_parish_twice(chapels)
+    and has_no_place_twice(chapels)
     and every chapel in chapels {
-      may_be_in(services, chapel.parish, year)
-        and not may_be_in(stays, chapel.parish, year)
+      has_term(chapel_terms, chapel.place, year)
+        and not has_term(terms, chapel.place, year)
         and has_right_volumes(history, chapel, kind, year)
     }
 }
 
-fn sources_in(history: History, stays: [Stay], kind: Kind, year: Year) -> List<Source> {
-  claim is_right(history, stays, kind, year, result)
+fn sources_in(history: History, terms: [Term], kind: Kind, year: Year) -> List<Source> {
+  claim is_right(history, terms, kind, year, result)
 
   var sources = List<Source>()
-  for stay in stays {
-    // A village that left a parish and came back can have two stays there in one doubtful year.
-    if not stay.covers(year) or sources.any(source => source.parish == stay.parish) { continue }
+  for term in terms {
+    // A village that left a parish and came back can have two terms there in one doubtful year.
+    if not term.years.has(year) or sources.any(source => source.place == term.place) { continue }
     sources.push(Source {
-      parish: stay.parish,
-      volumes: volumes.to_search(history.shelf(stay.parish), kind, year),
+      place: term.place,
+      volumes: volumes.to_search(history.shelf(term.place), kind, year),
     })
   }
 
   sources
 }
 
-spec fn is_steady(history: History, stay: Stay, kind: Kind, from: Int, year: Int) -> Bool {
-  history.has(stay.parish)
-    and stay.covers(year) == stay.covers(from)
-    and every volume in history.shelf(stay.parish) {
+spec fn is_steady(history: History, term: Term, kind: Kind, from: Int, year: Int) -> Bool {
+  history.has(term.place)
+    and term.years.has(year) == term.years.has(from)
+    and every volume in history.shelf(term.place) {
       volumes.records(volume, kind, year) == volumes.records(volume, kind, from)
     }
 }
 
-// A year of the period until which no stay or volume begins or ends.
-fn steady_until(history: History, stays: [Stay], kind: Kind, from: Year) -> Year {
+// A year of the period until which no term or volume begins or ends.
+fn steady_until(history: History, terms: [Term], kind: Kind, from: Year) -> Year {
   require from <= history.period.last
   claim from <= result <= history.period.last
-  claim every stay in stays {
-    every year in from..=result { is_steady(history, stay, kind, from, year) }
+  claim every term in terms {
+    every year in from..=result { is_steady(history, term, kind, from, year) }
   }
 
   var last = history.period.last
-  for stay in stays {
+  for term in terms {
     last =
-      volumes.steady_until(history.shelf(stay.parish), kind, from, stay.steady_until(from, last))
+      volumes.steady_until(history.shelf(term.place), kind, from, term.steady_until(from, last))
   }
 
   last
 }
 
-pub spec fn is_right_row(history: History, stays: [Stay], kind: Kind, row: Row) -> Bool {
+pub spec fn is_right_row(history: History, terms: [Term], kind: Kind, row: Row) -> Bool {
   every year in row.years.first..=row.years.last {
-    is_right(history, stays, kind, year, row.sources)
+    is_right(history, terms, kind, year, row.sources)
   }
 }
 
 pub spec fn has_right_chapels(
   history: History,
-  stays: [Stay],
+  terms: [Term],
   kind: Kind,
-  services: [Stay],
+  chapel_terms: [Term],
   row: Row,
 ) -> Bool {
   every year in row.years.first..=row.years.last {
-    are_right_chapels(history, stays, kind, services, year, row.chapels)
+    are_right_chapels(history, terms, kind, chapel_terms, year, row.chapels)
   }
 }
 
-fn row_from(history: History, stays: [Stay], kind: Kind, services: [Stay], first: Year) -> Row {
+fn row_from(history: History, terms: [Term], kind: Kind, chapel_terms: [Term], first: Year) -> Row {
   require first <= history.period.last
   claim result.years.first == first and result.years.last <= history.period.last
-  claim is_right_row(history, stays, kind, result)
-  claim has_right_chapels(history, stays, kind, services, result)
+  claim is_right_row(history, terms, kind, result)
+  claim has_right_chapels(history, terms, kind, chapel_terms, result)
 
   last =
-    min(steady_until(history, stays, kind, first), steady_until(history, services, kind, first))
-  sources = sources_in(history, stays, kind, first)
-  chapels = sources_in(history, services, kind, first)
-    .filter(chapel => not sources.any(source => source.parish == chapel.parish))
+    min(steady_until(history, terms, kind, first), steady_until(history, chapel_terms, kind, first))
+  sources = sources_in(history, terms, kind, first)
+  chapels = sources_in(history, chapel_terms, kind, first)
+    .filter(chapel => not sources.any(source => source.place == chapel.place))
 
   Row { years: Span { first, last }, sources, chapels }
 }
@@ -148,21 +149,21 @@ pub spec fn tiles(rows: [Row], first: Int, last: Int) -> Bool {
     and every at in 1..rows.size { rows[at].years.first == rows[at - 1].years.last + 1 }
 }
 
-// Where to look for one kind of record in each year of the period. The services are the times when
-// chapels served a village with that kind.
-pub fn rows(history: History, stays: [Stay], kind: Kind, services: [Stay] = []) -> List<Row> {
+// Where to look for one kind of record in each year of the period. In a village's table, the
+// chapels' terms are the years in which they served it with that kind.
+pub fn rows(history: History, terms: [Term], kind: Kind, chapel_terms: [Term] = []) -> List<Row> {
   claim tiles(result, history.period.first, history.period.last)
-  claim every row in result { is_right_row(history, stays, kind, row) }
-  claim every row in result { has_right_chapels(history, stays, kind, services, row) }
+  claim every row in result { is_right_row(history, terms, kind, row) }
+  claim every row in result { has_right_chapels(history, terms, kind, chapel_terms, row) }
 
   var done = List<Row>(), next: Int = history.period.first
   while next <= history.period.last {
     invariant history.period.first <= next <= history.period.last + 1
     invariant tiles(done, history.period.first, next - 1)
-    invariant every row in done { is_right_row(history, stays, kind, row) }
-    invariant every row in done { has_right_chapels(history, stays, kind, services, row) }
+    invariant every row in done { is_right_row(history, terms, kind, row) }
+    invariant every row in done { has_right_chapels(history, terms, kind, chapel_terms, row) }
 
-    var row = row_from(history, stays, kind, services, next)
+    var row = row_from(history, terms, kind, chapel_terms, next)
     next = row.years.last + 1
 
     // The advice doesn't change where, say, a copy ends while the original goes on.
@@ -198,7 +199,7 @@ proof fn a_certain_year_has_one_source(
   made: Size,
   year: Int,
 ) {
-  require every row in table { is_right_row(history, village.stays(), kind, row) }
+  require every row in table { is_right_row(history, terms.of_village(village), kind, row) }
   require every row in table { not row.sources.is_empty() }
   require village.is_certain_after(made, year)
 
@@ -206,25 +207,25 @@ proof fn a_certain_year_has_one_source(
 
   prove every row in table {
     if row.years.has(year) {
-      row.sources is [source] and source.parish == village.parish_after(made)
+      row.sources is [source] and source.place == village.parish_after(made)
     }
   } by {
-    prove every source in row.sources { source.parish == village.parish_after(made) } by {
-      villages.a_certain_year_is_in_one_parish(village, made, year, source.parish)
+    prove every source in row.sources { source.place == village.parish_after(made) } by {
+      villages.a_certain_year_is_in_one_parish(village, made, year, source.place)
     }
   }
 }
 
-// A village's rows for one kind of record. Their sources don't depend on the services.
+// A village's rows for one kind of record. Their sources don't depend on the chapels.
 pub fn village_rows(
   history: History,
   village: Village,
   kind: Kind,
-  services: [Stay] = [],
+  chapel_terms: [Term] = [],
 ) -> List<Row> {
-  claim every row in result { is_right_row(history, village.stays(), kind, row) }
+  claim every row in result { is_right_row(history, terms.of_village(village), kind, row) }
   claim every row in result {
-    has_right_chapels(history, village.stays(), kind, services, row)
+    has_right_chapels(history, terms.of_village(village), kind, chapel_terms, row)
   }
 
   // Every year is in one row, and that row shows a volume or a gap.
@@ -270,13 +271,13 @@ pub fn village_rows(
     a_certain_year_has_one_source(history, village, kind, result, made, year)
   }
 
-  rows(history, village.stays(), kind, services)
+  rows(history, terms.of_village(village), kind, chapel_terms)
 }
 
 spec fn lists(rows: [Row], parish: ParishId?, year: Int) -> Bool {
   every row in rows {
     if row.years.has(year) {
-      any source in row.sources { source.parish == parish }
+      any source in row.sources { source.place == parish }
     }
   }
 }
@@ -291,6 +292,6 @@ spec fn lists_a_stay(rows: [Row], village: Village, first: Int, last: Int, year:
 
 spec fn lists_only(rows: [Row], parish: ParishId?, year: Int) -> Bool {
   every row in rows {
-    if row.years.has(year) { row.sources is [source] and source.parish == parish }
+    if row.years.has(year) { row.sources is [source] and source.place == parish }
   }
 }

@@ -26,7 +26,7 @@ fn advice(first_parish: ParishId?, moves: [Move]) -> List<Text> {
   village_rows(known, village, :baptisms).map(row => {
     var line = row.years.label()
     for source in row.sources {
-      line += if source.parish is some(id) {
+      line += if source.place is some(id) {
         " {known.parish_name(id)}{source.volumes}"
       } else {
         " none"

@@ -5,14 +5,23 @@ import ./volumes { Section, Volume }
 import ./years { Date, Span }
 
 pub type ArchiveId = index of History.archives
-pub type ParishId = index of History.parishes
 pub type VillageId = index of History.villages
 pub type EventId = index of History.events
+
+// This may be a chapel's, since chapels are kept among the parishes. A village's stays and a
+// change's parishes only have those of real parishes.
+pub type ParishId = index of History.parishes
 
 pub data Archive { name: Text, website: Text? = none }
 
 // A time when a parish existed. One that was merged away and later restored has two.
 pub data Life { founded: Date? = none, ended: Date? = none }
+
+// Whether the life may have taken in any part of the year.
+pub spec fn Life.covers(self, year: Int) -> Bool {
+  (@founded is not some(founded) or founded.first_new <= year)
+    and (@ended is not some(ended) or year <= ended.last_old)
+}
 
 // The stay begins no sooner than the life, and ends no later.
 pub spec fn Life.contains(self, stay: Stay) -> Bool {

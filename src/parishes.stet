@@ -5,29 +5,33 @@ import ./chapels
 import ./coverage { Row, Source, is_right_row }
 import ./history { History, ParishId, VillageId, is_within_a_life }
 import ./spells { Spell }
-import ./villages { Stay, Village, may_be_in }
+import ./terms { Term, has_term }
+import ./villages { Stay, Village }
 import ./volumes { Kind }
-import ./years { Year }
+import ./years { Span, Year, all_years, includes }
 
-// The times when the parish existed.
-pub fn lifetimes(history: History, parish: ParishId) -> List<Stay> {
-  history.parishes[parish].lives.map(life => Stay {
-    parish,
-    began: life.founded,
-    ended: life.ended,
-  })
+spec fn existed(history: History, parish: ParishId, year: Int) -> Bool {
+  history.has(parish) and any life in history.parishes[parish].lives { life.covers(year) }
 }
 
-// The times when the place kept this kind of record, as a parish or as a chapel.
-pub fn keeping(history: History, place: ParishId, kind: Kind) -> List<Stay> {
-  claim every time in result { time.parish == place }
+fn years_existed(history: History, parish: ParishId) -> List<Span> {
+  claim every year: Year { includes(result, year) == existed(history, parish, year) }
+
+  history.parishes[parish].lives.filter_map(
+    life => all_years.possibly_between(life.founded, life.ended)
+  )
+}
+
+// The years in which the place kept this kind of record, as a parish or as a chapel.
+pub fn terms_kept(history: History, place: ParishId, kind: Kind) -> List<Term> {
+  claim every term in result { term.place == place }
   claim every year: Year {
-    may_be_in(result, place, year)
-      == (may_be_in(lifetimes(history, place), place, year)
-        or chapel_meaning.records(history, place, kind, year))
+    has_term(result, place, year)
+      == (existed(history, place, year) or chapel_meaning.records(history, place, kind, year))
   }
 
-  lifetimes(history, place) + chapels.recording(history, place, kind)
+  spans = years_existed(history, place) + chapels.years_recorded(history, place, kind)
+  terms.of_place(place, spans)
 }
 
 // The table on a parish's or a chapel's page for one kind of record. A row has no sources if that
@@ -35,19 +39,19 @@ pub fn keeping(history: History, place: ParishId, kind: Kind) -> List<Stay> {
 pub fn parish_rows(history: History, parish: ParishId, kind: Kind) -> List<Row> {
   claim coverage.tiles(result, history.period.first, history.period.last)
   claim every row in result {
-    is_right_row(history, keeping(history, parish, kind), kind, row)
+    is_right_row(history, terms_kept(history, parish, kind), kind, row)
   }
 
   claim every row in result { row.sources.size <= 1 }
 
-  coverage.rows(history, keeping(history, parish, kind), kind)
+  coverage.rows(history, terms_kept(history, parish, kind), kind)
 }
 
 // Where two rows speak of the same parish and year, they name the same volumes.
 spec fn agree(one: Row, other: Row, year: Int) -> Bool {
   not one.years.has(year) or not other.years.has(year) or every mine in one.sources {
     every theirs in other.sources {
-      if mine.parish == theirs.parish {
+      if mine.place == theirs.place {
         every at: Int { mine.volumes.has(at) == theirs.volumes.has(at) }
       }
     }
@@ -58,9 +62,9 @@ spec fn agree(one: Row, other: Row, year: Int) -> Bool {
 // source, with the same volumes. So it doesn't say that there was no such parish.
 spec fn confirms(parish_row: Row, sources: [Source], parish: ParishId, year: Int) -> Bool {
   not parish_row.years.has(year) or every cited in sources {
-    if cited.parish == parish {
+    if cited.place == parish {
       parish_row.sources is [own]
-        and own.parish == parish
+        and own.place == parish
         and every at: Int { own.volumes.has(at) == cited.volumes.has(at) }
     }
   }
@@ -69,7 +73,7 @@ spec fn confirms(parish_row: Row, sources: [Source], parish: ParishId, year: Int
 proof fn exists_throughout(history: History, stay: Stay, parish: ParishId, year: Int) {
   require is_within_a_life(history.parishes, stay), stay.parish == parish, stay.covers(year)
 
-  claim may_be_in(lifetimes(history, parish), parish, year)
+  claim existed(history, parish, year)
 }
 
 pub proof fn tables_agree(
@@ -77,10 +81,10 @@ pub proof fn tables_agree(
   village: Village,
   parish: ParishId,
   kind: Kind,
-  services: [Stay],
+  chapel_terms: [Term],
   year: Int,
 ) {
-  claim if coverage.village_rows(history, village, kind, services) returns village_table {
+  claim if coverage.village_rows(history, village, kind, chapel_terms) returns village_table {
     if parish_rows(history, parish, kind) returns parish_table {
       every one in village_table {
         every other in parish_table { agree(one, other, year) }
@@ -90,7 +94,7 @@ pub proof fn tables_agree(
 
   // Every history that's published meets this condition, as `site.each_file` requires.
   claim if history.has_stays_within_lives() and history.villages.has(village) {
-    if coverage.village_rows(history, village, kind, services) returns village_table {
+    if coverage.village_rows(history, village, kind, chapel_terms) returns village_table {
       if parish_rows(history, parish, kind) returns parish_table {
         every one in village_table {
           every other in parish_table {
@@ -107,7 +111,7 @@ pub proof fn tables_agree(
 
   prove every stay in village.stays() {
     if is_within_a_life(history.parishes, stay) and stay.parish == parish and stay.covers(year) {
-      may_be_in(lifetimes(history, parish), parish, year)
+      existed(history, parish, year)
     }
   } by {
     exists_throughout(history, stay, parish, year)
@@ -140,7 +144,7 @@ pub proof fn chapel_tables_agree(
     every one in village_table {
       if one.years.has(year) {
         every cited in one.chapels {
-          if cited.parish == chapel {
+          if cited.place == chapel {
             chapel_meaning.records(history, chapel, kind, year)
               and coverage.has_right_volumes(history, cited, kind, year)
           }
@@ -154,7 +158,7 @@ pub proof fn chapel_tables_agree(
     every other in chapel_table {
       if other.years.has(year) {
         other.sources is [own]
-          and own.parish == chapel
+          and own.place == chapel
           and coverage.has_right_volumes(history, own, kind, year)
       }
     }

@@ -85,7 +85,7 @@ test "a parish is listed for just the years that the village may really have spe
   changes = known.events.map(event => drawn[event.line - 1])
   possible = pasts(changes)
   for row in coverage.village_rows(known, known.villages[0], :burials) {
-    listed = row.sources.map(source => "{known.parish_name(source.parish)}")
+    listed = row.sources.map(source => "{known.parish_name(source.place)}")
     for year in row.years.first..=row.years.last {
       var real = Set<Char>()
       for past in possible {

@@ -15,17 +15,6 @@ pub data Stay {
   is_old_side: Bool = false,  // It ends with a transfer that isn't tied.
 }
 
-// A stay that covers just these years.
-pub fn Stay.throughout(place: ParishId, span: Span) -> Stay {
-  claim result.parish == place and every year: Int { result.covers(year) == span.has(year) }
-
-  Stay {
-    parish: place,
-    began: Date { first_new: span.first, last_old: span.first - 1 },
-    ended: Date { first_new: span.last, last_old: span.last },
-  }
-}
-
 // Whether the stay may have taken in any part of the year.
 pub fn Stay.covers(self, year: Int) -> Bool {
   if @began is some(date) and year < date.first_new { return false }
@@ -43,28 +32,10 @@ pub fn Stay.outlasts(self, date: Date) -> Bool {
 }
 
 // The years of the period that the stay covers.
-pub fn Stay.possible_years(self, period: Span) -> Span? {
-  period.clipped(@first_year(), @last_year())
-}
+pub fn Stay.possible_years(self, period: Span) -> Span? { period.possibly_between(@began, @ended) }
 
 // The same, without the doubtful years at its ends.
-pub fn Stay.certain_years(self, period: Span) -> Span? {
-  first = if @began is some(date) { date.last_old + 1 } else { period.first }
-  last = if @ended is some(date) { date.first_new - 1 } else { period.last }
-  period.clipped(first, last)
-}
-
-// The last year, up to `limit`, for which `covers` goes on giving the answer that it gives for
-// `from`.
-pub fn Stay.steady_until(self, from: Year, limit: Year) -> Year {
-  require from <= limit
-  claim from <= result <= limit
-  claim every year in from..=result { @covers(year) == @covers(from) }
-
-  if @began is some(date) and from < date.first_new { return min(date.first_new - 1, limit) }
-  if @ended is some(date) and from <= date.last_old { return min(date.last_old, limit) }
-  limit
-}
+pub fn Stay.certain_years(self, period: Span) -> Span? { period.certainly_between(@began, @ended) }
 
 pub type Cause = foundation | split | merger | transfer
 

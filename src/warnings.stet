@@ -2,14 +2,16 @@
 import ./chapels
 import ./history { History, ParishId }
 import ./parishes
-import ./villages { Stay }
+import ./terms { Term }
 import ./volumes { Kind, Volume }
 
-// A kind and year of the volume that its place didn't keep. `kept` has the times for each kind.
-fn stray_year(volume: Volume, kept: [List<Stay>]) -> (Kind, Int)? {
+// A kind and year of the volume that its place didn't keep. `kept` has the terms for each kind.
+fn stray_year(volume: Volume, kept: [List<Term>]) -> (Kind, Int)? {
   for section in volume.sections {
     for year in section.years.first..=section.years.last {
-      if not kept[Int(section.kind)].any(time => time.covers(year)) { return (section.kind, year) }
+      if not kept[Int(section.kind)].any(term => term.years.has(year)) {
+        return (section.kind, year)
+      }
     }
   }
 
@@ -27,7 +29,7 @@ pub fn find(history: History) -> List<Text> {
       found.push("{parish.name.text} never serves {history.villages[village].name.text}")
     }
 
-    kept = Kind.all.map(kind => parishes.keeping(history, id, kind))
+    kept = Kind.all.map(kind => parishes.terms_kept(history, id, kind))
     for volume in parish.volumes {
       (kind, year) = stray_year(volume, kept) else continue
       why = if parish.chapel is none {

@@ -91,6 +91,19 @@ pub fn Date.contains(self, other: Date) -> Bool {
   @first_new <= other.first_new and other.last_old <= @last_old
 }
 
+// The part of the span that may lie after one date and before another. A date that's none lies
+// beyond the known history.
+pub fn Span.possibly_between(self, start: Date?, end: Date?) -> Span? {
+  @clipped(start?.first_new else @first, end?.last_old else @last)
+}
+
+// The same, without the doubtful years of either date.
+pub fn Span.certainly_between(self, start: Date?, end: Date?) -> Span? {
+  first = if start is some(date) { date.last_old + 1 } else { @first }
+  last = if end is some(date) { date.first_new - 1 } else { @last }
+  @clipped(first, last)
+}
+
 // The date as it's said in a sentence.
 pub fn Date.phrase(self) -> Text {
   if @last_old < @first_new { return "at the start of {@first_new}" }

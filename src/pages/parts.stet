@@ -77,7 +77,7 @@ pub fn stay_cells(stay: Stay) -> Html {
 // The cell that cites a source's volumes, or shows its gap.
 pub fn source_cell(history: History, source: Source) -> Html {
   gap: Html = `<span class="tag gap">Gap</span>`
-  id = source.parish else return "<td>{gap} Try the neighbouring parishes</td>"
+  id = source.place else return "<td>{gap} Try the neighbouring parishes</td>"
   if source.volumes.is_empty() { return "<td>{gap} No register or copy is known</td>" }
 
   parish = history.parishes[id]

@@ -68,8 +68,8 @@ fn source_bar(
   height: Int,
   mark: Str = "",
 ) -> Bar {
-  shelf = history.shelf(source.parish)
-  place = "{history.parish_name(source.parish)}{mark}"
+  shelf = history.shelf(source.place)
+  place = "{history.parish_name(source.place)}{mark}"
   first = source.volumes.first()
     else return Bar { years, top, height, class: "gap", tooltip: "{place}, gap" }
   references = source.volumes.map(at => shelf[at].reference).join(", ")

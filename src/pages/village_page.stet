@@ -57,7 +57,7 @@ fn records_table(history: History, rows: [Row]) -> Html {
   for row in rows {
     for at, source in row.chapels + row.sources {
       years: Html = if at == 0 { years_cell(row) } else { "" }
-      place = parts.parish_link(history, source.parish)
+      place = parts.parish_link(history, source.place)
       mark = if at < row.chapels.size { parts.chapel_mark } else { "" }
       lines.push("<tr>{years}<td>{place}{mark}</td>{parts.source_cell(history, source)}</tr>\n")
     }
