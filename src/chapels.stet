@@ -1,6 +1,7 @@
 // When a chapel recorded, whom it served, and where it stood.
 import ./chapel_meaning { holds, is_in, names, records, serves, stands_in }
 import ./coverage { Row }
+import ./grouping { Entry }
 import ./history { History, ParishId, VillageId }
 import ./terms { Term, has_term }
 import ./villages { Stay, may_be_in }
@@ -87,32 +88,19 @@ pub fn by_village(history: History) -> List<List<ParishId>> {
     has_all_that_name(history, village, result[Int(village)])
   }
 
-  var lists = List.filled(history.villages.size, List<ParishId>())
+  var all = List<Entry<ParishId>>()
   for at in 0..history.parishes.size {
     invariant every village: VillageId, chapel: ParishId {
-      if Int(village) < lists.size and Int(chapel) < at and names(history, chapel, village) {
-        lists[Int(village)].has(chapel)
+      if Int(chapel) < at and names(history, chapel, village) {
+        all.has(Entry { at: Int(village), item: chapel })
       }
     }
 
     id = ParishId.at(history.parishes, at)
-    enroll(edit lists, id, villages_named(history, id))
+    all += villages_named(history, id).keys().map(village => Entry { at: Int(village), item: id })
   }
 
-  lists
-}
-
-fn enroll(edit lists: List<List<ParishId>>, chapel: ParishId, villages: Set<VillageId>) {
-  claim lists.size == (old lists).size
-  claim every at, before in old lists {
-    every id in before { lists[at].has(id) }
-  }
-
-  claim every village in villages {
-    Int(village) < lists.size and lists[Int(village)].has(chapel)
-  }
-
-  for village in villages { lists[Int(village)].push(chapel) }
+  grouping.by_place(all, history.villages.size)
 }
 
 // The years in which these chapels served the village with this kind, in order of their names.
@@ -196,6 +184,23 @@ fn sections_served(history: History, chapel: ParishId, village: VillageId) -> Li
     .map(span => Section { kind, years: span }))
 }
 
+// Each village that the chapel's lines list. One that it never serves has no sections.
+fn named_with_sections(history: History, chapel: ParishId) -> List<Served> {
+  claim every village: VillageId {
+    (any entry in result { entry.village == village }) == names(history, chapel, village)
+  }
+
+  claim every entry in result {
+    every kind: Kind, year: Year {
+      holds(entry.sections, kind, year) == serves(history, chapel, entry.village, kind, year)
+    }
+  }
+
+  villages_named(history, chapel)
+    .keys()
+    .map(village => Served { village, sections: sections_served(history, chapel, village) })
+}
+
 pub fn served(history: History, chapel: ParishId) -> List<Served> {
   // A chapel lists a village for just the kinds and years that it served there.
   claim every village: VillageId, kind: Kind, year: Year {
@@ -204,26 +209,7 @@ pub fn served(history: History, chapel: ParishId) -> List<Served> {
     }) == serves(history, chapel, village, kind, year)
   }
 
-  named = villages_named(history, chapel)
-  var found = List<Served>()
-  for village in named {
-    invariant every entry in found {
-      every kind: Kind, year: Year {
-        holds(entry.sections, kind, year) == serves(history, chapel, entry.village, kind, year)
-      }
-    }
-
-    invariant every done: VillageId, kind: Kind, year: Year {
-      if not _rest.has(done) and serves(history, chapel, done, kind, year) {
-        any entry in found { entry.village == done }
-      }
-    }
-
-    sections = sections_served(history, chapel, village)
-    if not sections.is_empty() { found.push(Served { village, sections }) }
-  }
-
-  found
+  named_with_sections(history, chapel).filter(entry => not entry.sections.is_empty())
 }
 
 // The villages that a chapel's lines list in vain.
@@ -234,17 +220,13 @@ pub fn never_served(history: History, chapel: ParishId) -> List<VillageId> {
         and every kind: Kind, year: Year { not serves(history, chapel, village, kind, year) })
   }
 
-  villages_named(history, chapel)
-    .keys()
-    .filter(village => not is_ever_served(history, chapel, village))
-}
+  named = named_with_sections(history, chapel)
+  prove every entry in named {
+    entry.sections.first() is not some(section)
+      or serves(history, chapel, entry.village, section.kind, section.years.first)
+  }
 
-fn is_ever_served(history: History, chapel: ParishId, village: VillageId) -> Bool {
-  claim result == any kind: Kind, year: Year { serves(history, chapel, village, kind, year) }
-
-  section = sections_served(history, chapel, village).first() else return false
-  prove serves(history, chapel, village, section.kind, section.years.first)
-  true
+  named.filter(entry => entry.sections.is_empty()).map(entry => entry.village)
 }
 
 // A chapel on a parish's page, with the years in which it may have stood there while recording.
@@ -326,15 +308,6 @@ pub fn by_parish(history: History) -> List<List<Standing>> {
     all += standings(history, ParishId.at(history.parishes, at))
   }
 
-  grouped(all, history.parishes.size)
-}
-
-fn grouped(entries: [Standing], parishes: Size) -> List<List<Standing>> {
-  claim result.size == parishes
-  claim every at, group in result { group == entries.filter(entry => Int(entry.parish) == at) }
-
-  var groups = List.filled(parishes, List<Standing>())
-  for entry in entries { groups[Int(entry.parish)].push(entry) }
-
-  groups
+  entries = all.map(standing => Entry { at: Int(standing.parish), item: standing })
+  grouping.by_place(entries, history.parishes.size)
 }

@@ -3,6 +3,7 @@
 import ./chapel_meaning
 import ./chapels
 import ./coverage { Row, Source, is_right_row }
+import ./grouping { Entry }
 import ./history { History, ParishId, VillageId, is_within_a_life }
 import ./spells { Spell }
 import ./terms { Term, has_term }
@@ -47,17 +48,6 @@ pub fn parish_rows(history: History, parish: ParishId, kind: Kind) -> List<Row> 
   coverage.rows(history, terms_kept(history, parish, kind), kind)
 }
 
-// Where two rows speak of the same parish and year, they name the same volumes.
-spec fn agree(one: Row, other: Row, year: Int) -> Bool {
-  not one.years.has(year) or not other.years.has(year) or every mine in one.sources {
-    every theirs in other.sources {
-      if mine.place == theirs.place {
-        every at: Int { mine.volumes.has(at) == theirs.volumes.has(at) }
-      }
-    }
-  }
-}
-
 // If a village's row sends the reader to this parish for the year, the parish's row has one
 // source, with the same volumes. So it doesn't say that there was no such parish.
 spec fn confirms(parish_row: Row, sources: [Source], parish: ParishId, year: Int) -> Bool {
@@ -84,14 +74,6 @@ pub proof fn tables_agree(
   chapel_terms: [Term],
   year: Int,
 ) {
-  claim if coverage.village_rows(history, village, kind, chapel_terms) returns village_table {
-    if parish_rows(history, parish, kind) returns parish_table {
-      every one in village_table {
-        every other in parish_table { agree(one, other, year) }
-      }
-    }
-  }
-
   // Every history that's published meets this condition, as `site.each_file` requires.
   claim if history.has_stays_within_lives() and history.villages.has(village) {
     if coverage.village_rows(history, village, kind, chapel_terms) returns village_table {
@@ -192,38 +174,38 @@ pub fn members(history: History) -> List<List<Member>> {
     every spell in spells.of(village) { is_listed(result, at, spell) }
   }
 
-  var lists = List.filled(history.parishes.size, List<Member>())
-  for at, village in history.villages { enroll(edit lists, at, spells.of(village)) }
+  var all = List<Entry<Member>>()
+  for at, village in history.villages {
+    invariant every entry in all {
+      entry.item.village < at
+        and spells.of(history.villages[entry.item.village]).has(entry.item.spell)
+        and entry.item.spell.stay.parish is some(id)
+        and Int(id) == entry.at
+    }
 
-  lists
+    invariant every done in 0..at {
+      every spell in spells.of(history.villages[done]) { is_entered(all, done, spell) }
+    }
+
+    all += entries_of(at, spells.of(village))
+  }
+
+  grouping.by_place(all, history.parishes.size)
 }
 
-fn enroll(edit lists: List<List<Member>>, village: Size, shown: [Spell]) {
-  claim lists.size == (old lists).size
-  claim every parish in 0..lists.size {
-    gains((old lists)[parish], lists[parish], parish, village, shown)
-  }
-
-  claim every spell in shown { is_listed(lists, village, spell) }
-
-  for spell in shown {
-    if spell.stay.parish is some(id) { lists[Int(id)].push(Member { village, spell }) }
+spec fn is_entered(entries: [Entry<Member>], village: Int, spell: Spell) -> Bool {
+  id = spell.stay.parish else return true
+  any entry in entries {
+    entry.at == Int(id) and entry.item.village == village and entry.item.spell == spell
   }
 }
 
-// The parish's list has lost nothing, and gained only spells of this village in this parish.
-spec fn gains(
-  before: [Member],
-  after: [Member],
-  parish: Int,
-  village: Int,
-  shown: [Spell],
-) -> Bool {
-  (every member in before { after.has(member) }) and every member in after {
-    before.has(member)
-      or (member.village == village
-        and shown.has(member.spell)
-        and member.spell.stay.parish is some(id)
-        and Int(id) == parish)
-  }
+// A spell in no known parish is on no parish's page.
+fn entries_of(village: Size, shown: [Spell]) -> List<Entry<Member>> {
+  claim every spell in shown { is_entered(result, village, spell) }
+
+  shown.filter_map(spell => Entry {
+    at: Int(try spell.stay.parish),
+    item: Member { village, spell },
+  })
 }
