@@ -1,7 +1,7 @@
 // What a chapel's lines mean, a year at a time. Only claims use this, and it shares no code with
 // the runs of years that the pages are made from.
 import ./history { Duty, History, ParishId, VillageId }
-import ./names { Name }
+import ./name_meaning
 import ./statements { ChapelLine }
 import ./volumes { Kind, Section }
 
@@ -75,11 +75,7 @@ pub spec fn has_gained(was: History, now: History, place: ParishId, line: Chapel
     and lines_of(now, place) == lines_of(was, place) + [duty]
     and duty.sections == line.sections
     and duty.villages.size == line.villages.size
-    and (every at, id in duty.villages { is_village(now, id, line.villages[at]) })
+    and (every at, id in duty.villages { name_meaning.is_village(now, id, line.villages[at]) })
     and home_of(now, place) is some(home)
-    and is_village(now, home, line.villages[0])
-}
-
-pub spec fn is_village(history: History, id: VillageId, name: Name) -> Bool {
-  history.villages.get(Int(id)) is some(village) and village.answers_to(name.key)
+    and name_meaning.is_village(now, home, line.villages[0])
 }

@@ -4,11 +4,12 @@
 part chronicle/village_names, chronicle/plans, chronicle/changes, chronicle/chapel_lines
 part chronicle/shelves, chronicle/specs
 
+import ./change_meaning { has_ended, lives_of }
 import ./chapel_meaning { home_of, lines_of }
 import ./history {
   Archive, ArchiveId, Chapel, Duty, Event, EventId, History, Life, Parish, ParishId, VillageId,
 }
-import ./meaning { has_ended, is_called, lives_of }
+import ./name_meaning { is_called }
 import ./names { Name }
 import ./statements { Action, Change, ChapelLine, Listing, Mistake }
 import ./villages { Cause, Move, Village }

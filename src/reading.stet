@@ -171,7 +171,8 @@ fn chronicle_of(parsed: [Numbered]) -> Chronicle {
 
   play_changes(edit story, parsed)
 
-  // These steps aren't needed, but the proof takes a long search without them.
+  // Chapels and volumes play no change. The prover can find that out without the two invariants,
+  // but only by a long search.
   spec played = story.played
   for_each_statement(parsed, statement => {
     invariant story.played == played

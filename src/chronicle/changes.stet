@@ -9,17 +9,19 @@ pub fn Chronicle.apply(edit self, line: Int, change: Change) {
   claim if succeeds { @played == old @played + [change] }
 
   // A change is refused if a village isn't where it says.
-  claim if succeeds { meaning.finds_its_villages(old @history, change.action) }
+  claim if succeeds {
+    change_meaning.finds_its_villages(old @history, change.action)
+  }
 
   // A change moves just its own villages, on its date and to its parish.
   claim @history.villages.size == old @history.villages.size
   claim if succeeds {
     @history.events.last() is some(event)
-      and meaning.is_event_of(@history, change, event)
+      and change_meaning.is_event_of(@history, change, event)
       and every at, was in old @history.villages {
         now = @history.villages[at]
-        if meaning.moves(old @history, change.action, change.date, was) {
-          meaning.took_part(was, now, event)
+        if change_meaning.moves(old @history, change.action, change.date, was) {
+          change_meaning.took_part(was, now, event)
         } else {
           now == was
         }
@@ -29,13 +31,15 @@ pub fn Chronicle.apply(edit self, line: Int, change: Change) {
   // A merger leaves no village behind, on either side of a transfer.
   claim if succeeds and change.action is :merge(_, _) {
     every village in @history.villages {
-      not meaning.moves(@history, change.action, change.date, village)
+      not change_meaning.moves(@history, change.action, change.date, village)
     }
   }
 
   // A change founds and ends just its own parishes, on its date.
   claim if succeeds {
-    every id: ParishId { meaning.dates_parish(old @history, @history, change, id) }
+    every id: ParishId {
+      change_meaning.dates_parish(old @history, @history, change, id)
+    }
   }
 
   Change { date, action, note } = change
@@ -47,16 +51,16 @@ pub fn Chronicle.apply(edit self, line: Int, change: Change) {
 
   to = @current_id(action.destination()) else @open(action.destination(), date)
   prove is_called(@history, to, action.destination()) and keeps_names(old @history, @history)
-  prove meaning.leads_to(@history, action, cause, to)
+  prove change_meaning.leads_to(@history, action, cause, to)
   event = Event { line, date, cause, from, to, villages: moved.keys(), note }
   prove every id: VillageId, village in @history.villages {
-    event.villages.has(id) == meaning.moves(old @history, action, date, village)
+    event.villages.has(id) == change_meaning.moves(old @history, action, date, village)
   }
 
-  prove not meaning.ends(old @history, action, to)
+  prove not change_meaning.ends(old @history, action, to)
   @carry_out(event)
   @played = proof_only(@played + [change])
-  prove meaning.is_move_of(@history, change, event.move())
+  prove change_meaning.is_move_of(@history, change, event.move())
 }
 
 fn Chronicle.carry_out(edit self, event: Event) {
@@ -126,7 +130,7 @@ fn Chronicle.move_village(edit self, id: VillageId, event: Event) {
     and @history.villages.size == old @history.villages.size
   claim every other: VillageId, was in old @history.villages {
     if other == id {
-      meaning.took_part(was, @history.villages[other], event)
+      change_meaning.took_part(was, @history.villages[other], event)
     } else {
       @history.villages[other] == was
     }
@@ -140,7 +144,7 @@ fn Chronicle.move_village(edit self, id: VillageId, event: Event) {
     panic("the move's date was checked")
   }
 
-  prove meaning.took_part(before, @history.villages[id], event)
+  prove change_meaning.took_part(before, @history.villages[id], event)
   proof stays_only_shrink(before, @history.villages[id], event)
   @members.get_or_insert(event.to, Set()).add(id)
 }

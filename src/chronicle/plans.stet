@@ -7,20 +7,20 @@ data Plan { cause: Cause, from: List<ParishId>, villages: Set<VillageId> }
 
 // Looks up the places in a change.
 fn Chronicle.plan(self, action: Action, date: Date) -> Plan {
-  claim if succeeds { meaning.finds_its_villages(@history, action) }
+  claim if succeeds { change_meaning.finds_its_villages(@history, action) }
   claim if succeeds and @current_id(action.destination()) is some(to) {
     is_founded_by(@history, to, date)
   }
 
   claim if succeeds {
     every id: VillageId, village in @history.villages {
-      result.villages.has(id) == meaning.moves(@history, action, date, village)
+      result.villages.has(id) == change_meaning.moves(@history, action, date, village)
     }
   }
 
   claim if succeeds {
     every id: ParishId {
-      (result.cause == :merger and result.from.has(id)) == meaning.ends(@history, action, id)
+      (result.cause == :merger and result.from.has(id)) == change_meaning.ends(@history, action, id)
     }
   }
 

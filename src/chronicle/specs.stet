@@ -51,7 +51,7 @@ spec fn just_these_ended(was: History, now: History, ended: [ParishId], date: Da
 spec fn just_these_moved(was: History, now: History, moved: [VillageId], event: Event) -> Bool {
   now.villages.size == was.villages.size and every id: VillageId, village in was.villages {
     if moved.has(id) {
-      meaning.took_part(village, now.villages[id], event)
+      change_meaning.took_part(village, now.villages[id], event)
     } else {
       now.villages[id] == village
     }
@@ -71,7 +71,7 @@ spec fn fits(history: History, event: Event) -> Bool {
 // After an event, each of a village's stays is one that the event began, or no more than an old
 // one.
 proof fn stays_only_shrink(was: Village, now: Village, event: Event) {
-  require meaning.took_part(was, now, event)
+  require change_meaning.took_part(was, now, event)
 
   claim now.has_names_of(was)
   claim every at in 0..=now.moves.size {
@@ -93,5 +93,7 @@ proof fn stays_only_shrink(was: Village, now: Village, event: Event) {
 proof fn merger_vacates(was: Village, now: Village, event: Event) {
   require event.cause == :merger, not event.from.has(event.to)
 
-  claim if meaning.took_part(was, now, event) { not now.is_cut_short(event.from, event.date) }
+  claim if change_meaning.took_part(was, now, event) {
+    not now.is_cut_short(event.from, event.date)
+  }
 }

@@ -18,14 +18,14 @@ pub fn Chronicle.add_village(edit self, name: Name, parish: ParishId?) {
 
 // Other names come after all the villages, and before any line that may use them.
 pub fn Chronicle.add_other_names(edit self, own_name: Name, other_names: [Name]) {
-  claim succeeds == meaning.can_name(old @history, own_name, other_names)
+  claim succeeds == name_meaning.can_name(old @history, own_name, other_names)
 
   // The line names its own village and no other, and changes nothing else.
   claim @history.parishes == old @history.parishes
     and @history.villages.size == old @history.villages.size
   claim if succeeds {
     every at, was in old @history.villages {
-      meaning.was_named(was, @history.villages[at], own_name, other_names)
+      name_meaning.was_named(was, @history.villages[at], own_name, other_names)
     }
   }
 
@@ -33,7 +33,7 @@ pub fn Chronicle.add_other_names(edit self, own_name: Name, other_names: [Name])
   for done, name in other_names {
     invariant every taken in other_names[..done] { @village_ids.get(taken.key) == id }
     invariant every at, was in old @history.villages {
-      meaning.was_named(was, @history.villages[at], own_name, other_names[..done])
+      name_meaning.was_named(was, @history.villages[at], own_name, other_names[..done])
     }
 
     if @village_ids.get(name.key) is some(owner) {
@@ -50,7 +50,7 @@ pub fn Chronicle.add_other_names(edit self, own_name: Name, other_names: [Name])
 
 fn Chronicle.village_id(self, name: Name) -> VillageId {
   claim succeeds == any village in @history.villages { village.answers_to(name.key) }
-  claim if succeeds { chapel_meaning.is_village(@history, result, name) }
+  claim if succeeds { name_meaning.is_village(@history, result, name) }
 
   @village_ids.get(name.key)
     else fail Mistake { message: "no parish or village line lists a village called {name.text}" }

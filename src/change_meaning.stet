@@ -1,14 +1,10 @@
 // What a change means, in the editor's terms of names and dates. Only claims use this, and it
 // shares no code with the chronicle, which is proved to follow it.
 import ./history { Event, History, Life, ParishId }
-import ./names { Name }
+import ./name_meaning { is_called }
 import ./statements { Action, Change }
 import ./villages { Cause, Move, Village }
 import ./years { Date }
-
-pub spec fn is_called(history: History, parish: ParishId?, name: Name) -> Bool {
-  parish is some(id) and history.has(id) and history.parishes[id].name.key == name.key
-}
 
 // Whether the action merges this parish away.
 pub spec fn ends(history: History, action: Action, parish: ParishId?) -> Bool {
@@ -104,25 +100,4 @@ pub spec fn dates_parish(was: History, now: History, change: Change, parish: Par
 pub spec fn has_ended(before: [Life], after: [Life], date: Date) -> Bool {
   before.last() is some(life)
     and after == before[..before.size - 1] + [Life { founded: life.founded, ended: date }]
-}
-
-// An alias line can be accepted if it begins with a village's own name, and no other village has
-// any of its names.
-pub spec fn can_name(history: History, own_name: Name, other_names: [Name]) -> Bool {
-  (any village in history.villages { village.name.key == own_name.key })
-    and every village in history.villages {
-      village.name.key == own_name.key
-        or every name in other_names { not village.answers_to(name.key) }
-    }
-}
-
-// The village has gained these names if the line is its own, and is otherwise as it was.
-pub spec fn was_named(was: Village, now: Village, own_name: Name, other_names: [Name]) -> Bool {
-  if was.name.key != own_name.key { return now == was }
-  now.name == was.name
-    and now.first_parish == was.first_parish
-    and now.moves == was.moves
-    and every key: Text {
-      now.answers_to(key) == (was.answers_to(key) or any name in other_names { name.key == key })
-    }
 }
