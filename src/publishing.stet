@@ -52,7 +52,8 @@ fn create(folder: Path, history: History) -> Bool {
 fn replace_site(place: Place, work: io.Folder, history: History) {
   proved require history.has_stays_within_lives()
 
-  place.make_spare(work)
+  place.check_owner(work)
+  permissions.make_folder_like(place.site(), work, workspace.spare)
   options = tree_options(allow_empty_target: true)
   file_trees.save_tree_in_with(
     work,

@@ -112,11 +112,10 @@ pub fn Place.warn_of_kept_files(self, warn: fn(Str)) {
   }
 }
 
-// Makes an empty spare folder with the site's mode, less the umask. Another user's site is refused.
-pub fn Place.make_spare(self, work: io.Folder) {
-  site = file_details.metadata_of(@site())
-  if site.user != file_details.metadata_of(work).user { fail @above.error(@name, :denied) }
-  work.make_folders(spare, mode: site.mode & 0o777)
+// Refuses another user's site. The working folder belongs to whoever is building.
+pub fn Place.check_owner(self, work: io.Folder) {
+  owner = file_details.metadata_of(@site()).user
+  if owner != file_details.metadata_of(work).user { fail @above.error(@name, :denied) }
 }
 
 // Puts the spare folder in the site's place, and the old site in the working folder.
