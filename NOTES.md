@@ -22,7 +22,8 @@
 ## Other rules
 
 ### Reading the history
-- Years are taken as written. Nothing is converted from Old Style dates.
+- Years are taken as written. Nothing is converted from Old Style dates. Names, references and notes may
+  hold any number.
 - Lines end in LF or CR LF. A line or a comment with any other line break inside it, or any control
   character but a tab, is malformed.
 - All malformed lines are reported together, and the message for an unknown keyword offers every keyword.
@@ -39,9 +40,12 @@
 - A village that lies in two parishes at once needs a name for each part, such as "Newton (north)".
 - A line that lists one village twice is refused. If it uses two names, the message gives both spellings,
   in the line's order.
-- If two alias lines clash, the later is refused. A repeated other name keeps its first spelling in the
-  file, and a line is accepted even if all of its other names are dropped.
-- An other name may be that of a parish or a chapel. It means the village only in a list of villages.
+- A village's alias lines add up. A name that's repeated keeps its first spelling in the file, and one
+  that's just the village's own is dropped, even if that leaves the line with none. If two villages' lines
+  clash, the later is refused.
+- Only villages have other names. One may be the name of a parish or a chapel, and means the village only
+  in a list of villages. It gets no page and isn't counted, and the pages call a village by its own name.
+- Names that begin with Þ, Ȝ or Ƿ are indexed after Z.
 - A page's file is named after its place, so its address lasts as long as the name does. A name,
   an other name or an archive's code is refused if it takes over 250 bytes in that form.
 
@@ -56,9 +60,22 @@
   a split or another merger is refused, and so is restoring a transfer's parish inside its years.
 - Only a transfer's old side is followed through a merger, and not a split's. Once a merger with exactly
   the transfer's date has ended the old parish, that side follows no later merger, whether of the parish
-  that this one leads to or of the old parish restored.
+  that this one leads to or of the old parish restored. A village that left a parish in another way counts
+  as gone before any merger that ends no sooner than that move.
 - A `found` or a `split` can restore a parish that was merged away, and it keeps its page and volumes.
-  A transfer into such a parish is refused until then.
+  A merger or a transfer into such a parish is refused until then. A merger's new parish also needs a
+  `found` line if another merger into it lies within the first one's doubtful years.
+
+### Chapels
+- "No known parish" counts as a parish that a village can have in common with a chapel's first village.
+- A village that a chapel never serves gets one warning, and none if it's served outside the site's years.
+- A village's row has its chapels in order of name, and they don't make its years doubtful. A place that it
+  would list both as a chapel and as a parish is listed once, as a parish.
+- A chapel's page lists a village just if it served it in some year, even in such a row. It says "Not kept
+  here" for what it didn't record, and shows a note that's on several of its lines once.
+- A foundation, split or merger makes a chapel a parish, and only then can a village be transferred to it.
+  It's then spelled as the parish is. Only chapels that are never parishes are headed, indexed and counted
+  as chapels.
 
 ### Pages
 - Changes, volumes and a chapel's years outside the site's years are checked and listed like any others,
@@ -70,14 +87,10 @@
   in one parish as one, with the reason for the first, in order of their first years. "Joined" and "Left"
   give the years in which it may have come and gone, if it was ever there. A year is drawn as certain if
   it has no other parish.
-- A chapel's page lists a village just if it served it in some year, even one for which the village's table
-  lists it as a parish instead. A note that's on several of its lines is shown once.
-- A parish that's also a chapel isn't in its own list of chapels, and is spelled as the parish is.
 - A village's timeline draws its chapels' volumes and gaps as thin bars above its parishes'. A chapel's
   timeline has no villages that it served, and a parish's has no chapels.
 
 ### The site's folder
-- A build into an empty folder that you made is a rebuild, so it keeps that folder's mode and group.
 - An edit by hand to a file that a build wrote, such as style.css, is lost at the next build. Saving
   a file of your own over one of those counts as such an edit.
 - A site's first build can't look in the folder above if either path has a symbolic link or an inner
@@ -95,3 +108,5 @@
 - If the old site can't be cleared away, the build exits 2, though the new one is in place.
 - On a disk that can't swap two folders, such as NFS, the site is missing for a moment. After a crash in
   that moment it's missing until the next build.
+- If the site was written but the messages after it can't be printed, the exit code may be 101, or 141 for
+  a closed pipe.
