@@ -160,8 +160,6 @@ pub fn rows(history: History, terms: [Term], kind: Kind, chapel_terms: [Term] = 
   while next <= history.period.last {
     invariant history.period.first <= next <= history.period.last + 1
     invariant tiles(done, history.period.first, next - 1)
-    invariant every row in done { is_right_row(history, terms, kind, row) }
-    invariant every row in done { has_right_chapels(history, terms, kind, chapel_terms, row) }
 
     var row = row_from(history, terms, kind, chapel_terms, next)
     next = row.years.last + 1

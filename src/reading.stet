@@ -171,18 +171,11 @@ fn chronicle_of(parsed: [Numbered]) -> Chronicle {
 
   play_changes(edit story, parsed)
 
-  // Chapels and volumes play no change. The prover can find that out without the two invariants,
-  // but only by a long search.
-  spec played = story.played
   for_each_statement(parsed, statement => {
-    invariant story.played == played
-
     if statement is :chapel(line) { story.add_chapel(line) }
   })
 
   for_each_statement(parsed, statement => {
-    invariant story.played == played
-
     if statement is :volume(listing) { story.add_volume(listing) }
   })
 
