@@ -240,6 +240,15 @@ fn years_in(history: History, chapel: ParishId, parish: ParishId) -> List<Span> 
   home = history.parishes[chapel].chapel?.home else return []
   recorded = history.duties(chapel).flat_map(duty => duty.sections.map(section => section.years))
   there = years_spent(history.villages[home].stays(), parish, all_years)
+
+  // These two steps spare the prover a long search.
+  prove every year: Year { includes(there, year) == is_in(history, home, parish, year) }
+  prove every year: Year {
+    includes(recorded, year) == any duty in history.duties(chapel) {
+      any section in duty.sections { section.years.has(year) }
+    }
+  }
+
   years.joined(years.shared(recorded, there))
 }
 

@@ -7,7 +7,7 @@ import ./grouping { Entry }
 import ./history { History, ParishId, VillageId, is_within_a_life }
 import ./spells { Spell }
 import ./terms { Term, has_term }
-import ./villages { Stay, Village }
+import ./villages { Stay, Village, may_be_in }
 import ./volumes { Kind }
 import ./years { Span, Year, all_years, includes }
 
@@ -97,6 +97,29 @@ pub proof fn tables_agree(
     }
   } by {
     exists_throughout(history, stay, parish, year)
+  }
+
+  // Both tables have the right volumes for the parish. Saying so spares the prover a long search.
+  prove if coverage.village_rows(history, village, kind, chapel_terms) returns village_table {
+    every one in village_table {
+      if one.years.has(year) {
+        every cited in one.sources {
+          may_be_in(village.stays(), cited.place, year)
+            and coverage.has_right_volumes(history, cited, kind, year)
+        }
+      }
+    }
+  }
+
+  prove if existed(history, parish, year)
+      and parish_rows(history, parish, kind) returns parish_table {
+    every other in parish_table {
+      if other.years.has(year) {
+        other.sources is [own]
+          and own.place == parish
+          and coverage.has_right_volumes(history, own, kind, year)
+      }
+    }
   }
 }
 
